@@ -1,0 +1,15 @@
+// The package's promises, stated with only the calls that its users have. This file is here for its
+// proofs, and users can't import it.
+
+import ./netgrow { Network, Node }
+
+// This holds for every network, however it was made.
+pub proof fn every_link_is_legal(network: Network<Text>, a: Node, b: Node) {
+  claim if network.are_linked(a, b) {
+    a != b
+      and network.are_linked(b, a)
+      and network.pairing().allows(network.kind(a), network.kind(b))
+  }
+
+  claim if a < network.node_count() { network.neighbors(a).has(b) == network.are_linked(a, b) }
+}

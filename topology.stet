@@ -1,0 +1,121 @@
+// The nodes and links of a network, without its history. Every change to a link goes through this
+// module, so the claims on Topology hold for every network.
+
+import ./pairing { Pairing }
+
+// Nodes are numbered from 0, in the order that they joined.
+pub type Node = Size
+
+// A link has no direction, so it's always written with its lower node first.
+pub data Link { low: Node, high: Node } where low < high
+
+pub fn Link.between(a: Node, b: Node) -> Link {
+  require a != b
+
+  Link { low: min(a, b), high: max(a, b) }
+}
+
+// Why two nodes can't be linked.
+pub type LinkError = no_such_node(Int) | self_link | duplicate | forbidden_pairing
+
+LinkError is Shown {
+  fn text(self) -> Text {
+    match self {
+      :no_such_node(node) => "the network has no node {node}"
+      :self_link => "a node can't be linked to itself"
+      :duplicate => "those nodes are already linked"
+      :forbidden_pairing => "nodes of those kinds may not be linked"
+    }
+  }
+}
+
+// A node's neighbors are a Set, so there's no way to hold a link twice.
+pub type Topology<K: Key + Copy + Owned> {
+  pub readonly pairing: Pairing<K>,
+  pub readonly kinds: List<K>,
+  pub readonly neighbors: List<Set<Node>>,
+}
+  claim @kinds.size == @neighbors.size
+
+  // Both ends know of a link, they're different nodes, and their kinds may be paired.
+  claim every a in 0..@neighbors.size {
+    every b: Node {
+      if @neighbors[a].has(b) {
+        b < @neighbors.size
+          and @neighbors[b].has(a)
+          and a != b
+          and @pairing.allows(@kinds[a], @kinds[b])
+      }
+    }
+  }
+
+pub fn Topology.new(take pairing: Pairing<K>) -> Topology<K> {
+  Topology { pairing, kinds: [], neighbors: [] }
+}
+
+pub fn Topology.node_count(self) -> Size { @neighbors.size }
+
+pub fn Topology.has_node(self, node: Int) -> Bool { 0 <= node < @neighbors.size }
+
+pub fn Topology.degree(self, node: Node) -> Size { @neighbors[node].size }
+
+pub fn Topology.are_linked(self, a: Int, b: Int) -> Bool {
+  @has_node(a) and @has_node(b) and @neighbors[a].has(b)
+}
+
+// Lists each link once.
+pub fn Topology.links(self) -> List<Link> {
+  claim every link: Link {
+    result.count_of(link) == Int(@are_linked(link.low, link.high))
+  }
+
+  var links = List<Link>()
+  for low, others in @neighbors {
+    invariant every link: Link {
+      links.count_of(link) == Int(link.low < low and @are_linked(link.low, link.high))
+    }
+
+    for high in others {
+      invariant every link: Link {
+        is_done = link.low < low or (link.low == low and not _rest.has(link.high))
+        links.count_of(link) == Int(is_done and @are_linked(link.low, link.high))
+      }
+
+      if low < high { links.push(Link { low, high }) }
+    }
+  }
+
+  links
+}
+
+// Returns the reason that these nodes can't be linked, or none if they can.
+pub fn Topology.link_refusal(self, a: Int, b: Int) -> LinkError? {
+  if not @has_node(a) { return :no_such_node(a) }
+  if not @has_node(b) { return :no_such_node(b) }
+  if a == b { return :self_link }
+  if not @pairing.allows(@kinds[a], @kinds[b]) { return :forbidden_pairing }
+  if @neighbors[a].has(b) { return :duplicate }
+  none
+}
+
+pub fn Topology.can_link(self, a: Int, b: Int) -> Bool { @link_refusal(a, b) is none }
+
+pub fn Topology.add_node(edit self, take kind: K) -> Node {
+  @kinds.push(kind)
+  @neighbors.push(Set())
+  @neighbors.size - 1
+}
+
+pub fn Topology.link(edit self, a: Node, b: Node) {
+  proved require @can_link(a, b)
+
+  @neighbors[a].add(b)
+  @neighbors[b].add(a)
+}
+
+pub fn Topology.unlink(edit self, a: Node, b: Node) {
+  proved require @are_linked(a, b)
+
+  @neighbors[a].swap_remove(b)
+  @neighbors[b].swap_remove(a)
+}
