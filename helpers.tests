@@ -1,4 +1,4 @@
-import ./netgrow { Network, Pairing }
+import ./netgrow { Link, Network }
 
 pub type Role = person | page | bot
 
@@ -19,4 +19,41 @@ pub fn expect_well_formed(network: Network<Role>, forbidden: [(Role, Role)]) {
   for node, degree in degrees {
     expect network.degree(node) == degree and not network.neighbors(node).has(node)
   }
+}
+
+// Replays the history on a plain Set, and compares that with each other view of the past.
+pub fn expect_true_history(network: Network<Role>) {
+  lifetimes = network.lifetimes()
+  var links = Set<Link>(), node_count = 0, replayed = 0
+  for step in 0..=network.step_count {
+    while network.history.get(replayed) is some(event) and event.step == step {
+      match event.change {
+        :joined(node) => {
+          expect node == node_count
+          node_count += 1
+        }
+        :linked(link, _) => {
+          expect link.high < node_count and not links.has(link)
+          links.add(link)
+        }
+        :unlinked(link, _) => {
+          expect links.has(link)
+          links.swap_remove(link)
+        }
+      }
+
+      replayed += 1
+    }
+
+    past = network.as_of(step)
+    expect past.step_count == step and past.history == network.history[..replayed]
+    expect past.node_count() == node_count and Set.of(past.links()) == links
+    for node in 0..node_count { expect past.kind(node) == network.kind(node) }
+
+    alive = lifetimes.filter(life => life.made_at <= step < (life.removed_at else step + 1))
+    expect alive.size == links.size and alive.all(life => links.has(life.link))
+  }
+
+  expect replayed == network.history.size
+  expect node_count == network.node_count() and Set.of(network.links()) == links
 }

@@ -5,15 +5,28 @@
 pub module
 
 import ./pairing as pairings
+import ./timeline
 import ./topology as topologies { Topology }
 
 pub type Pairing<K: Key + Copy + Owned> = pairings.Pairing<K>
 pub type Node = topologies.Node
 pub type Link = topologies.Link
 pub type LinkError = topologies.LinkError
+pub type Event = timeline.Event
+pub type Change = timeline.Change
+pub type Cause = timeline.Cause
+pub type Lifetime = timeline.Lifetime
 
-// A network whose nodes each have a kind of type K.
-pub type Network<K: Key + Copy + Owned> { topology: Topology<K> }
+// A network whose nodes each have a kind of type K, with the history of how it came to be.
+pub type Network<K: Key + Copy + Owned> {
+  topology: Topology<K>,
+  pub readonly history: List<Event> = [],
+  pub readonly step_count: Size = 0,
+}
+  // The history accounts for exactly the links that there are.
+  claim every link: Link {
+    timeline.is_linked_after(@history, link) == @topology.are_linked(link.low, link.high)
+  }
 
 // Returns a network that has no nodes yet.
 pub fn Network.new(take pairing: Pairing<K>) -> Network<K> {
@@ -55,17 +68,75 @@ pub fn Network.links(self) -> List<Link> {
   @topology.links()
 }
 
-// Adds a node that has no links.
-pub fn Network.add_node(edit self, take kind: K) -> Node { @topology.add_node(kind) }
+// Says when and why each link was made, and when it was removed, in the order that they were made.
+// A link that was removed and made again is listed each time.
+pub fn Network.lifetimes(self) -> List<Lifetime> { timeline.lifetimes(@history) }
 
-pub fn Network.link(edit self, a: Int, b: Int) fails LinkError {
-  if @topology.link_refusal(a, b) is some(reason) { fail reason }
-  @topology.link(a, b)
+// Returns the network as it was when this step ended, with its history up to there. Step 0 gives
+// the empty network.
+pub fn Network.as_of(self, step: Size) -> Network<K> {
+  require step <= @step_count
+
+  var past = Network.new(@topology.pairing)
+  for event in @history {
+    if event.step > step { break }
+    past.step_count = event.step
+    match event.change {
+      :joined(node) => _ = past.record_node(@kind(node))
+      :linked(link, cause) => past.record_link(link.low, link.high, cause)
+      :unlinked(link, cause) => past.record_unlink(link.low, link.high, cause)
+    }
+  }
+
+  past.step_count = step
+  past
 }
 
-// Removes a link. Returns false if there wasn't one.
+// Adds a node that has no links, as one step.
+pub fn Network.add_node(edit self, take kind: K) -> Node {
+  @begin_step()
+  @record_node(kind)
+}
+
+// Adds a link, as one step.
+pub fn Network.link(edit self, a: Int, b: Int) fails LinkError {
+  claim if fails { identical(self, old self) } else { @are_linked(a, b) }
+
+  if @topology.link_refusal(a, b) is some(reason) { fail reason }
+  @begin_step()
+  @record_link(a, b, :by_hand)
+}
+
+// Removes a link, as one step. If there isn't one, it returns false and takes no step.
 pub fn Network.unlink(edit self, a: Int, b: Int) -> Bool {
+  claim result == (old self).are_linked(a, b) and not @are_linked(a, b)
+
   if not @are_linked(a, b) { return false }
-  @topology.unlink(a, b)
+  @begin_step()
+  @record_unlink(a, b, :by_hand)
   true
+}
+
+// A step is a call of begin_step, and then any number of the changes below.
+
+fn Network.begin_step(edit self) { @step_count += 1 }
+
+fn Network.record_node(edit self, take kind: K) -> Node {
+  node = @topology.add_node(kind)
+  @history.push(Event { step: @step_count, change: :joined(node) })
+  node
+}
+
+fn Network.record_link(edit self, a: Node, b: Node, cause: Cause) {
+  require @topology.can_link(a, b)
+
+  @topology.link(a, b)
+  @history.push(Event { step: @step_count, change: :linked(Link.between(a, b), cause) })
+}
+
+fn Network.record_unlink(edit self, a: Node, b: Node, cause: Cause) {
+  require @are_linked(a, b)
+
+  @topology.unlink(a, b)
+  @history.push(Event { step: @step_count, change: :unlinked(Link.between(a, b), cause) })
 }

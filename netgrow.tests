@@ -1,4 +1,4 @@
-import ./helpers { Role, expect_well_formed }
+import ./helpers { Role, expect_true_history, expect_well_formed }
 
 test "a link is refused with its reason" {
   var network = Network<Role>.new(Pairing<Role>.except([(:page, :page)]))
@@ -51,4 +51,25 @@ test "edits agree with a plain list of links" (forbidden: List<(Role, Role)>, ed
     expect network.links().map(link => (Int(link.low), Int(link.high))).sorted() == links.sorted()
     expect_well_formed(network, forbidden)
   }
+
+  expect_true_history(network)
+}
+
+test "a link that comes back has two lifetimes" {
+  var network = Network<Role>.new(Pairing<Role>.unrestricted())
+  ann = network.add_node(:person)
+  bo = network.add_node(:person)
+  network.link(ann, bo)
+  expect network.unlink(bo, ann)
+  expect not network.unlink(bo, ann)
+  network.link(bo, ann)
+
+  link = Link.between(ann, bo)
+  expect network.lifetimes() == [
+    Lifetime { link, cause: :by_hand, made_at: 3, removed_at: 4 },
+    Lifetime { link, cause: :by_hand, made_at: 5, removed_at: none },
+  ]
+
+  expect network.as_of(0).node_count() == 0
+  expect network.as_of(3).are_linked(ann, bo) and not network.as_of(4).are_linked(ann, bo)
 }
