@@ -4,6 +4,8 @@
 
 pub module
 
+import random { Rng }
+import ./growth
 import ./pairing as pairings
 import ./timeline
 import ./topology as topologies { Topology }
@@ -16,10 +18,13 @@ pub type Event = timeline.Event
 pub type Change = timeline.Change
 pub type Cause = timeline.Cause
 pub type Lifetime = timeline.Lifetime
+pub type Recipe<K: Key + Copy + Owned> = growth.Recipe<K>
+pub type Newcomer<K: Key + Copy + Owned> = growth.Newcomer<K>
+pub type RecipeError = growth.RecipeError
 
 // A network whose nodes each have a kind of type K, with the history of how it came to be.
 pub type Network<K: Key + Copy + Owned> {
-  topology: Topology<K>,
+  internal readonly topology: Topology<K>,
   pub readonly history: List<Event> = [],
   pub readonly step_count: Size = 0,
 }
@@ -92,6 +97,18 @@ pub fn Network.as_of(self, step: Size) -> Network<K> {
   past
 }
 
+// Adds `count` newcomers, each as one step. A newcomer makes fewer links than the recipe says only
+// if no other node may be linked to it.
+//
+// Each call begins by reading the whole network, so prefer a few large calls, and use `as_of` to
+// see the stages between.
+pub fn Network.grow(edit self, count: Size, recipe: Recipe<K>, edit rng: Rng) fails RecipeError {
+  claim if fails { identical(self, old self) }
+
+  if recipe.refusal() is some(reason) { fail reason }
+  growth.grow(edit self, count, recipe, edit rng)
+}
+
 // Adds a node that has no links, as one step.
 pub fn Network.add_node(edit self, take kind: K) -> Node {
   @begin_step()
@@ -119,22 +136,22 @@ pub fn Network.unlink(edit self, a: Int, b: Int) -> Bool {
 
 // A step is a call of begin_step, and then any number of the changes below.
 
-fn Network.begin_step(edit self) { @step_count += 1 }
+internal fn Network.begin_step(edit self) { @step_count += 1 }
 
-fn Network.record_node(edit self, take kind: K) -> Node {
+internal fn Network.record_node(edit self, take kind: K) -> Node {
   node = @topology.add_node(kind)
   @history.push(Event { step: @step_count, change: :joined(node) })
   node
 }
 
-fn Network.record_link(edit self, a: Node, b: Node, cause: Cause) {
+internal fn Network.record_link(edit self, a: Node, b: Node, cause: Cause) {
   require @topology.can_link(a, b)
 
   @topology.link(a, b)
   @history.push(Event { step: @step_count, change: :linked(Link.between(a, b), cause) })
 }
 
-fn Network.record_unlink(edit self, a: Node, b: Node, cause: Cause) {
+internal fn Network.record_unlink(edit self, a: Node, b: Node, cause: Cause) {
   require @are_linked(a, b)
 
   @topology.unlink(a, b)

@@ -3,7 +3,7 @@
 import ./topology { Link, Node }
 
 // Why a link was made or removed.
-pub type Cause = by_hand
+pub type Cause = by_hand | popularity
 
 pub type Change = joined(Node) | linked(Link, Cause) | unlinked(Link, Cause)
 

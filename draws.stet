@@ -1,0 +1,18 @@
+// Weighted random choices. The weights are whole numbers, so a seed gives the same choice on every
+// machine.
+
+import random { Rng }
+
+// Picks an item, each as likely as its share of the weights. Returns none if they're all 0.
+pub fn weighted<T: Copy>(items: [T], weight: fn(T) -> Int, edit rng: Rng) -> T? {
+  total = items.sum(weight)
+  if total == 0 { return none }
+
+  var ticket = rng.below(total)
+  for item in items {
+    ticket -= weight(item)
+    if ticket < 0 { return item }
+  }
+
+  panic("the weights add up to the total")
+}

@@ -1,0 +1,60 @@
+// Draws nodes by popularity, in a time that doesn't depend on the network's size. A node holds one
+// ticket for being a member, so that it can win its first link, and one more for each of its links.
+
+import random { Rng }
+import ./draws
+import ./groups { Group, Groups }
+import ./topology { Node, Topology }
+
+// How many random candidates a search looks at before it tries something else. If a quarter of
+// them would do, it misses about once in 10,000 searches.
+pub const draws_per_search = 32
+
+pub type Lottery<K: Key + Copy + Owned> {
+  groups: Groups<K>,
+
+  // For each group, its nodes, each repeated as often as it has links.
+  link_tickets: List<List<Node>>,
+}
+
+pub fn Lottery.new(topology: Topology<K>) -> Lottery<K> {
+  groups = Groups.new(topology)
+  var link_tickets = List.filled(groups.count(), List<Node>())
+  for node, group in groups.of_node { link_tickets[group].grow_by(topology.degree(node), node) }
+  Lottery { groups, link_tickets }
+}
+
+pub fn Lottery.add_new_nodes(edit self, topology: Topology<K>) {
+  @groups.add_new_nodes(topology)
+  @link_tickets.grow_to(@groups.count(), [])
+}
+
+// Notes that a node has gained a link.
+pub fn Lottery.add_link_ticket(edit self, node: Node) {
+  @link_tickets[@groups.of_node[node]].push(node)
+}
+
+// Picks one of the nodes that this one can be linked to, each as likely as its number of tickets.
+// Returns none only if there's no such node.
+pub fn Lottery.popular_partner(self, topology: Topology<K>, node: Node, edit rng: Rng) -> Node? {
+  open = @groups.open_to(node)
+  for _ in 0..draws_per_search {
+    group = try draws.weighted(open, each => @ticket_count(each), edit rng)
+    winner = @ticket_holder(group, rng.below(@ticket_count(group)))
+    if topology.can_link(node, winner) { return winner }
+  }
+
+  // The node is linked to most of the ticket holders already, so draw among just the rest.
+  rest =
+    open.flat_map(group => @groups.members[group].filter(each => topology.can_link(node, each)))
+  draws.weighted(rest, each => 1 + topology.degree(each), edit rng)
+}
+
+fn Lottery.ticket_count(self, group: Group) -> Int {
+  @groups.members[group].size + @link_tickets[group].size
+}
+
+fn Lottery.ticket_holder(self, group: Group, ticket: Size) -> Node {
+  members = @groups.members[group]
+  if ticket < members.size { members[ticket] } else { @link_tickets[group][ticket - members.size] }
+}

@@ -1,0 +1,45 @@
+import random
+import ./helpers { Role }
+import ./pairing { Pairing }
+
+// Node 0 is a page with `fans` people linked to it. Then come a page with one fan, and one with
+// none.
+fn three_pages(fans: Size) -> Topology<Role> {
+  var topology = Topology.new(Pairing<Role>.only([(:person, :page)]))
+  for _ in 0..3 { _ = topology.add_node(:page) }
+  for _ in 0..fans { topology.link(topology.add_node(:person), 0) }
+  topology.link(topology.add_node(:person), 1)
+  topology
+}
+
+fn wins(topology: Topology<Role>, node: Node, rounds: Size) -> List<Int> {
+  lottery = Lottery.new(topology)
+  var rng = random.new(1), counts = List.filled(3, 0)
+  for _ in 0..rounds {
+    counts[lottery.popular_partner(topology, node, edit rng) else panic("a page is free")] += 1
+  }
+
+  counts
+}
+
+test "a node's chance is its number of links plus one" {
+  var topology = three_pages(2)
+  newcomer = topology.add_node(:person)
+  counts = wins(topology, newcomer, 6000)
+  for page, expected in [3000, 2000, 1000] { expect (counts[page] - expected).abs() < 150 }
+}
+
+test "the chances are the same when a hub that's already linked wins nearly every draw" {
+  counts = wins(three_pages(2000), 3, 1500)
+  expect counts[0] == 0 and (counts[1] - 1000).abs() < 75
+}
+
+test "there's no partner once every allowed node is linked" {
+  var topology = three_pages(1), rng = random.new(1)
+  topology.link(3, 1)
+  topology.link(3, 2)
+  bot = topology.add_node(:bot)
+  lottery = Lottery.new(topology)
+  expect lottery.popular_partner(topology, 3, edit rng) is none
+  expect lottery.popular_partner(topology, bot, edit rng) is none
+}
