@@ -2,27 +2,57 @@
 
 import random { Rng }
 import ./draws
-import ./lottery { Lottery }
+import ./lottery { Lottery, draws_per_search }
 import ./netgrow { Network }
+import ./timeline { Cause }
+import ./topology { Node, Topology }
 
 // One kind of newcomer. `share` is how often it arrives, compared with the others in a recipe, and
 // `links` is how many links it makes on arrival.
 pub data Newcomer<K: Key + Copy + Owned> { kind: K, share: u32 = 1, links: Size }
 
-pub data Recipe<K: Key + Copy + Owned> { newcomers: List<Newcomer<K>> }
+// How often a newcomer follows each habit, compared with the others. It draws one for each link.
+pub data Habits {
+  // Link to any node, with a chance in proportion to its number of links plus one.
+  popularity: u32 = 0,
 
-pub type RecipeError = no_newcomers
+  // Copy one of the links of the newcomer's first neighbor.
+  copying: u32 = 0,
+
+  // Pick any one of the newcomer's friends, and link to a friend of theirs.
+  triangle_closing: u32 = 0,
+}
+
+type Habit = popularity | copying | triangle_closing
+
+fn Habits.weight(self, habit: Habit) -> u32 {
+  match habit {
+    :popularity => @popularity
+    :copying => @copying
+    :triangle_closing => @triangle_closing
+  }
+}
+
+pub data Recipe<K: Key + Copy + Owned> {
+  newcomers: List<Newcomer<K>>,
+  habits: Habits = Habits { popularity: 1 },
+}
+
+pub type RecipeError = no_newcomers | no_habits
 
 RecipeError is Shown {
   fn text(self) -> Text {
     match self {
       :no_newcomers => "the recipe needs a kind of newcomer whose share is above 0"
+      :no_habits => "the recipe needs a habit whose weight is above 0"
     }
   }
 }
 
 pub fn Recipe.refusal(self) -> RecipeError? {
-  if @newcomers.all(newcomer => newcomer.share == 0) { :no_newcomers } else { none }
+  if @newcomers.all(newcomer => newcomer.share == 0) { return :no_newcomers }
+  if Habit.all.all(habit => @habits.weight(habit) == 0) { return :no_habits }
+  none
 }
 
 pub fn grow<K: Key + Copy + Owned>(
@@ -42,10 +72,53 @@ pub fn grow<K: Key + Copy + Owned>(
     node = network.record_node(newcomer.kind)
     lottery.add_new_nodes(network.topology)
     for _ in 0..newcomer.links {
-      partner = lottery.popular_partner(network.topology, node, edit rng) else break
-      network.record_link(node, partner, :popularity)
+      (partner, cause) =
+        choose_partner(network.topology, lottery, node, recipe.habits, edit rng) else break
+
+      network.record_link(node, partner, cause)
       lottery.add_link_ticket(node)
       lottery.add_link_ticket(partner)
+    }
+  }
+}
+
+// A habit that finds nobody gives way to popularity, as it must for a newcomer's first link.
+fn choose_partner<K: Key + Copy + Owned>(
+  topology: Topology<K>,
+  lottery: Lottery<K>,
+  node: Node,
+  habits: Habits,
+  edit rng: Rng,
+) -> (Node, Cause)? {
+  habit = draws.weighted(Habit.all, each => habits.weight(each), edit rng)
+    else panic("a recipe has a habit")
+
+  for _ in 0..draws_per_search {
+    (partner, cause) = introduction(topology, node, habit, edit rng) else break
+    if topology.can_link(node, partner) { return (partner, cause) }
+  }
+
+  (try lottery.popular_partner(topology, node, edit rng), :popularity)
+}
+
+// Suggests a neighbor of a neighbor, if the habit works that way and the node has a neighbor.
+fn introduction<K: Key + Copy + Owned>(
+  topology: Topology<K>,
+  node: Node,
+  habit: Habit,
+  edit rng: Rng,
+) -> (Node, Cause)? {
+  if topology.degree(node) == 0 { return none }
+  match habit {
+    :popularity => none
+    :copying => {
+      // A newcomer only gains links while it chooses them, so they're in the order it made them.
+      model = topology.neighbors[node].key_at(0)
+      (try topology.random_neighbor(model, edit rng), :copying(model))
+    }
+    :triangle_closing => {
+      friend = try topology.random_neighbor(node, edit rng)
+      (try topology.random_neighbor(friend, edit rng), :triangle_closing(friend))
     }
   }
 }

@@ -6,13 +6,17 @@ type Few = Int where 0 <= it <= 5
 type NodeCount = Int where 0 <= it <= 30
 data Arrival { kind: Role, share: Few, links: Few }
 
+const every_habit = Habits { popularity: 1, copying: 1, triangle_closing: 1 }
+
 fn grown(pairing: Pairing<Role>, count: Size, recipe: Recipe<Role>, seed: Int) -> Network<Role> {
   var network = Network.new(pairing), rng = random.new(seed)
   network.grow(count, recipe, edit rng)
   network
 }
 
-fn people(links: Size) -> Recipe<Role> { Recipe { newcomers: [Newcomer { kind: :person, links }] } }
+fn people(links: Size, habits: Habits = Habits { popularity: 1 }) -> Recipe<Role> {
+  Recipe { newcomers: [Newcomer { kind: :person, links }], habits }
+}
 
 fn largest_degree(network: Network<Role>) -> Int {
   List.filled_by(network.node_count(), node => network.degree(node)).max() else 0
@@ -21,14 +25,20 @@ fn largest_degree(network: Network<Role>) -> Int {
 test "any recipe grows a legal network, with a true history, and the same one for a seed" (
   forbidden: List<(Role, Role)>,
   arrivals: List<Arrival>,
+  habits: Habits,
   count: NodeCount,
   seed: Int,
 ) {
   newcomers =
     arrivals.map(each => Newcomer { kind: each.kind, share: u32(each.share), links: each.links })
-  recipe = Recipe { newcomers }
+  recipe = Recipe { newcomers, habits }
   if arrivals.all(each => each.share == 0) {
     expect grown(Pairing.except(forbidden), count, recipe, seed) fails :no_newcomers
+    return
+  }
+
+  if habits == Habits {} {
+    expect grown(Pairing.except(forbidden), count, recipe, seed) fails :no_habits
     return
   }
 
@@ -45,7 +55,7 @@ test "a newcomer makes all its links, unless it runs out of allowed partners" (
   seed: Int,
 ) {
   newcomers = Role.all.map(kind => Newcomer { kind, links: links[Int(kind)] })
-  network = grown(Pairing.except(forbidden), 20, Recipe { newcomers }, seed)
+  network = grown(Pairing.except(forbidden), 20, Recipe { newcomers, habits: every_habit }, seed)
   for node in 0..20 {
     kind = network.kind(node)
     var allowed = 0
@@ -88,4 +98,44 @@ test "growing in stages gives the same odds to the nodes that are already there"
   for _ in 0..200 { network.link(network.add_node(:person), known) }
   network.grow(100, people(1), edit rng)
   expect network.degree(known) + network.degree(unknown) == 300 and network.degree(unknown) < 10
+}
+
+test "copying and triangle closing make cliques, and popularity doesn't" {
+  habits = each(Habits { copying: 1 }, Habits { triangle_closing: 1 })
+  expect grown(Pairing.unrestricted(), 2000, people(3, habits), 1).average_clustering() > 0.5
+  expect grown(Pairing.unrestricted(), 2000, people(3), 1).average_clustering() < 0.05
+}
+
+test "a link's cause names the neighbor that it came through" (seed: Int) {
+  network = grown(Pairing.unrestricted(), 30, people(4, every_habit), seed)
+  var made = List.filled(30, List<Node>())
+  for life in network.lifetimes() {
+    (partner, node) = (life.link.low, life.link.high)
+    expect life.made_at == node + 1
+    match life.cause {
+      :copying(model) => expect made[node].first() == model and network.are_linked(model, partner)
+      :triangle_closing(friend) =>
+        expect made[node].has(friend) and network.are_linked(friend, partner)
+      else => expect life.cause == :popularity
+    }
+
+    made[node].push(partner)
+  }
+}
+
+test "after a newcomer's first link, habits are followed in proportion to their weights" {
+  habits = Habits { popularity: 1, copying: 2, triangle_closing: 3 }
+  lifetimes = grown(Pairing.unrestricted(), 3000, people(3, habits), 1).lifetimes()
+  expect 1850 < lifetimes.count(life => life.cause is :copying(_)) < 2150
+  expect 2850 < lifetimes.count(life => life.cause is :triangle_closing(_)) < 3150
+}
+
+test "where every triangle is forbidden, the links are made by popularity" {
+  recipe = Recipe<Role> {
+    newcomers: [Newcomer { kind: :person, share: 4, links: 3 }, Newcomer { kind: :page, links: 1 }],
+    habits: Habits { copying: 1, triangle_closing: 1 },
+  }
+
+  network = grown(Pairing.only([(Role.person, Role.page)]), 200, recipe, 1)
+  expect network.links().size > 400 and network.lifetimes().all(life => life.cause == :popularity)
 }

@@ -6,6 +6,7 @@ pub module
 
 import random { Rng }
 import ./growth
+import ./measures
 import ./pairing as pairings
 import ./timeline
 import ./topology as topologies { Topology }
@@ -20,6 +21,7 @@ pub type Cause = timeline.Cause
 pub type Lifetime = timeline.Lifetime
 pub type Recipe<K: Key + Copy + Owned> = growth.Recipe<K>
 pub type Newcomer<K: Key + Copy + Owned> = growth.Newcomer<K>
+pub type Habits = growth.Habits
 pub type RecipeError = growth.RecipeError
 
 // A network whose nodes each have a kind of type K, with the history of how it came to be.
@@ -72,6 +74,10 @@ pub fn Network.links(self) -> List<Link> {
 
   @topology.links()
 }
+
+// How cliquish the network is, from 0 to 1: the share of the pairs of a node's neighbors that are
+// linked to each other, averaged over all nodes. A node with fewer than two links counts as 0.
+pub fn Network.average_clustering(self) -> F64 { measures.average_clustering(@topology) }
 
 // Says when and why each link was made, and when it was removed, in the order that they were made.
 // A link that was removed and made again is listed each time.

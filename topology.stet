@@ -1,6 +1,7 @@
 // The nodes and links of a network, without its history. Every change to a link goes through this
 // module, so the claims on Topology hold for every network.
 
+import random { Rng }
 import ./pairing { Pairing }
 
 // Nodes are numbered from 0, in the order that they joined.
@@ -61,6 +62,11 @@ pub fn Topology.degree(self, node: Node) -> Size { @neighbors[node].size }
 
 pub fn Topology.are_linked(self, a: Int, b: Int) -> Bool {
   @has_node(a) and @has_node(b) and @neighbors[a].has(b)
+}
+
+pub fn Topology.random_neighbor(self, node: Node, edit rng: Rng) -> Node? {
+  others = @neighbors[node]
+  if others.is_empty() { none } else { others.key_at(rng.below(others.size)) }
 }
 
 // Lists each link once.
