@@ -1,5 +1,7 @@
 // Groups a network's nodes by kind, so that a search for a partner can skip the forbidden kinds.
 
+import random { Rng }
+import ./draws
 import ./topology { Node, Topology }
 
 // A kind's position in `kinds`.
@@ -22,8 +24,17 @@ pub fn Groups.new(topology: Topology<K>) -> Groups<K> {
 
 pub fn Groups.count(self) -> Size { @members.size }
 
+pub fn Groups.all(self) -> List<Group> { List.filled_by(@count(), group => group) }
+
 // The groups that this node may be linked to.
 pub fn Groups.open_to(self, node: Node) -> [Group] { @partners[@of_node[node]] }
+
+// Picks a member of the groups that are open to this node, each equally likely. That may be the
+// node itself, or one of its neighbors.
+pub fn Groups.random_candidate(self, node: Node, edit rng: Rng) -> Node? {
+  group = try draws.weighted(@open_to(node), each => @members[each].size, edit rng)
+  rng.choice(@members[group])
+}
 
 // Adds the nodes that have joined the topology since the last call.
 pub fn Groups.add_new_nodes(edit self, topology: Topology<K>) {

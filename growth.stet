@@ -36,15 +36,20 @@ fn Habits.weight(self, habit: Habit) -> u32 {
 pub data Recipe<K: Key + Copy + Owned> {
   newcomers: List<Newcomer<K>>,
   habits: Habits = Habits { popularity: 1 },
+
+  // The chance, for each link that a newcomer makes, that some link in the network is then rewired.
+  // A rewired link keeps one end, and its other end moves to a node that's chosen evenly.
+  rewiring: F64 = 0.0,
 }
 
-pub type RecipeError = no_newcomers | no_habits
+pub type RecipeError = no_newcomers | no_habits | rewiring_out_of_range
 
 RecipeError is Shown {
   fn text(self) -> Text {
     match self {
       :no_newcomers => "the recipe needs a kind of newcomer whose share is above 0"
       :no_habits => "the recipe needs a habit whose weight is above 0"
+      :rewiring_out_of_range => "the chance of rewiring has to be from 0 to 1"
     }
   }
 }
@@ -52,6 +57,7 @@ RecipeError is Shown {
 pub fn Recipe.refusal(self) -> RecipeError? {
   if @newcomers.all(newcomer => newcomer.share == 0) { return :no_newcomers }
   if Habit.all.all(habit => @habits.weight(habit) == 0) { return :no_habits }
+  if not (0.0 <= @rewiring <= 1.0) { return :rewiring_out_of_range }
   none
 }
 
@@ -78,6 +84,11 @@ pub fn grow<K: Key + Copy + Owned>(
       network.record_link(node, partner, cause)
       lottery.add_link_ticket(node)
       lottery.add_link_ticket(partner)
+    }
+
+    links_made = network.degree(node)
+    for _ in 0..links_made {
+      if rng.chance(recipe.rewiring) { rewire(edit network, edit lottery, edit rng) }
     }
   }
 }
@@ -121,4 +132,21 @@ fn introduction<K: Key + Copy + Owned>(
       (try topology.random_neighbor(friend, edit rng), :triangle_closing(friend))
     }
   }
+}
+
+// Moves one end of a random link. The link stays as it is if no new partner is found.
+fn rewire<K: Key + Copy + Owned>(
+  edit network: Network<K>,
+  edit lottery: Lottery<K>,
+  edit rng: Rng,
+) {
+  // A ticket, and then one of its holder's neighbors, makes each end of each link equally likely.
+  ticket = lottery.draw_link_ticket(edit rng) else panic("a link was just made")
+  keeper = network.topology.random_neighbor(ticket.holder, edit rng)
+    else panic("a link ticket's holder has a link")
+
+  partner = lottery.any_partner(network.topology, keeper, edit rng) else return
+  network.record_unlink(keeper, ticket.holder, :rewiring)
+  network.record_link(keeper, partner, :rewiring)
+  lottery.hand_over(ticket, partner)
 }

@@ -26,12 +26,13 @@ test "any recipe grows a legal network, with a true history, and the same one fo
   forbidden: List<(Role, Role)>,
   arrivals: List<Arrival>,
   habits: Habits,
+  rewiring_fifths: Few,
   count: NodeCount,
   seed: Int,
 ) {
   newcomers =
     arrivals.map(each => Newcomer { kind: each.kind, share: u32(each.share), links: each.links })
-  recipe = Recipe { newcomers, habits }
+  recipe = Recipe { newcomers, habits, rewiring: F64(rewiring_fifths) / 5.0 }
   if arrivals.all(each => each.share == 0) {
     expect grown(Pairing.except(forbidden), count, recipe, seed) fails :no_newcomers
     return
@@ -138,4 +139,35 @@ test "where every triangle is forbidden, the links are made by popularity" {
 
   network = grown(Pairing.only([(Role.person, Role.page)]), 200, recipe, 1)
   expect network.links().size > 400 and network.lifetimes().all(life => life.cause == :popularity)
+}
+
+test "rewiring moves one end of a link, as often as the recipe says" {
+  network = grown(Pairing.unrestricted(), 2000, Recipe { ..people(3), rewiring: 0.25 }, 1)
+  expect network.links().size == 3 * 2000 - 6
+
+  var moves = 0
+  for at, event in network.history {
+    :unlinked(before, :rewiring) = event.change else continue
+    :linked(after, :rewiring) =
+      network.history[at + 1].change else panic("a removed link is replaced")
+    expect Set.of([before.low, before.high, after.low, after.high]).size == 3
+    moves += 1
+  }
+
+  expect 1350 < moves < 1650
+}
+
+test "rewiring breaks up cliques" {
+  recipe = Recipe { ..people(3, Habits { triangle_closing: 1 }), rewiring: 1.0 }
+  expect grown(Pairing.unrestricted(), 2000, recipe, 1).average_clustering() < 0.3
+}
+
+test "a link that has nowhere to go stays" {
+  network = grown(Pairing.unrestricted(), 6, Recipe { ..people(5), rewiring: 1.0 }, 1)
+  expect network.lifetimes().size == 15 and network.links().size == 15
+}
+
+test "a chance of rewiring that isn't from 0 to 1 is refused" {
+  recipe = Recipe { ..people(1), rewiring: each(-0.1, 1.1, 0.0 / 0.0) }
+  expect grown(Pairing.unrestricted(), 5, recipe, 1) fails :rewiring_out_of_range
 }

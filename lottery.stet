@@ -17,6 +17,9 @@ pub type Lottery<K: Key + Copy + Owned> {
   link_tickets: List<List<Node>>,
 }
 
+// One of the link tickets. It's only good until the lottery next changes.
+pub type LinkTicket { pub readonly holder: Node, position: Size }
+
 pub fn Lottery.new(topology: Topology<K>) -> Lottery<K> {
   groups = Groups.new(topology)
   var link_tickets = List.filled(groups.count(), List<Node>())
@@ -32,6 +35,31 @@ pub fn Lottery.add_new_nodes(edit self, topology: Topology<K>) {
 // Notes that a node has gained a link.
 pub fn Lottery.add_link_ticket(edit self, node: Node) {
   @link_tickets[@groups.of_node[node]].push(node)
+}
+
+// Picks a link ticket, each equally likely. Returns none if there are no links.
+pub fn Lottery.draw_link_ticket(self, edit rng: Rng) -> LinkTicket? {
+  group = try draws.weighted(@groups.all(), each => @link_tickets[each].size, edit rng)
+  position = rng.below(@link_tickets[group].size)
+  LinkTicket { holder: @link_tickets[group][position], position }
+}
+
+// Notes that the ticket's holder has lost a link, and that another node has gained one.
+pub fn Lottery.hand_over(edit self, ticket: LinkTicket, to: Node) {
+  _ = @link_tickets[@groups.of_node[ticket.holder]].swap_remove(ticket.position)
+  @add_link_ticket(to)
+}
+
+// Picks one of the nodes that this one can be linked to, each equally likely. It gives up if
+// they're rare, or else a hub that's linked to nearly everyone would cost a pass over the network
+// each time.
+pub fn Lottery.any_partner(self, topology: Topology<K>, node: Node, edit rng: Rng) -> Node? {
+  for _ in 0..draws_per_search {
+    candidate = try @groups.random_candidate(node, edit rng)
+    if topology.can_link(node, candidate) { return candidate }
+  }
+
+  none
 }
 
 // Picks one of the nodes that this one can be linked to, each as likely as its number of tickets.

@@ -43,3 +43,30 @@ test "there's no partner once every allowed node is linked" {
   expect lottery.popular_partner(topology, 3, edit rng) is none
   expect lottery.popular_partner(topology, bot, edit rng) is none
 }
+
+test "a ticket that's handed over counts for its new holder, even in another group" (seed: Int) {
+  topology = three_pages(2)
+  var lottery = Lottery.new(topology), rng = random.new(seed)
+  var expected = List.filled_by(topology.node_count(), node => Int(topology.degree(node)))
+  for to in [2, 4, 0] {
+    ticket = try lottery.draw_link_ticket(edit rng)
+    expected[ticket.holder] -= 1
+    expected[to] += 1
+    lottery.hand_over(ticket, to)
+  }
+
+  for node, count in expected {
+    expect lottery.link_tickets[lottery.groups.of_node[node]].count(each => each == node) == count
+  }
+}
+
+test "a partner for rewiring is chosen evenly" {
+  var topology = three_pages(50), rng = random.new(1), counts = List.filled(3, 0)
+  newcomer = topology.add_node(:person)
+  lottery = Lottery.new(topology)
+  for _ in 0..3000 {
+    counts[try lottery.any_partner(topology, newcomer, edit rng)] += 1
+  }
+
+  expect counts.all(count => 900 < count < 1100)
+}

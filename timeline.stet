@@ -4,7 +4,7 @@ import ./topology { Link, Node }
 
 // Why a link was made or removed. `copying` holds the neighbor whose link was copied, and
 // `triangle_closing` holds the friend that the two nodes had in common.
-pub type Cause = by_hand | popularity | copying(Node) | triangle_closing(Node)
+pub type Cause = by_hand | popularity | copying(Node) | triangle_closing(Node) | rewiring
 
 pub type Change = joined(Node) | linked(Link, Cause) | unlinked(Link, Cause)
 
