@@ -9,6 +9,7 @@ pub type Group = Size
 
 pub type Groups<K: Key + Copy + Owned> {
   kinds: Set<K> = Set(),
+  pub readonly all: List<Group> = [],
   pub readonly of_node: List<Group> = [],
   pub readonly members: List<List<Node>> = [],
 
@@ -23,8 +24,6 @@ pub fn Groups.new(topology: Topology<K>) -> Groups<K> {
 }
 
 pub fn Groups.count(self) -> Size { @members.size }
-
-pub fn Groups.all(self) -> List<Group> { List.filled_by(@count(), group => group) }
 
 // The groups that this node may be linked to.
 pub fn Groups.open_to(self, node: Node) -> [Group] { @partners[@of_node[node]] }
@@ -49,6 +48,7 @@ pub fn Groups.add_new_nodes(edit self, topology: Topology<K>) {
 fn Groups.add_kind(edit self, kind: K, topology: Topology<K>) -> Group {
   group = @count()
   @kinds.add(kind)
+  @all.push(group)
   @members.push([])
   @partners.push([])
   for other in 0..=group {

@@ -1,5 +1,5 @@
 import random
-import ./helpers { Role, expect_true_history, expect_well_formed }
+import ./helpers { Role, degrees_of, expect_true_history, expect_well_formed }
 import ./netgrow { Pairing }
 
 type Few = Int where 0 <= it <= 5
@@ -16,10 +16,6 @@ fn grown(pairing: Pairing<Role>, count: Size, recipe: Recipe<Role>, seed: Int) -
 
 fn people(links: Size, habits: Habits = Habits { popularity: 1 }) -> Recipe<Role> {
   Recipe { newcomers: [Newcomer { kind: :person, links }], habits }
-}
-
-fn largest_degree(network: Network<Role>) -> Int {
-  List.filled_by(network.node_count(), node => network.degree(node)).max() else 0
 }
 
 test "any recipe grows a legal network, with a true history, and the same one for a seed" (
@@ -89,7 +85,8 @@ test "kinds arrive in proportion to their shares" {
 
 // If partners were chosen evenly, the largest node would have about 30 links.
 test "popularity makes hubs" {
-  expect largest_degree(grown(Pairing.unrestricted(), 5000, people(3), each(1..=3))) > 80
+  network = grown(Pairing.unrestricted(), 5000, people(3), each(1..=3))
+  expect degrees_of(network).any(degree => degree > 80)
 }
 
 test "growing in stages gives the same odds to the nodes that are already there" {

@@ -2,6 +2,10 @@ import ./netgrow { Link, Network }
 
 pub type Role = person | page | bot
 
+pub fn degrees_of(network: Network<Role>) -> List<Int> {
+  List.filled_by(network.node_count(), node => network.degree(node))
+}
+
 // Checks the spec's three prohibitions, against the pairs themselves and not the network's Pairing.
 pub fn expect_well_formed(network: Network<Role>, forbidden: [(Role, Role)]) {
   links = network.links()

@@ -39,7 +39,16 @@ pub fn Lottery.add_link_ticket(edit self, node: Node) {
 
 // Picks a link ticket, each equally likely. Returns none if there are no links.
 pub fn Lottery.draw_link_ticket(self, edit rng: Rng) -> LinkTicket? {
-  group = try draws.weighted(@groups.all(), each => @link_tickets[each].size, edit rng)
+  @draw_link_ticket_from(@groups.all, edit rng)
+}
+
+// Does the same among just the groups that this node may be linked to.
+pub fn Lottery.draw_link_ticket_open_to(self, node: Node, edit rng: Rng) -> LinkTicket? {
+  @draw_link_ticket_from(@groups.open_to(node), edit rng)
+}
+
+fn Lottery.draw_link_ticket_from(self, among: [Group], edit rng: Rng) -> LinkTicket? {
+  group = try draws.weighted(among, each => @link_tickets[each].size, edit rng)
   position = rng.below(@link_tickets[group].size)
   LinkTicket { holder: @link_tickets[group][position], position }
 }

@@ -8,6 +8,7 @@ import random { Rng }
 import ./growth
 import ./measures
 import ./pairing as pairings
+import ./shuffling
 import ./timeline
 import ./topology as topologies { Topology }
 
@@ -30,10 +31,7 @@ pub type Network<K: Key + Copy + Owned> {
   pub readonly history: List<Event> = [],
   pub readonly step_count: Size = 0,
 }
-  // The history accounts for exactly the links that there are.
-  claim every link: Link {
-    timeline.is_linked_after(@history, link) == @topology.are_linked(link.low, link.high)
-  }
+  claim timeline.accounts_for(@history, @topology)
 
 // Returns a network that has no nodes yet.
 pub fn Network.new(take pairing: Pairing<K>) -> Network<K> {
@@ -113,6 +111,22 @@ pub fn Network.grow(edit self, count: Size, recipe: Recipe<K>, edit rng: Rng) fa
 
   if recipe.refusal() is some(reason) { fail reason }
   growth.grow(edit self, count, recipe, edit rng)
+}
+
+// Rearranges the links at random, as one step, and leaves each node with as many as it had. Each
+// round tries to swap the ends of as many pairs of links as there are links. Few swaps are possible
+// in a very dense network, so that needs more rounds. The history gets only the net change.
+pub fn Network.shuffle(edit self, edit rng: Rng, rounds: Size = shuffling.default_rounds) {
+  claim @node_count() == (old self).node_count() and identical(@pairing(), (old self).pairing())
+  claim every node in 0..@node_count() {
+    @degree(node) == (old self).degree(node) and identical(@kind(node), (old self).kind(node))
+  }
+
+  var shuffled = copy @topology
+  shuffling.shuffle(edit shuffled, rounds, edit rng)
+  @begin_step()
+  timeline.record_differences(edit @history, @topology, shuffled, @step_count, :shuffling)
+  @topology = shuffled
 }
 
 // Adds a node that has no links, as one step.

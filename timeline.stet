@@ -1,10 +1,16 @@
 // The history of a network, as a list of events.
 
-import ./topology { Link, Node }
+import ./topology { Link, Node, Topology }
 
 // Why a link was made or removed. `copying` holds the neighbor whose link was copied, and
 // `triangle_closing` holds the friend that the two nodes had in common.
-pub type Cause = by_hand | popularity | copying(Node) | triangle_closing(Node) | rewiring
+pub type Cause =
+  | by_hand
+  | popularity
+  | copying(Node)
+  | triangle_closing(Node)
+  | rewiring
+  | shuffling
 
 pub type Change = joined(Node) | linked(Link, Cause) | unlinked(Link, Cause)
 
@@ -34,8 +40,45 @@ pub fn lifetimes(history: [Event]) -> List<Lifetime> {
   found
 }
 
+// Records the removals, and then the additions, that turn one topology's links into another's.
+pub fn record_differences<K: Key + Copy + Owned>(
+  edit history: List<Event>,
+  before: Topology<K>,
+  after: Topology<K>,
+  step: Size,
+  cause: Cause,
+) {
+  proved require accounts_for(history, before)
+  claim accounts_for(history, after)
+
+  old_links = before.links()
+  for at, link in old_links {
+    invariant every each: Link {
+      is_removed = old_links[..at].has(each) and not after.has_link(each)
+      is_linked_after(history, each) == (before.has_link(each) and not is_removed)
+    }
+
+    if not after.has_link(link) { history.push(Event { step, change: :unlinked(link, cause) }) }
+  }
+
+  new_links = after.links()
+  for at, link in new_links {
+    invariant every each: Link {
+      is_recorded = before.has_link(each) or new_links[..at].has(each)
+      is_linked_after(history, each) == (after.has_link(each) and is_recorded)
+    }
+
+    if not before.has_link(link) { history.push(Event { step, change: :linked(link, cause) }) }
+  }
+}
+
+// Whether this history leaves exactly the links that the topology has.
+pub spec fn accounts_for<K: Key + Copy + Owned>(history: [Event], topology: Topology<K>) -> Bool {
+  every link: Link { is_linked_after(history, link) == topology.has_link(link) }
+}
+
 // Whether the last event that mentions this link made it.
-pub spec fn is_linked_after(history: [Event], link: Link) -> Bool {
+spec fn is_linked_after(history: [Event], link: Link) -> Bool {
   last = history.last() else return false
   if last.change is :linked(made, _) and made == link { return true }
   if last.change is :unlinked(removed, _) and removed == link { return false }

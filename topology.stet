@@ -64,27 +64,31 @@ pub fn Topology.are_linked(self, a: Int, b: Int) -> Bool {
   @has_node(a) and @has_node(b) and @neighbors[a].has(b)
 }
 
+pub fn Topology.has_link(self, link: Link) -> Bool { @are_linked(link.low, link.high) }
+
+pub fn Topology.link_count(self) -> Size { @neighbors.sum(others => others.size) / 2 }
+
 pub fn Topology.random_neighbor(self, node: Node, edit rng: Rng) -> Node? {
+  claim if result is some(other) { @are_linked(node, other) }
+
   others = @neighbors[node]
   if others.is_empty() { none } else { others.key_at(rng.below(others.size)) }
 }
 
 // Lists each link once.
 pub fn Topology.links(self) -> List<Link> {
-  claim every link: Link {
-    result.count_of(link) == Int(@are_linked(link.low, link.high))
-  }
+  claim every link: Link { result.count_of(link) == Int(@has_link(link)) }
 
   var links = List<Link>()
   for low, others in @neighbors {
     invariant every link: Link {
-      links.count_of(link) == Int(link.low < low and @are_linked(link.low, link.high))
+      links.count_of(link) == Int(link.low < low and @has_link(link))
     }
 
     for high in others {
       invariant every link: Link {
         is_done = link.low < low or (link.low == low and not _rest.has(link.high))
-        links.count_of(link) == Int(is_done and @are_linked(link.low, link.high))
+        links.count_of(link) == Int(is_done and @has_link(link))
       }
 
       if low < high { links.push(Link { low, high }) }

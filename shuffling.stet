@@ -1,0 +1,59 @@
+// Shuffles a network's links by swapping their ends, which leaves each node's degree as it was.
+
+import random { Rng }
+import ./lottery { Lottery }
+import ./topology { Node, Topology }
+
+pub const default_rounds = 10
+
+// Each round tries one swap for each link. A swap is as likely as the one that undoes it, so in the
+// long run every network that swaps can reach is equally likely.
+pub fn shuffle<K: Key + Copy + Owned>(edit topology: Topology<K>, rounds: Size, edit rng: Rng) {
+  claim has_same_nodes_and_degrees(topology, old topology)
+
+  // No degree changes, so the tickets stay right.
+  lottery = Lottery.new(topology)
+  link_count = topology.link_count()
+  for _ in 0..rounds {
+    invariant has_same_nodes_and_degrees(topology, old topology)
+
+    for _ in 0..link_count {
+      invariant has_same_nodes_and_degrees(topology, old topology)
+
+      a = lottery.draw_link_ticket(edit rng)?.holder else panic("there's a link")
+      c = lottery.draw_link_ticket_open_to(a, edit rng)?.holder else panic("a has a link")
+      b = topology.random_neighbor(a, edit rng) else panic("a link ticket's holder has a link")
+      d = topology.random_neighbor(c, edit rng) else panic("a link ticket's holder has a link")
+      if topology.can_link(a, c) and topology.can_link(b, d) {
+        swap_ends(edit topology, a, b, c, d)
+      }
+    }
+  }
+}
+
+// Replaces the links a-b and c-d with a-c and b-d.
+fn swap_ends<K: Key + Copy + Owned>(
+  edit topology: Topology<K>,
+  a: Node,
+  b: Node,
+  c: Node,
+  d: Node,
+) {
+  proved require topology.are_linked(a, b) and topology.are_linked(c, d)
+  proved require topology.can_link(a, c) and topology.can_link(b, d)
+  claim has_same_nodes_and_degrees(topology, old topology)
+
+  topology.unlink(a, b)
+  topology.unlink(c, d)
+  topology.link(a, c)
+  topology.link(b, d)
+}
+
+pub spec fn has_same_nodes_and_degrees<K: Key + Copy + Owned>(
+  a: Topology<K>,
+  b: Topology<K>,
+) -> Bool {
+  identical(a.pairing, b.pairing)
+    and identical(a.kinds, b.kinds)
+    and every node in 0..a.node_count() { a.degree(node) == b.degree(node) }
+}
