@@ -61,3 +61,28 @@ pub fn expect_true_history(network: Network<Role>) {
   expect replayed == network.history.size
   expect node_count == network.node_count() and Set.of(network.links()) == links
 }
+
+// The degrees of every network that these nodes can form.
+pub fn every_degree_list(kinds: [Role], forbidden: [(Role, Role)]) -> Set<List<Int>> {
+  var found = Set.of([List.filled(kinds.size, 0)])
+  for b in 0..kinds.size {
+    for a in 0..b {
+      if forbidden.has((kinds[a], kinds[b])) or forbidden.has((kinds[b], kinds[a])) { continue }
+
+      // Each network so far may have this link too.
+      for without in found.keys() {
+        var degrees = copy without
+        degrees[a] += 1
+        degrees[b] += 1
+        found.add(degrees)
+      }
+    }
+  }
+
+  found
+}
+
+// Every list of this size whose numbers are in 0..size.
+pub fn every_list(size: Size) -> List<List<Int>> {
+  List.filled_by(size.pow(size), code => List.filled_by(size, at => code / size.pow(at) % size))
+}
