@@ -5,6 +5,8 @@
 pub module
 
 import random { Rng }
+import ./building
+import ./degree_lists
 import ./growth
 import ./measures
 import ./pairing as pairings
@@ -24,6 +26,8 @@ pub type Recipe<K: Key + Copy + Owned> = growth.Recipe<K>
 pub type Newcomer<K: Key + Copy + Owned> = growth.Newcomer<K>
 pub type Habits = growth.Habits
 pub type RecipeError = growth.RecipeError
+pub type BuildError = building.BuildError
+pub type Obstacle = degree_lists.Obstacle
 
 // A network whose nodes each have a kind of type K, with the history of how it came to be.
 pub type Network<K: Key + Copy + Owned> {
@@ -36,6 +40,40 @@ pub type Network<K: Key + Copy + Owned> {
 // Returns a network that has no nodes yet.
 pub fn Network.new(take pairing: Pairing<K>) -> Network<K> {
   Network { topology: Topology.new(pairing) }
+}
+
+// Builds a random network in which node i has the kind `kinds[i]` and exactly `degrees[i]` links.
+// The whole of it is step 1. Without pairing restrictions, this fails only if there's no such
+// network.
+pub fn Network.from_degrees(
+  pairing: Pairing<K>,
+  kinds: [K],
+  degrees: [Int],
+  edit rng: Rng,
+) -> Network<K> fails BuildError {
+  require kinds.size == degrees.size
+  claim if succeeds {
+    result.node_count() == degrees.size
+      and identical(result.pairing(), pairing)
+      and every node, degree in degrees {
+        result.degree(node) == degree and identical(result.kind(node), kinds[node])
+      }
+  }
+
+  claim if fails :impossible(_) { degree_lists.is_impossible(degrees) }
+  claim if fails and pairing.is_unrestricted() { degree_lists.is_impossible(degrees) }
+
+  var network = Network.new(pairing)
+  network.begin_step()
+  for kind in kinds { _ = network.record_node(kind) }
+
+  var built = copy network.topology
+  building.build(edit built, degrees)
+
+  // The builder joins hubs to each other far more often than chance would.
+  shuffling.shuffle(edit built, shuffling.default_rounds, edit rng)
+  network.record_new_links(built, :degree_list)
+  network
 }
 
 pub fn Network.pairing(self) -> read Pairing<K> { @topology.pairing }
@@ -125,8 +163,7 @@ pub fn Network.shuffle(edit self, edit rng: Rng, rounds: Size = shuffling.defaul
   var shuffled = copy @topology
   shuffling.shuffle(edit shuffled, rounds, edit rng)
   @begin_step()
-  timeline.record_differences(edit @history, @topology, shuffled, @step_count, :shuffling)
-  @topology = shuffled
+  @record_new_links(shuffled, :shuffling)
 }
 
 // Adds a node that has no links, as one step.
@@ -176,4 +213,12 @@ internal fn Network.record_unlink(edit self, a: Node, b: Node, cause: Cause) {
 
   @topology.unlink(a, b)
   @history.push(Event { step: @step_count, change: :unlinked(Link.between(a, b), cause) })
+}
+
+// Replaces all the links with those of a topology that has the same nodes.
+fn Network.record_new_links(edit self, take topology: Topology<K>, cause: Cause) {
+  proved require topology.has_same_nodes(@topology)
+
+  timeline.record_differences(edit @history, @topology, topology, @step_count, cause)
+  @topology = topology
 }

@@ -53,7 +53,5 @@ pub spec fn has_same_nodes_and_degrees<K: Key + Copy + Owned>(
   a: Topology<K>,
   b: Topology<K>,
 ) -> Bool {
-  identical(a.pairing, b.pairing)
-    and identical(a.kinds, b.kinds)
-    and every node in 0..a.node_count() { a.degree(node) == b.degree(node) }
+  a.has_same_nodes(b) and every node in 0..a.node_count() { a.degree(node) == b.degree(node) }
 }

@@ -11,6 +11,7 @@ pub type Cause =
   | triangle_closing(Node)
   | rewiring
   | shuffling
+  | degree_list
 
 pub type Change = joined(Node) | linked(Link, Cause) | unlinked(Link, Cause)
 

@@ -129,3 +129,8 @@ pub fn Topology.unlink(edit self, a: Node, b: Node) {
   @neighbors[a].swap_remove(b)
   @neighbors[b].swap_remove(a)
 }
+
+// Whether two topologies differ in nothing but their links.
+pub spec fn Topology.has_same_nodes(self, other: Topology<K>) -> Bool {
+  identical(@pairing, other.pairing) and identical(@kinds, other.kinds)
+}

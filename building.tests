@@ -1,0 +1,72 @@
+import random
+import ./helpers {
+  Role, degrees_of, every_degree_list, every_list, expect_true_history, expect_well_formed,
+}
+import ./netgrow { Network, Pairing }
+
+fn built(forbidden: [(Role, Role)], kinds: [Role], degrees: [Int], seed: Int = 1) -> Network<Role> {
+  var rng = random.new(seed)
+  Network.from_degrees(Pairing.except(forbidden), kinds, degrees, edit rng)
+}
+
+// Links each allowed pair of nodes with a chance that depends on both, so some are hubs.
+fn possible_degrees(forbidden: [(Role, Role)], kinds: [Role], seed: Int) -> List<Int> {
+  var rng = random.new(seed), degrees = List.filled(kinds.size, 0)
+  appeals = List.filled_by(kinds.size, _ => 1.5 * rng.float())
+  for b in 0..kinds.size {
+    for a in 0..b {
+      if forbidden.has((kinds[a], kinds[b])) or forbidden.has((kinds[b], kinds[a])) { continue }
+      if not rng.chance(appeals[a] * appeals[b]) { continue }
+      degrees[a] += 1
+      degrees[b] += 1
+    }
+  }
+
+  degrees
+}
+
+test "without restrictions, a small list is built exactly when some network has it" {
+  kinds = List.filled_by(each(0..=5), node => Role.all[node % 3])
+  possible = every_degree_list(kinds, [])
+  for degrees in every_list(kinds.size) {
+    if possible.has(degrees) {
+      expect degrees_of(built([], kinds, degrees)) == degrees
+    } else {
+      expect built([], kinds, degrees) fails :impossible(_)
+    }
+  }
+}
+
+const two_sides: List<(Role, Role)> = [
+  (:person, :person),
+  (:page, :page),
+  (:bot, :bot),
+  (:page, :bot),
+]
+
+test "the degrees of any network are built, if it has no rules or two sides" (
+  kinds: List<Role>,
+  seed: Int,
+) {
+  forbidden = each(List<(Role, Role)>(), two_sides)
+  degrees = possible_degrees(forbidden, kinds, seed)
+  network = built(forbidden, kinds, degrees, seed)
+  expect degrees_of(network) == degrees and network.step_count == 1
+  expect network.lifetimes().all(life => life.cause == :degree_list and life.removed_at is none)
+  expect_well_formed(network, forbidden)
+  expect_true_history(network)
+  expect built(forbidden, kinds, degrees, seed).history == network.history
+}
+
+test "a list that only the rules prevent isn't called impossible" {
+  expect built([(:page, :page)], [:page, :page], [1, 1]) fails :not_found
+  expect built([(:page, :page)], [:page, :page], [1, 0]) fails :impossible(:odd_total)
+}
+
+test "different seeds build different networks" {
+  kinds = List.filled(100, Role.person)
+  degrees = List.filled(100, 3)
+  other = built([], kinds, degrees, 2)
+  expect built([], kinds, degrees, 1).links().count(link => other.are_linked(link.low, link.high))
+    < 15
+}
