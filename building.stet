@@ -1,7 +1,9 @@
 // Links the nodes of a network so that each has an exact degree.
 
+import random { Rng }
 import ./degree_lists { Obstacle, find_obstacle, is_impossible }
 import ./groups { Group, Groups }
+import ./repair { repair }
 import ./topology { Node, Topology }
 
 pub type BuildError =
@@ -21,7 +23,12 @@ BuildError is Shown {
 }
 
 // Gives each node its degree. The topology starts with no links.
-pub fn build<K: Key + Copy + Owned>(edit topology: Topology<K>, degrees: [Int]) fails BuildError {
+pub fn build<K: Key + Copy + Owned>(
+  edit topology: Topology<K>,
+  degrees: [Int],
+  patience: u32,
+  edit rng: Rng,
+) fails BuildError {
   require degrees.size == topology.node_count()
   claim topology.has_same_nodes(old topology)
   claim if succeeds {
@@ -32,7 +39,9 @@ pub fn build<K: Key + Copy + Owned>(edit topology: Topology<K>, degrees: [Int]) 
   claim if fails :not_found { not topology.pairing.is_unrestricted() }
 
   if find_obstacle(degrees) is some(obstacle) { fail :impossible(obstacle) }
-  link_greedily(edit topology, Groups.new(topology), degrees)
+  groups = Groups.new(topology)
+  link_greedily(edit topology, groups, degrees)
+  repair(edit topology, groups, degrees, patience, edit rng)
   for node, degree in degrees {
     if topology.degree(node) == degree { continue }
     if topology.pairing.is_unrestricted() { panic("Havel–Hakimi builds any list with no obstacle") }
@@ -62,9 +71,9 @@ fn link_greedily<K: Key + Copy + Owned>(
   })
 
   // The groups with the least choice go first, before others use up their partners.
-  for group in groups.all.sorted_by(
-    each => (groups.partners[each].size, groups.partners[each].has(each))
-  ) {
+  turns =
+    groups.all.sorted_by(each => (groups.partners[each].size, groups.partners[each].has(each)))
+  for group in turns {
     while queues[group].pop(is_needier) is some(need) {
       for partner in take_neediest(edit queues, groups.partners[group], need.links) {
         if not topology.can_link(need.node, partner.node) {
@@ -72,12 +81,8 @@ fn link_greedily<K: Key + Copy + Owned>(
         }
 
         topology.link(need.node, partner.node)
-        if partner.links > 1 {
-          queues[groups.of_node[partner.node]].push(
-            Need { ..partner, links: partner.links - 1 },
-            is_needier,
-          )
-        }
+        rest = Need { ..partner, links: partner.links - 1 }
+        if rest.links > 0 { queues[groups.of_node[rest.node]].push(rest, is_needier) }
       }
     }
   }

@@ -56,6 +56,10 @@ test "the degrees of any network are built, if it has no rules or two sides" (
   expect_well_formed(network, forbidden)
   expect_true_history(network)
   expect built(forbidden, kinds, degrees, seed).history == network.history
+
+  // These need no search.
+  var rng = random.new(seed)
+  expect Network.from_degrees(Pairing.except(forbidden), kinds, degrees, edit rng, 0) succeeds
 }
 
 test "a list that only the rules prevent isn't called impossible" {
@@ -69,4 +73,50 @@ test "different seeds build different networks" {
   other = built([], kinds, degrees, 2)
   expect built([], kinds, degrees, 1).links().count(link => other.are_linked(link.low, link.high))
     < 15
+}
+
+test "under each set of rules for two kinds, four nodes are built exactly when they can be" {
+  var forbidden = List<(Role, Role)>()
+  for pair in [(Role.person, Role.person), (:person, :page), (:page, :page)] {
+    if each(false, true) { forbidden.push(pair) }
+  }
+
+  kinds: List<Role> = [:person, each(Role.person, :page), :page, :person]
+  possible = every_degree_list(kinds, forbidden)
+  possible_without_rules = every_degree_list(kinds, [])
+  for degrees in every_list(4) {
+    if possible.has(degrees) {
+      network = built(forbidden, kinds, degrees)
+      expect degrees_of(network) == degrees
+      expect_well_formed(network, forbidden)
+    } else if possible_without_rules.has(degrees) {
+      expect built(forbidden, kinds, degrees) fails :not_found
+    } else {
+      expect built(forbidden, kinds, degrees) fails :impossible(_)
+    }
+  }
+}
+
+// The search may give up, so this tries fixed seeds and not generated ones.
+test "the degrees of networks with random rules are built" {
+  seed = each(0..150)
+  var rng = random.new(seed)
+  forbidden = List.filled_by(3, _ => (Role.all[rng.below(3)], Role.all[rng.below(3)]))
+  kinds = List.filled_by(20, _ => Role.all[rng.below(3)])
+  degrees = possible_degrees(forbidden, kinds, seed)
+  network = built(forbidden, kinds, degrees, seed)
+  expect degrees_of(network) == degrees
+  expect_well_formed(network, forbidden)
+}
+
+// The ring of kinds gives none of them less choice than the others. The greedy pass links a to b,
+// which leaves d and e with no allowed partner.
+test "a search mends a greedy choice, unless it has no patience" {
+  pairing = Pairing<Text>.only([("a", "b"), ("b", "d"), ("d", "c"), ("c", "e"), ("e", "a")])
+  kinds: List<Text> = ["a", "b", "c", "d", "e"]
+  degrees = [1, 1, 0, 1, 1]
+  var rng = random.new(1)
+  expect Network.from_degrees(pairing, kinds, degrees, edit rng, patience: 0) fails :not_found
+  network = Network.from_degrees(pairing, kinds, degrees, edit rng)
+  expect network.are_linked(0, 4) and network.are_linked(1, 3)
 }

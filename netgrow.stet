@@ -45,11 +45,15 @@ pub fn Network.new(take pairing: Pairing<K>) -> Network<K> {
 // Builds a random network in which node i has the kind `kinds[i]` and exactly `degrees[i]` links.
 // The whole of it is step 1. Without pairing restrictions, this fails only if there's no such
 // network.
+//
+// With restrictions it may have to search, and it gives up with :not_found once it has made no
+// progress in `patience` tries for each node and link.
 pub fn Network.from_degrees(
   pairing: Pairing<K>,
   kinds: [K],
   degrees: [Int],
   edit rng: Rng,
+  patience: u32 = 50,
 ) -> Network<K> fails BuildError {
   require kinds.size == degrees.size
   claim if succeeds {
@@ -68,7 +72,7 @@ pub fn Network.from_degrees(
   for kind in kinds { _ = network.record_node(kind) }
 
   var built = copy network.topology
-  building.build(edit built, degrees)
+  building.build(edit built, degrees, patience, edit rng)
 
   // The builder joins hubs to each other far more often than chance would.
   shuffling.shuffle(edit built, shuffling.default_rounds, edit rng)
