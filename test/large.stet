@@ -1,0 +1,68 @@
+// Runs each operation on networks that are too large for the other tests, including the lopsided
+// ones in which a careless search would take quadratic time.
+
+import netgrow { Habits, Network, Newcomer, Pairing, Recipe }
+import random { Rng }
+
+type Role = person | page
+
+const node_count = 100_000
+const every_habit = Habits { popularity: 1, copying: 1, triangle_closing: 1 }
+
+fn check(holds: Bool, rule: Str) {
+  if not holds { panic("broken: {rule}") }
+}
+
+fn degrees_of(network: Network<Role>) -> List<Int> {
+  List.filled_by(network.node_count(), node => network.degree(node))
+}
+
+fn shuffle_and_rebuild(take network: Network<Role>, edit rng: Rng) {
+  kinds = List.filled_by(network.node_count(), node => network.kind(node))
+  degrees = degrees_of(network)
+  grown_at = network.step_count
+  links = Set.of(network.links())
+
+  network.shuffle(edit rng)
+  check(degrees_of(network) == degrees, "a shuffle keeps the degrees")
+  check(Set.of(network.as_of(grown_at).links()) == links, "a shuffle keeps the past")
+  check(network.lifetimes().count(life => life.removed_at is none) == links.size, "links are alive")
+
+  rebuilt = Network.from_degrees(network.pairing(), kinds, degrees, edit rng)
+  check(degrees_of(rebuilt) == degrees, "a built network has its degrees")
+}
+
+fn social_site(edit rng: Rng) {
+  recipe = Recipe<Role> {
+    newcomers: [Newcomer { kind: :person, share: 9, links: 3 }, Newcomer { kind: :page, links: 1 }],
+    habits: every_habit,
+    rewiring: 0.1,
+  }
+
+  var site = Network.new(Pairing<Role>.except([(:page, :page)]))
+  site.grow(node_count, recipe, edit rng)
+  check(site.average_clustering() > 0.2, "there are cliques")
+  check(degrees_of(site).any(degree => degree > 300), "there are hubs")
+  shuffle_and_rebuild(site, edit rng)
+}
+
+// Everyone wants three links, but there's only one page to follow, and no link can move.
+fn one_page(edit rng: Rng) {
+  recipe = Recipe<Role> {
+    newcomers: [Newcomer { kind: :person, links: 3 }],
+    habits: every_habit,
+    rewiring: 1.0,
+  }
+
+  var star = Network.new(Pairing<Role>.only([(:person, :page)]))
+  page = star.add_node(:page)
+  star.grow(node_count, recipe, edit rng)
+  check(star.degree(page) == node_count and star.average_clustering() == 0.0, "it's a star")
+  shuffle_and_rebuild(star, edit rng)
+}
+
+fn main() {
+  var rng = random.new(1)
+  social_site(edit rng)
+  one_page(edit rng)
+}
