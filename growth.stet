@@ -68,6 +68,8 @@ pub fn grow<K: Key + Copy + Owned>(
   edit rng: Rng,
 ) {
   require recipe.refusal() is none
+  claim network.topology.extends((old network).topology)
+  claim network.node_count() == (old network).node_count() + count
 
   var lottery = Lottery.new(network.topology)
   for _ in 0..count {

@@ -37,8 +37,13 @@ pub type Network<K: Key + Copy + Owned> {
 }
   claim timeline.accounts_for(@history, @topology)
 
+  // Nothing can make a link legal by changing the rules, or a node's kind.
+  claim every pub method { @topology.extends((old self).topology) }
+
 // Returns a network that has no nodes yet.
 pub fn Network.new(take pairing: Pairing<K>) -> Network<K> {
+  claim result.node_count() == 0 and identical(result.pairing(), old pairing)
+
   Network { topology: Topology.new(pairing) }
 }
 
@@ -127,6 +132,7 @@ pub fn Network.lifetimes(self) -> List<Lifetime> { timeline.lifetimes(@history) 
 // the empty network.
 pub fn Network.as_of(self, step: Size) -> Network<K> {
   require step <= @step_count
+  claim identical(result.pairing(), @pairing())
 
   var past = Network.new(@topology.pairing)
   for event in @history {
@@ -149,7 +155,11 @@ pub fn Network.as_of(self, step: Size) -> Network<K> {
 // Each call begins by reading the whole network, so prefer a few large calls, and use `as_of` to
 // see the stages between.
 pub fn Network.grow(edit self, count: Size, recipe: Recipe<K>, edit rng: Rng) fails RecipeError {
-  claim if fails { identical(self, old self) }
+  claim if fails {
+    identical(self, old self)
+  } else {
+    @node_count() == (old self).node_count() + count
+  }
 
   if recipe.refusal() is some(reason) { fail reason }
   growth.grow(edit self, count, recipe, edit rng)
@@ -172,6 +182,8 @@ pub fn Network.shuffle(edit self, edit rng: Rng, rounds: Size = shuffling.defaul
 
 // Adds a node that has no links, as one step.
 pub fn Network.add_node(edit self, take kind: K) -> Node {
+  claim result == (old self).node_count() and identical(@kind(result), old kind)
+
   @begin_step()
   @record_node(kind)
 }

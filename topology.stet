@@ -134,3 +134,10 @@ pub fn Topology.unlink(edit self, a: Node, b: Node) {
 pub spec fn Topology.has_same_nodes(self, other: Topology<K>) -> Bool {
   identical(@pairing, other.pairing) and identical(@kinds, other.kinds)
 }
+
+// Whether this has the earlier topology's pairing, and all of its nodes with the same kinds.
+pub spec fn Topology.extends(self, earlier: Topology<K>) -> Bool {
+  identical(@pairing, earlier.pairing)
+    and @kinds.size >= earlier.kinds.size
+    and every node, kind in earlier.kinds { identical(@kinds[node], kind) }
+}
