@@ -15,3 +15,23 @@
 5. Without pairing restrictions, my link counts are refused only if no simple network has them.
 6. The history is the whole story: replaying it gives the network as it was at any step.
 7. The same inputs and random numbers give me the same network and history.
+
+## Other rules
+- A newcomer makes fewer links than its recipe says only when no other node may be linked to it, as
+  happens to the first few.
+- Copying and triangle closing look at 32 random candidates before they give way to popularity, and
+  the history then gives popularity as the cause. Where the rules forbid every triangle, as with two
+  sides, all links are made by popularity.
+- Rewiring happens after a newcomer has made its links, in the same step, and may move one of those.
+  If 32 random candidates give no new partner, the link stays.
+- A recipe is refused, and the network left alone, if its shares or its habits' weights are all 0,
+  or its chance of rewiring isn't from 0 to 1.
+- A shuffle's history has only its net change: first the links that went, and then those that came.
+  It takes a step even if nothing moved.
+- A shuffle swaps the ends of two links at a time. Under pairing restrictions, some networks with
+  the same degrees may be out of its reach.
+- A refused `link`, or an `unlink` of a link that isn't there, takes no step.
+- A negative link count is refused as impossible, and an empty list builds an empty network.
+- It's the caller's mistake, and a panic, to ask for the kind, degree or neighbors of a node that
+  doesn't exist, to ask `as_of` for a step that hasn't happened, or to pass `from_degrees` lists of
+  different sizes.

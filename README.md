@@ -1,3 +1,93 @@
 # netgrow
+A Stet package that grows synthetic networks with hubs and cliques like real ones, for testing a
+social feature or a routing idea. Nodes have kinds, you say which kinds may be linked, and every
+network keeps the history of its links. It can also build or shuffle a network so that each node has
+an exact number of links, which is called its degree.
 
-A Stet package that grows synthetic networks with hubs and cliques, as SPEC.md describes.
+Add it to your project with `stet add PATH/TO/netgrow local/netgrow`, and then:
+
+```stet
+import random
+import local/netgrow { Habits, Network, Newcomer, Pairing, Recipe }
+
+type Role = person | page  // Any key can be a kind, such as a Text or an Int.
+
+fn main() {
+  var rng = random.new(7)  // The same seed gives the same network.
+  rules = Pairing<Role>.except([(:page, :page)])
+  recipe = Recipe<Role> {
+    newcomers: [Newcomer { kind: :person, share: 9, links: 4 }, Newcomer { kind: :page, links: 1 }],
+    habits: Habits { popularity: 1, copying: 2, triangle_closing: 2 },
+    rewiring: 0.1,
+  }
+
+  var site = Network.new(rules)
+  site.grow(1000, recipe, edit rng)
+  Console.print("node 0 has {site.degree(0)} links, and had {site.as_of(100).degree(0)} at step 100")
+
+  site.shuffle(edit rng)
+  Console.print("after a shuffle it still has {site.degree(0)}")
+
+  small = Network.from_degrees(rules, [:page, :page, :person, :person], [1, 1, 2, 2], edit rng)
+  for link in small.links() { Console.print("{link.low}-{link.high}") }
+}
+```
+
+demo/main.stet compares the habits and prints part of a timeline. Build it with
+`stet build demo/main.stet -o tmp/demo`, and run `tmp/demo`.
+
+## Growing
+For each of its links, a newcomer draws one of the recipe's habits by their weights.
+
+| Habit | The newcomer links to | It makes |
+|-|-|-|
+| `popularity` | Any node, with a chance in proportion to its degree plus one | Hubs |
+| `copying` | A node that its first neighbor is linked to | Cliques, and larger hubs |
+| `triangle_closing` | A friend of any of its friends | Cliques |
+
+A first link is always made by popularity, and so is one for which the habit finds nobody.
+`rewiring` is the chance, for each new link, that some link has one end moved to a random node. That
+makes shortcuts and loosens cliques, and it can cut a node off.
+
+## Calls
+| Call | What it does |
+|-|-|
+| `Pairing.unrestricted()`, `.only(pairs)`, `.except(pairs)` | Says which kinds may be linked. |
+| `Network.new(pairing)` | Starts an empty network. Its nodes will be numbered from 0. |
+| `Network.from_degrees(pairing, kinds, degrees, edit rng)` | Builds a random network with exactly those degrees. |
+| `grow(count, recipe, edit rng)` | Adds newcomers to any network. |
+| `shuffle(edit rng, rounds = 10)` | Rearranges the links, and keeps every degree. |
+| `add_node(kind)`, `link(a, b)`, `unlink(a, b)` | Edits by hand. An illegal link fails with its reason. |
+| `node_count()`, `kind(node)`, `degree(node)`, `neighbors(node)`, `are_linked(a, b)`, `links()` | Reads the network. |
+| `average_clustering()` | Measures how cliquish it is, from 0 to 1. |
+| `history`, `step_count` | Lists every change, with its step and cause. Each newcomer, hand edit, shuffle or build is one step. |
+| `lifetimes()` | Says when and why each link was made, and when it was removed. |
+| `as_of(step)` | Returns the network as it was then. |
+
+`from_degrees` fails with `:impossible(reason)` if no simple network has the degrees. Under pairing
+restrictions it can also fail with `:not_found`, which means that its search gave up. Most often the
+rules leave no such network, but one may exist, and a larger `patience` searches for longer.
+
+A million nodes with three million links take about 2 seconds to grow, and 45 seconds to shuffle or
+to build from degrees, in about 1 GB. Each draw looks at every kind, so keep to a few hundred kinds.
+
+## What's proved
+- No network has a self-link, a duplicate link or a forbidden pairing, and no call changes its rules
+  or a node's kind.
+- A shuffle leaves every node's degree as it was.
+- Without pairing restrictions, `from_degrees` refuses a list only if no simple network has it. With
+  them, the same is true of `:impossible`.
+- Replaying the whole history leaves exactly the links that the network has.
+
+The code is generic in the kind, and the proofs are checked with Int for it. They cover calls that
+return or fail, and don't rule out a panic.
+
+**Checked on every call:** `from_degrees` compares each node's degree with the list before it returns.
+
+**Only tested:**
+- That `from_degrees` does build every possible list when there are no restrictions (it would panic
+  if it couldn't). The tests try every list for up to five nodes, and generated larger ones.
+- How often its search succeeds under restrictions.
+- The habits' odds, the hubs and cliques that they make, and that a shuffle mixes evenly.
+- The history's steps and causes, `as_of`, `lifetimes` and `average_clustering`.
+- That a seed always gives the same network.
