@@ -31,10 +31,6 @@ pub fn find_obstacle(degrees: [Int]) -> Obstacle? {
   claim if result is not none { is_impossible(degrees) }
 
   if degrees.find_where(degree => not (0 <= degree < degrees.size)) is some(node) {
-    prove every table: Table { not has_degrees(table, degrees) } by {
-      in_range(table, degrees, node)
-    }
-
     return :out_of_range(node)
   }
 

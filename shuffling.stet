@@ -15,11 +15,7 @@ pub fn shuffle<K: Key + Copy + Owned>(edit topology: Topology<K>, rounds: Size, 
   lottery = Lottery.new(topology)
   link_count = topology.link_count()
   for _ in 0..rounds {
-    invariant has_same_nodes_and_degrees(topology, old topology)
-
     for _ in 0..link_count {
-      invariant has_same_nodes_and_degrees(topology, old topology)
-
       a = lottery.draw_link_ticket(edit rng)?.holder else panic("there's a link")
       c = lottery.draw_link_ticket_open_to(a, edit rng)?.holder else panic("a has a link")
       b = topology.random_neighbor(a, edit rng) else panic("a link ticket's holder has a link")

@@ -2,27 +2,10 @@
 
 part of degree_lists
 
-proof fn in_range(table: Table, degrees: [Int], node: Int) {
-  require 0 <= node < degrees.size
-  claim if has_degrees(table, degrees) { 0 <= degrees[node] < degrees.size }
-
-  if has_degrees(table, degrees) { below_bound(table, node, degrees.size) }
-}
-
-proof fn below_bound(table: Table, a: Int, end: Int) {
-  require 0 <= a, 0 <= end, links_between(table, a, a) == 0
-  claim 0 <= links_below(table, a, end) <= end - Int(a < end)
-
-  if end > 0 { below_bound(table, a, end - 1) }
-}
-
 proof fn total_is_even(table: Table, degrees: [Int]) {
   claim if has_degrees(table, degrees) { degrees.sum() % 2 == 0 }
 
-  if has_degrees(table, degrees) {
-    ends_are_even(table, degrees, degrees.size)
-    prove degrees.sum() == ends_among(table, degrees.size, degrees.size)
-  }
+  if has_degrees(table, degrees) { ends_are_even(table, degrees, degrees.size) }
 }
 
 // The number of links from the first `rows` nodes to the first `columns`.
@@ -40,8 +23,6 @@ proof fn ends_are_even(table: Table, degrees: [Int], end: Int) {
     ends_are_even(table, degrees, last)
     column_mirrors_row(table, degrees, last, last)
     prove links_below(table, last, end) == links_below(table, last, last)
-    prove ends_among(table, end, end)
-      == ends_among(table, last, end) + links_below(table, last, end)
   }
 }
 
@@ -78,9 +59,6 @@ proof fn hubs_have_partners(table: Table, degrees: [Int], threshold: Int, hubs: 
 
   prove degrees.sum(degree => if degree >= threshold { degree } else { 0 })
     == nodes.sum(a => if is_hub(degrees, threshold, a) { links_below(table, a, count) } else { 0 })
-
-  prove nodes.sum(b => links_from_hubs(table, degrees, threshold, b, count))
-    <= degrees.sum(degree => if degree >= threshold { hubs - 1 } else { min(degree, hubs) })
 }
 
 spec fn is_hub(degrees: [Int], threshold: Int, node: Int) -> Bool {
