@@ -42,7 +42,7 @@ For each of its links, a newcomer draws one of the recipe's habits by their weig
 | Habit | The newcomer links to | It makes |
 |-|-|-|
 | `popularity` | Any node, with a chance in proportion to its degree plus one | Hubs |
-| `copying` | A node that its first neighbor is linked to | Cliques, and larger hubs |
+| `copying` | A node that its first neighbor is linked to | Cliques around that neighbor |
 | `triangle_closing` | A friend of any of its friends | Cliques |
 
 A first link is always made by popularity, and so is one for which the habit finds nobody.
