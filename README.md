@@ -79,8 +79,8 @@ to build from degrees, in about 1 GB. Each draw looks at every kind, so keep to 
   them, the same is true of `:impossible`.
 - Replaying the whole history leaves exactly the links that the network has.
 
-The code is generic in the kind, and the proofs are checked with Int for it. They cover calls that
-return or fail, and don't rule out a panic.
+The code is generic in the kind, and the proofs are checked for sample types of kind, such as the
+demo's. They cover calls that return or fail, and don't rule out a panic.
 
 **Checked on every call:** `from_degrees` compares each node's degree with the list before it returns.
 
@@ -88,6 +88,7 @@ return or fail, and don't rule out a panic.
 - That `from_degrees` does build every possible list when there are no restrictions (it would panic
   if it couldn't). The tests try every list for up to five nodes, and generated larger ones.
 - How often its search succeeds under restrictions.
-- The habits' odds, the hubs and cliques that they make, and that a shuffle mixes evenly.
+- The habits' odds, the hubs and cliques that they make, and that a shuffle moves links and mixes
+  them evenly.
 - The history's steps and causes, `as_of`, `lifetimes` and `average_clustering`.
 - That a seed always gives the same network.

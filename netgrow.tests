@@ -73,3 +73,10 @@ test "a link that comes back has two lifetimes" {
   expect network.as_of(0).node_count() == 0
   expect network.as_of(3).are_linked(ann, bo) and not network.as_of(4).are_linked(ann, bo)
 }
+
+test "failures say what was wrong" {
+  expect "{LinkError.no_such_node(7)}" == "the network has no node 7"
+  expect "{RecipeError.no_habits}" == "the recipe needs a habit whose weight is above 0"
+  expect "{BuildError.impossible(:too_few_partners(3))}"
+    == "no network has these link counts: the nodes with 3 or more links have too few partners"
+}
