@@ -3,6 +3,7 @@ import ./helpers {
   Role, degrees_of, every_degree_list, every_list, expect_true_history, expect_well_formed,
 }
 import ./netgrow { Network, Pairing }
+import ./shuffling
 
 fn built(forbidden: [(Role, Role)], kinds: [Role], degrees: [Int], seed: Int = 1) -> Network<Role> {
   var rng = random.new(seed)
@@ -119,4 +120,23 @@ test "a search mends a greedy choice, unless it has no patience" {
   expect Network.from_degrees(pairing, kinds, degrees, edit rng, patience: 0) fails :not_found
   network = Network.from_degrees(pairing, kinds, degrees, edit rng)
   expect network.are_linked(0, 4) and network.are_linked(1, 3)
+}
+
+// Before its shuffle, the builder has linked nearly every pair of hubs.
+test "a built network's hubs are linked to each other no more often than chance would have it" {
+  degrees = List.filled_by(1640, node => if node < 40 { 20 } else { 2 })
+  network = built([], List.filled(1640, Role.person), degrees, each(1..=3))
+
+  // The hubs hold a fifth of the 4,000 ends, so about a 25th of the 2,000 links join two of them.
+  expect 55 < network.links().count(link => link.high < 40) < 95
+}
+
+test "a built network is shuffled for ten rounds" (seed: Int) {
+  kinds = List.filled_by(20, node => Role.all[node % 3])
+  degrees = possible_degrees([], kinds, seed)
+  var expected = Topology.new(Pairing<Role>.unrestricted()), rng = random.new(seed)
+  for kind in kinds { _ = expected.add_node(kind) }
+  build(edit expected, degrees, 0, edit rng)
+  shuffling.shuffle(edit expected, 10, edit rng)
+  expect built([], kinds, degrees, seed).links() == expected.links()
 }

@@ -1,6 +1,6 @@
 import random
 import ./helpers { Role, degrees_of, expect_true_history, expect_well_formed }
-import ./netgrow { Habits, Link, Network, Newcomer, Pairing, Recipe }
+import ./netgrow { Event, Habits, Link, Network, Newcomer, Pairing, Recipe }
 
 type Few = Int where 0 <= it <= 5
 
@@ -61,4 +61,57 @@ test "every arrangement is about equally likely, even where kinds have different
 
   // Six nodes can be paired off in 15 ways, and 3 of those put the pages together.
   expect counts.size == 12 and counts.all((_, count) => 150 < count < 250)
+}
+
+fn shared_link_count(a: Network<Role>, b: Network<Role>) -> Int {
+  a.links().count(link => b.are_linked(link.low, link.high))
+}
+
+// A round tries one swap for each link, and a swap moves two, so a link sits out a whole round with
+// a chance of 1 in e².
+test "each round moves its share of the links, and no round moves none" {
+  var start = Network.new(Pairing<Role>.unrestricted()), rng = random.new(1)
+  for _ in 0..4000 { start.link(start.add_node(:person), start.add_node(:person)) }
+
+  for (rounds, fewest, most) in [(0, 4000, 4000), (1, 470, 610), (2, 45, 105)] {
+    var network = copy start
+    network.shuffle(edit rng, rounds)
+    expect fewest <= shared_link_count(start, network) <= most
+    expect network.step_count == start.step_count + 1
+  }
+}
+
+test "a shuffle runs just the rounds that it's asked for, or else ten" {
+  var rng = random.new(1)
+  start = grown([(:page, :page)], 30, 2, edit rng)
+  rounds = each(0..=12)
+
+  var stepwise = copy start, stepwise_rng = copy rng
+  for _ in 0..rounds { stepwise.shuffle(edit stepwise_rng, 1) }
+
+  var by_default = copy start, default_rng = copy rng
+  by_default.shuffle(edit default_rng)
+  expect (by_default.links() == stepwise.links()) == (rounds == 10)
+
+  var at_once = copy start
+  at_once.shuffle(edit rng, rounds)
+  expect at_once.links() == stepwise.links()
+}
+
+test "a shuffle's history has the links that went, and then those that came" (
+  forbidden: List<(Role, Role)>,
+  rounds: Few,
+  seed: Int,
+) {
+  var rng = random.new(seed)
+  before = grown(forbidden, 12, 2, edit rng)
+  var after = copy before
+  after.shuffle(edit rng, rounds)
+
+  went = before.links().filter(link => not after.are_linked(link.low, link.high))
+  came = after.links().filter(link => not before.are_linked(link.low, link.high))
+  expect after.history
+    == before.history
+      + went.map(link => Event { step: 13, change: :unlinked(link, :shuffling) })
+      + came.map(link => Event { step: 13, change: :linked(link, :shuffling) })
 }
