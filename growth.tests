@@ -1,6 +1,6 @@
 import random
 import ./helpers { Role, degrees_of, expect_true_history, expect_well_formed }
-import ./netgrow { Pairing }
+import ./netgrow { Lifetime, Link, Pairing }
 
 type Few = Int where 0 <= it <= 5
 type NodeCount = Int where 0 <= it <= 30
@@ -167,4 +167,85 @@ test "a link that has nowhere to go stays" {
 test "a chance of rewiring that isn't from 0 to 1 is refused" {
   recipe = Recipe { ..people(1), rewiring: each(-0.1, 1.1, 0.0 / 0.0) }
   expect grown(Pairing.unrestricted(), 5, recipe, 1) fails :rewiring_out_of_range
+}
+
+fn clique(size: Size) -> Network<Role> {
+  var network = Network.new(Pairing<Role>.unrestricted())
+  for node in 0..size {
+    _ = network.add_node(:person)
+    for earlier in 0..node { network.link(earlier, node) }
+  }
+
+  network
+}
+
+// The links that one more newcomer would make, in order.
+fn next_links(take network: Network<Role>, recipe: Recipe<Role>, edit rng: Rng) -> List<Lifetime> {
+  network.grow(1, recipe, edit rng)
+  network.lifetimes().filter(life => life.made_at == network.step_count)
+}
+
+// In a clique, each friend has as many others to offer.
+test "triangle closing goes through each of a newcomer's friends equally often" {
+  start = clique(5)
+  var rng = random.new(1), counts = [0, 0, 0]
+  for _ in 0..1500 {
+    made = next_links(start, people(4, Habits { triangle_closing: 1 }), edit rng)
+    counts[try made.find_where(life => made[3].cause == :triangle_closing(life.link.low))] += 1
+  }
+
+  expect counts.all(count => 430 < count < 570)
+}
+
+test "copying and triangle closing choose evenly among a friend's friends, even if one is a hub" {
+  // The page has three fans, and node 1 is the hub among them.
+  var start = Network.new(Pairing<Role>.except([(:bot, :bot)])), rng = random.new(1)
+  page = start.add_node(:page)
+  for _ in 0..3 { start.link(page, start.add_node(:person)) }
+  for _ in 0..6 { start.link(1, start.add_node(:bot)) }
+
+  habits = each(Habits { copying: 1 }, Habits { triangle_closing: 1 })
+  recipe = Recipe<Role> { newcomers: [Newcomer { kind: :bot, links: 2 }], habits }
+  var counts = [0, 0, 0]
+  while counts.sum() < 600 {
+    made = next_links(start, recipe, edit rng)
+    if made[0].link.low == page { counts[made[1].link.low - 1] += 1 }
+  }
+
+  expect counts.all(count => 155 < count < 245)
+}
+
+// Node 2 links to node 0 or 1, which then has 3 of the 7 tickets. The other two have 2 each.
+test "a link counts toward the popularity of both its ends, from the next step on" {
+  var counts = [0, 0, 0]
+  for seed in 0..2800 {
+    made = grown(Pairing.unrestricted(), 4, people(1), seed).lifetimes()
+    (hub, chosen) = (made[1].link.low, made[2].link.low)
+    counts[if chosen == hub { 0 } else if chosen == 2 { 2 } else { 1 }] += 1
+  }
+
+  for at, expected in [1200, 800, 800] { expect (counts[at] - expected).abs() < 90 }
+}
+
+// Older nodes have more links, so a choice by popularity would lean toward the first quarter.
+test "rewiring chooses its link, the end that stays and the new partner evenly" {
+  network = grown(Pairing.unrestricted(), 1000, Recipe { ..people(4), rewiring: 1.0 }, 1)
+  var links = List<Link>(), by_link_age = [0; 4], by_end = [0; 2], by_partner_age = [0; 4]
+  for at, event in network.history {
+    if event.change is :linked(link, _) { links.push(link) }
+    :unlinked(before, _) = event.change else continue
+    :linked(after, _) = network.history[at + 1].change else panic("a removed link is replaced")
+    keeps_low = before.low == after.low or before.low == after.high
+    partner = after.low + after.high - if keeps_low { before.low } else { before.high }
+    position = try links.find(before)
+
+    by_link_age[4 * position / links.size] += 1
+    by_end[Int(keeps_low)] += 1
+    by_partner_age[4 * partner / event.step] += 1
+    links.remove(position)
+  }
+
+  expect by_link_age.all(count => 890 < count < 1110)
+  expect by_end.all(count => 1870 < count < 2130)
+  expect by_partner_age.all(count => 890 < count < 1110)
 }
