@@ -68,30 +68,43 @@ pub fn grow<K: Key + Copy + Owned>(
   edit rng: Rng,
 ) {
   require recipe.refusal() is none
-  claim network.topology.extends((old network).topology)
+  claim network.continues(old network)
   claim network.node_count() == (old network).node_count() + count
+  claim network.step_count == old network.step_count + count
 
   var lottery = Lottery.new(network.topology)
-  for _ in 0..count {
-    newcomer = draws.weighted(recipe.newcomers, each => each.share, edit rng)
-      else panic("a recipe has a newcomer")
+  for _ in 0..count { add_newcomer(edit network, edit lottery, recipe, edit rng) }
+}
 
-    network.begin_step()
-    node = network.record_node(newcomer.kind)
-    lottery.add_new_nodes(network.topology)
-    for _ in 0..newcomer.links {
-      (partner, cause) =
-        choose_partner(network.topology, lottery, node, recipe.habits, edit rng) else break
+// This is one step. Its claims protect the steps that end in the middle of a call of `grow`.
+fn add_newcomer<K: Key + Copy + Owned>(
+  edit network: Network<K>,
+  edit lottery: Lottery<K>,
+  recipe: Recipe<K>,
+  edit rng: Rng,
+) {
+  claim network.continues(old network)
+  claim network.node_count() == (old network).node_count() + 1
+  claim network.step_count == old network.step_count + 1
 
-      network.record_link(node, partner, cause)
-      lottery.add_link_ticket(node)
-      lottery.add_link_ticket(partner)
-    }
+  newcomer = draws.weighted(recipe.newcomers, each => each.share, edit rng)
+    else panic("a recipe has a newcomer")
 
-    links_made = network.degree(node)
-    for _ in 0..links_made {
-      if rng.chance(recipe.rewiring) { rewire(edit network, edit lottery, edit rng) }
-    }
+  network.begin_step()
+  node = network.record_node(newcomer.kind)
+  lottery.add_new_nodes(network.topology)
+  for _ in 0..newcomer.links {
+    (partner, cause) =
+      choose_partner(network.topology, lottery, node, recipe.habits, edit rng) else break
+
+    network.record_link(node, partner, cause)
+    lottery.add_link_ticket(node)
+    lottery.add_link_ticket(partner)
+  }
+
+  links_made = network.degree(node)
+  for _ in 0..links_made {
+    if rng.chance(recipe.rewiring) { rewire(edit network, edit lottery, edit rng) }
   }
 }
 
@@ -142,6 +155,8 @@ fn rewire<K: Key + Copy + Owned>(
   edit lottery: Lottery<K>,
   edit rng: Rng,
 ) {
+  proved require network.step_count > 0
+
   // A ticket, and then one of its holder's neighbors, makes each end of each link equally likely.
   ticket = lottery.draw_link_ticket(edit rng) else panic("a link was just made")
   keeper = network.topology.random_neighbor(ticket.holder, edit rng)

@@ -36,9 +36,21 @@ pub type Network<K: Key + Copy + Owned> {
   pub readonly step_count: Size = 0,
 }
   claim timeline.accounts_for(@history, @topology)
+  claim timeline.is_in_order(@history, @step_count)
 
   // Nothing can make a link legal by changing the rules, or a node's kind.
   claim every pub method { @topology.extends((old self).topology) }
+
+  // No call changes a step that has ended. Those left out are internal, and add to the current one.
+  claim every pub method except [record_node, record_link, record_unlink] { @continues(old self) }
+
+// Whether this is an earlier network with later steps added, or with none.
+pub spec fn Network.continues(self, earlier: Network<K>) -> Bool {
+  @topology.extends(earlier.topology)
+    and @step_count >= earlier.step_count
+    and earlier.history.is_prefix_of(@history)
+    and every at in earlier.history.size..@history.size { @history[at].step > earlier.step_count }
+}
 
 // Returns a network that has no nodes yet.
 pub fn Network.new(take pairing: Pairing<K>) -> Network<K> {
@@ -158,7 +170,7 @@ pub fn Network.grow(edit self, count: Size, recipe: Recipe<K>, edit rng: Rng) fa
   claim if fails {
     identical(self, old self)
   } else {
-    @node_count() == (old self).node_count() + count
+    @node_count() == (old self).node_count() + count and @step_count == old @step_count + count
   }
 
   if recipe.refusal() is some(reason) { fail reason }
@@ -169,6 +181,7 @@ pub fn Network.grow(edit self, count: Size, recipe: Recipe<K>, edit rng: Rng) fa
 // round tries to swap the ends of as many pairs of links as there are links. Few swaps are possible
 // in a very dense network, so that needs more rounds. The history gets only the net change.
 pub fn Network.shuffle(edit self, edit rng: Rng, rounds: Size = shuffling.default_rounds) {
+  claim @step_count == old @step_count + 1
   claim @node_count() == (old self).node_count() and identical(@pairing(), (old self).pairing())
   claim every node in 0..@node_count() {
     @degree(node) == (old self).degree(node) and identical(@kind(node), (old self).kind(node))
@@ -212,6 +225,8 @@ pub fn Network.unlink(edit self, a: Int, b: Int) -> Bool {
 internal fn Network.begin_step(edit self) { @step_count += 1 }
 
 internal fn Network.record_node(edit self, take kind: K) -> Node {
+  proved require @step_count > 0
+
   node = @topology.add_node(kind)
   @history.push(Event { step: @step_count, change: :joined(node) })
   node
@@ -219,6 +234,7 @@ internal fn Network.record_node(edit self, take kind: K) -> Node {
 
 internal fn Network.record_link(edit self, a: Node, b: Node, cause: Cause) {
   require @topology.can_link(a, b)
+  proved require @step_count > 0
 
   @topology.link(a, b)
   @history.push(Event { step: @step_count, change: :linked(Link.between(a, b), cause) })
@@ -226,6 +242,7 @@ internal fn Network.record_link(edit self, a: Node, b: Node, cause: Cause) {
 
 internal fn Network.record_unlink(edit self, a: Node, b: Node, cause: Cause) {
   require @are_linked(a, b)
+  proved require @step_count > 0
 
   @topology.unlink(a, b)
   @history.push(Event { step: @step_count, change: :unlinked(Link.between(a, b), cause) })
@@ -233,7 +250,7 @@ internal fn Network.record_unlink(edit self, a: Node, b: Node, cause: Cause) {
 
 // Replaces all the links with those of a topology that has the same nodes.
 fn Network.record_new_links(edit self, take topology: Topology<K>, cause: Cause) {
-  proved require topology.has_same_nodes(@topology)
+  proved require topology.has_same_nodes(@topology) and @step_count > 0
 
   timeline.record_differences(edit @history, @topology, topology, @step_count, cause)
   @topology = topology

@@ -51,9 +51,11 @@ pub fn record_differences<K: Key + Copy + Owned>(
 ) {
   proved require accounts_for(history, before)
   claim accounts_for(history, after)
+  claim adds_to_step(history, old history, step)
 
   old_links = before.links()
   for at, link in old_links {
+    invariant adds_to_step(history, old history, step)
     invariant every each: Link {
       is_removed = old_links[..at].has(each) and not after.has_link(each)
       is_linked_after(history, each) == (before.has_link(each) and not is_removed)
@@ -64,12 +66,26 @@ pub fn record_differences<K: Key + Copy + Owned>(
 
   new_links = after.links()
   for at, link in new_links {
+    invariant adds_to_step(history, old history, step)
     invariant every each: Link {
       is_recorded = before.has_link(each) or new_links[..at].has(each)
       is_linked_after(history, each) == (after.has_link(each) and is_recorded)
     }
 
     if not before.has_link(link) { history.push(Event { step, change: :linked(link, cause) }) }
+  }
+}
+
+// Whether a history is an earlier one, followed only by events of this step.
+pub spec fn adds_to_step(history: [Event], earlier: [Event], step: Int) -> Bool {
+  earlier.is_prefix_of(history)
+    and every at in earlier.size..history.size { history[at].step == step }
+}
+
+// Whether the events' steps are from 1 to `step_count`, and never go back.
+pub spec fn is_in_order(history: [Event], step_count: Int) -> Bool {
+  every at, event in history {
+    1 <= event.step <= step_count and every earlier in 0..at { history[earlier].step <= event.step }
   }
 }
 
