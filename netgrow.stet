@@ -144,10 +144,15 @@ pub fn Network.lifetimes(self) -> List<Lifetime> { timeline.lifetimes(@history) 
 // the empty network.
 pub fn Network.as_of(self, step: Size) -> Network<K> {
   require step <= @step_count
-  claim identical(result.pairing(), @pairing())
+  claim result.step_count == step and @continues(result)
+  claim never panics
 
   var past = Network.new(@topology.pairing)
-  for event in @history {
+  for at, event in @history {
+    invariant past.history == @history[..at] and past.step_count <= step
+    invariant past.step_count == if at == 0 { 0 } else { @history[at - 1].step }
+    invariant @topology.extends(past.topology)
+
     if event.step > step { break }
     past.step_count = event.step
     match event.change {

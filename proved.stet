@@ -2,7 +2,7 @@
 // proofs, and users can't import it.
 
 import ./degree_lists { Table, has_degrees, is_impossible }
-import ./netgrow { Network, Node }
+import ./netgrow { Link, Network, Node }
 
 // This holds for every network, however it was made.
 pub proof fn every_link_is_legal(network: Network<Text>, a: Node, b: Node) {
@@ -13,6 +13,28 @@ pub proof fn every_link_is_legal(network: Network<Text>, a: Node, b: Node) {
   }
 
   claim if a < network.node_count() { network.neighbors(a).has(b) == network.are_linked(a, b) }
+}
+
+// Each call leaves a network that continues the one before it, so the same is true of any number
+// of calls.
+pub proof fn calls_add_up(first: Network<Text>, second: Network<Text>, third: Network<Text>) {
+  claim first.continues(first)
+  claim if second.continues(first) and third.continues(second) { third.continues(first) }
+}
+
+// Whatever calls came later, `as_of` gives back the network as it was.
+pub proof fn the_past_is_kept(then: Network<Text>, now: Network<Text>, a: Node, b: Node) {
+  require now.continues(then)
+
+  spec seen = now.as_of(then.step_count)
+  claim seen.step_count == then.step_count and seen.history == then.history
+  claim seen.node_count() == then.node_count() and identical(seen.pairing(), then.pairing())
+  claim if a < then.node_count() { seen.kind(a) == then.kind(a) }
+  claim seen.are_linked(a, b) == then.are_linked(a, b)
+
+  if a != b {
+    prove seen.topology.has_link(Link.between(a, b)) == then.topology.has_link(Link.between(a, b))
+  }
 }
 
 // If no table could meet `has_degrees`, every list would count as impossible, and the proofs about

@@ -49,29 +49,36 @@ pub fn record_differences<K: Key + Copy + Owned>(
   step: Size,
   cause: Cause,
 ) {
-  proved require accounts_for(history, before)
+  proved require accounts_for(history, before) and after.has_same_nodes(before)
   claim accounts_for(history, after)
   claim adds_to_step(history, old history, step)
 
   old_links = before.links()
   for at, link in old_links {
     invariant adds_to_step(history, old history, step)
+    invariant is_legal(history, after) and node_count_after(history) == after.node_count()
     invariant every each: Link {
       is_removed = old_links[..at].has(each) and not after.has_link(each)
       is_linked_after(history, each) == (before.has_link(each) and not is_removed)
     }
 
+    prove old_links.count_of(link) == 1
+    prove not old_links[..at].has(link) and before.has_link(link)
     if not after.has_link(link) { history.push(Event { step, change: :unlinked(link, cause) }) }
   }
 
   new_links = after.links()
   for at, link in new_links {
     invariant adds_to_step(history, old history, step)
+    invariant is_legal(history, after) and node_count_after(history) == after.node_count()
     invariant every each: Link {
       is_recorded = before.has_link(each) or new_links[..at].has(each)
       is_linked_after(history, each) == (after.has_link(each) and is_recorded)
     }
 
+    prove new_links.count_of(link) == 1
+    prove not new_links[..at].has(link) and after.has_link(link)
+    prove after.allows(link)
     if not before.has_link(link) { history.push(Event { step, change: :linked(link, cause) }) }
   }
 }
@@ -89,13 +96,39 @@ pub spec fn is_in_order(history: [Event], step_count: Int) -> Bool {
   }
 }
 
-// Whether this history leaves exactly the links that the topology has.
+// Whether this history leaves exactly the nodes and links that the topology has, and each of its
+// changes was legal when it was made.
 pub spec fn accounts_for<K: Key + Copy + Owned>(history: [Event], topology: Topology<K>) -> Bool {
-  every link: Link { is_linked_after(history, link) == topology.has_link(link) }
+  node_count_after(history) == topology.node_count()
+    and every link: Link { is_linked_after(history, link) == topology.has_link(link) }
+    and is_legal(history, topology)
+}
+
+spec fn is_legal<K: Key + Copy + Owned>(history: [Event], topology: Topology<K>) -> Bool {
+  every at, event in history { can_follow(history[..at], event.change, topology) }
+}
+
+// The topology supplies the rules and the kinds, which events don't hold.
+spec fn can_follow<K: Key + Copy + Owned>(
+  history: [Event],
+  change: Change,
+  topology: Topology<K>,
+) -> Bool {
+  match change {
+    :joined(node) => node == node_count_after(history) and topology.has_node(node)
+    :linked(link, _) => link.high < node_count_after(history)
+      and not is_linked_after(history, link)
+      and topology.allows(link)
+    :unlinked(link, _) => is_linked_after(history, link)
+  }
+}
+
+pub spec fn node_count_after(history: [Event]) -> Int {
+  history.count(event => event.change is :joined(_))
 }
 
 // Whether the last event that mentions this link made it.
-spec fn is_linked_after(history: [Event], link: Link) -> Bool {
+pub spec fn is_linked_after(history: [Event], link: Link) -> Bool {
   last = history.last() else return false
   if last.change is :linked(made, _) and made == link { return true }
   if last.change is :unlinked(removed, _) and removed == link { return false }

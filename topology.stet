@@ -130,6 +130,11 @@ pub fn Topology.unlink(edit self, a: Node, b: Node) {
   @neighbors[b].swap_remove(a)
 }
 
+// Whether both ends of this link exist, and their kinds may be paired.
+pub spec fn Topology.allows(self, link: Link) -> Bool {
+  link.high < @kinds.size and @pairing.allows(@kinds[link.low], @kinds[link.high])
+}
+
 // Whether two topologies differ in nothing but their links.
 pub spec fn Topology.has_same_nodes(self, other: Topology<K>) -> Bool {
   identical(@pairing, other.pairing) and identical(@kinds, other.kinds)
