@@ -1,6 +1,6 @@
 // Decides whether any simple network has a given list of degrees, by the Erdős–Gallai theorem.
 
-part proofs/degree_lists
+part proofs/degree_lists, proofs/sufficiency
 
 import ./topology { Node }
 
@@ -25,10 +25,8 @@ Obstacle is Shown {
   }
 }
 
-// That an obstacle rules out every network is proved. That a list without one has a network is the
-// other half of the theorem, which is only tested.
 pub fn find_obstacle(degrees: [Int]) -> Obstacle? {
-  claim if result is not none { is_impossible(degrees) }
+  claim if result is not none { is_impossible(degrees) } else { is_balanced(degrees) }
 
   if degrees.find_where(degree => not (0 <= degree < degrees.size)) is some(node) {
     return :out_of_range(node)
@@ -45,16 +43,20 @@ pub fn find_obstacle(degrees: [Int]) -> Obstacle? {
   // It's enough to split the nodes between two different degrees (Tripathi and Vijay, 2003).
   var thresholds = degrees.sorted()
   thresholds.dedup()
-  for threshold in reverse thresholds {
+  for at, threshold in reverse thresholds {
+    invariant every done in at..thresholds.size { not is_crowded(degrees, thresholds[done]) }
+
     if has_too_few_partners(degrees, threshold) { return :too_few_partners(threshold) }
   }
 
+  proof no_obstacle_is_balanced(degrees)
   none
 }
 
 // Call the nodes with at least this degree the hubs. A hub can take a link from each other hub, and
 // any other node can take one from each hub, up to its own degree.
 fn has_too_few_partners(degrees: [Int], threshold: Int) -> Bool {
+  claim result == is_crowded(degrees, threshold)
   claim if result { is_impossible(degrees) }
 
   hubs = degrees.count(degree => degree >= threshold)
@@ -67,6 +69,54 @@ fn has_too_few_partners(degrees: [Int], threshold: Int) -> Bool {
   }
 
   needed > offered
+}
+
+spec fn is_crowded(degrees: [Int], threshold: Int) -> Bool {
+  hubs = degrees.count(degree => degree >= threshold)
+  needed_by_hubs(degrees, threshold) > offered_to_hubs(degrees, threshold, hubs)
+}
+
+spec fn needed_by_hubs(degrees: [Int], threshold: Int) -> Int {
+  degrees.sum(degree => if degree >= threshold { degree } else { 0 })
+}
+
+spec fn offered_to_hubs(degrees: [Int], threshold: Int, hubs: Int) -> Int {
+  degrees.sum(degree => if degree >= threshold { hubs - 1 } else { min(degree, hubs) })
+}
+
+// Whether nodes that need these numbers of links can get them all from each other. Whatever links a
+// circle's members can't get inside it, the nodes outside have to supply.
+pub spec fn is_balanced(needs: [Int]) -> Bool {
+  opaque
+  needs.sum() % 2 == 0 and every need in needs { need >= 0 } and every circle: Circle {
+    if circle.members.size == needs.size { shortfall(needs, circle) <= 0 }
+  }
+}
+
+// Any set of nodes.
+spec data Circle { members: List<Bool> }
+
+spec fn Circle.has(self, node: Int) -> Bool { 0 <= node < @members.size and @members[node] }
+
+// The number of members in 0..end.
+spec fn Circle.size_below(self, end: Int) -> Int { range_list(0, end).count(node => @has(node)) }
+
+// The links that a circle needs from outside, less those that the nodes outside can supply.
+spec fn shortfall(needs: [Int], circle: Circle) -> Int {
+  shortfall_below(needs, circle, circle.size_below(needs.size), needs.size)
+}
+
+// The part of that which comes from the nodes in 0..end, if the circle has `size` members.
+spec fn shortfall_below(needs: [Int], circle: Circle, size: Int, end: Int) -> Int {
+  range_list(0, end).sum(node => shortfall_of(need_of(needs, node), circle.has(node), size))
+}
+
+spec fn shortfall_of(need: Int, is_member: Bool, size: Int) -> Int {
+  if is_member { max(need - (size - 1), 0) } else { -need }
+}
+
+spec fn need_of(needs: [Int], node: Int) -> Int {
+  if 0 <= node < needs.size { needs[node] } else { 0 }
 }
 
 // The definitions below say what a simple network is without using any of the package's code.
