@@ -1,6 +1,6 @@
 // Decides whether any simple network has a given list of degrees, by the Erdős–Gallai theorem.
 
-part proofs/degree_lists, proofs/sufficiency
+part proofs/degree_lists, proofs/sufficiency, proofs/turns
 
 import ./topology { Node }
 
@@ -91,6 +91,29 @@ pub spec fn is_balanced(needs: [Int]) -> Bool {
   needs.sum() % 2 == 0 and every need in needs { need >= 0 } and every circle: Circle {
     if circle.members.size == needs.size { shortfall(needs, circle) <= 0 }
   }
+}
+
+// Whether one node has taken all the links that it needed, each from a different node, and passed
+// over none that needed more than one that it chose.
+pub spec fn is_turn(before: [Int], after: [Int], taker: Int) -> Bool {
+  0 <= taker < before.size
+    and after.size == before.size
+    and after[taker] == 0
+    and after.sum() == before.sum() - 2 * before[taker]
+    and every node in 0..before.size {
+      node == taker or max(before[node] - 1, 0) <= after[node] <= before[node]
+    }
+    and every chosen in 0..before.size, other in 0..before.size {
+      if is_chosen(before, after, taker, chosen)
+          and other != taker
+          and after[other] == before[other] {
+        before[chosen] >= before[other]
+      }
+    }
+}
+
+spec fn is_chosen(before: [Int], after: [Int], taker: Int, node: Int) -> Bool {
+  node != taker and need_of(after, node) < need_of(before, node)
 }
 
 // Any set of nodes.
