@@ -1,8 +1,9 @@
 // Links the nodes of a network so that each has an exact degree.
 
 import random { Rng }
-import ./degree_lists { Obstacle, find_obstacle, is_impossible }
+import ./degree_lists { Obstacle, find_obstacle, is_balanced, is_impossible, is_turn }
 import ./groups { Group, Groups }
+import ./queues { Need, Queues }
 import ./repair { repair }
 import ./topology { Node, Topology }
 
@@ -30,6 +31,7 @@ pub fn build<K: Key + Copy + Owned>(
   edit rng: Rng,
 ) fails BuildError {
   require degrees.size == topology.node_count()
+  proved require topology.has_no_links()
   claim topology.has_same_nodes(old topology)
   claim if succeeds {
     every node, degree in degrees { topology.degree(node) == degree }
@@ -42,17 +44,8 @@ pub fn build<K: Key + Copy + Owned>(
   groups = Groups.new(topology)
   link_greedily(edit topology, groups, degrees)
   repair(edit topology, groups, degrees, patience, edit rng)
-  for node, degree in degrees {
-    if topology.degree(node) == degree { continue }
-    if topology.pairing.is_unrestricted() { panic("Havel–Hakimi builds any list with no obstacle") }
-    fail :not_found
-  }
+  if not topology.has_degrees(degrees) { fail :not_found }
 }
-
-// A node, and how many more links it needs.
-data Need { node: Node, links: Int }
-
-fn is_needier(a: Need, b: Need) -> Bool { (a.links, b.node) > (b.links, a.node) }
 
 // This is the Havel–Hakimi method: each node in turn takes all the links that it still needs, from
 // the allowed nodes that need the most. It never gets stuck on a possible list if all pairs are
@@ -62,39 +55,121 @@ fn link_greedily<K: Key + Copy + Owned>(
   groups: Groups<K>,
   degrees: [Int],
 ) {
+  proved require groups.describes(topology) and topology.has_no_links()
+  proved require degrees.size == topology.node_count() and is_balanced(degrees)
   claim topology.has_same_nodes(old topology)
+  claim if topology.pairing.is_unrestricted() { topology.has_degrees(degrees) }
 
-  // A node leaves its queue for good when it takes its turn, so no two in the queues are linked.
-  var queues = groups.members.map(members => {
-    needs = members.map(node => Need { node, links: degrees[node] })
-    Heap.of(needs.filter(need => need.links > 0), is_needier)
-  })
+  proof degree_lists.balanced_needs_are_not_negative(degrees)
+  var queues = Queues.new(groups.count(), groups.of_node)
+  for node, links in degrees {
+    invariant queues.group_of == groups.of_node and queues.group_count() == groups.count()
+    invariant every each, need in queues.needs {
+      need == if each < node { degrees[each] } else { 0 }
+    }
+
+    queues.push(Need { node, links })
+  }
+
+  prove queues.needs == degrees
 
   // The groups with the least choice go first, before others use up their partners.
   turns =
     groups.all.sorted_by(each => (groups.partners[each].size, groups.partners[each].has(each)))
-  for group in turns {
-    while queues[group].pop(is_needier) is some(need) {
-      for partner in take_neediest(edit queues, groups.partners[group], need.links) {
-        if not topology.can_link(need.node, partner.node) {
-          panic("queued nodes aren't linked yet")
-        }
+  prove every group in groups.of_node { turns.has(groups.all[group]) }
+  for at, group in turns {
+    invariant topology.has_same_nodes(old topology)
+    invariant queues.group_of == groups.of_node and queues.group_count() == groups.count()
+    invariant is_on_track(topology, queues.needs, degrees)
+    invariant every node, links in queues.needs {
+      links == 0 or not turns[..at].has(groups.of_node[node])
+    }
 
-        topology.link(need.node, partner.node)
-        rest = Need { ..partner, links: partner.links - 1 }
-        if rest.links > 0 { queues[groups.of_node[rest.node]].push(rest, is_needier) }
+    while queues.pop(group) is some(need) {
+      invariant topology.has_same_nodes(old topology)
+      invariant queues.group_of == groups.of_node and queues.group_count() == groups.count()
+      invariant is_on_track(topology, queues.needs, degrees)
+      invariant every node, links in queues.needs {
+        links == 0 or not turns[..at].has(groups.of_node[node])
       }
+
+      take_turn(edit topology, edit queues, groups, need, degrees)
     }
   }
 }
 
-// Removes the `count` neediest nodes from these groups' queues, or all of them if there are fewer.
-fn take_neediest(edit queues: List<Heap<Need>>, among: [Group], count: Int) -> List<Need> {
-  var taken = List<Need>()
-  while taken.size < count {
-    group = among.max_by(each => queues[each].peek()?.links else 0) else break
-    taken.push(queues[group].pop(is_needier) else break)
+// Links a node that has left its queue to the neediest nodes that it may be linked to.
+fn take_turn<K: Key + Copy + Owned>(
+  edit topology: Topology<K>,
+  edit queues: Queues,
+  groups: Groups<K>,
+  taker: Need,
+  degrees: [Int],
+) {
+  proved require groups.describes(topology)
+  proved require queues.group_of == groups.of_node and queues.group_count() == groups.count()
+  proved require taker.node < queues.needs.size
+    and queues.needs[taker.node] == 0
+    and taker.links > 0
+  proved require is_on_track(topology, queues.needs.with_item_at(taker.node, taker.links), degrees)
+  claim topology.has_same_nodes(old topology) and queues.has_same_groups(old queues)
+  claim is_on_track(topology, queues.needs, degrees)
+  claim every node, links in queues.needs { links <= (old queues.needs)[node] }
+
+  spec waiting = queues.needs
+  spec before = waiting.with_item_at(taker.node, taker.links)
+  partners = queues.take_neediest(groups.open_to(taker.node), taker.links)
+  spec passed_over = queues.needs
+  prove if topology.pairing.is_unrestricted() { partners.size == taker.links } by {
+    degree_lists.has_enough_partners(before, taker.node)
+    prove before.count(links => links > 0) == waiting.count(links => links > 0) + 1
+    prove every group in groups.of_node { groups.open_to(taker.node).has(group) }
   }
 
-  taken
+  for at, partner in partners {
+    invariant topology.has_same_nodes(old topology) and queues.has_same_groups(old queues)
+    invariant every node, links in queues.needs {
+      is_done = partners[..at].any(each => each.node == node)
+      links == (if is_done { waiting[node] - 1 } else { passed_over[node] })
+        and topology.degree(node)
+          == (old topology).degree(node) + if node == taker.node { at } else { Int(is_done) }
+        and (topology.are_linked(taker.node, node)
+          == (is_done or (old topology).are_linked(taker.node, node)))
+    }
+
+    invariant every a: Node, b: Node {
+      a == taker.node
+        or b == taker.node
+        or topology.are_linked(a, b) == (old topology).are_linked(a, b)
+    }
+
+    invariant queues.needs.sum() == waiting.sum() - partners[at..].sum(each => each.links) - at
+
+    topology.link(taker.node, partner.node)
+    queues.push(Need { ..partner, links: partner.links - 1 })
+  }
+
+  prove if topology.pairing.is_unrestricted() { is_balanced(queues.needs) } by {
+    prove every group in groups.of_node { groups.open_to(taker.node).has(group) }
+    prove is_turn(before, queues.needs, taker.node)
+    degree_lists.a_turn_keeps_the_balance(before, queues.needs, taker.node)
+  }
+}
+
+// A node leaves its queue for good when it takes its turn, so no two that need links are linked.
+// Without restrictions, the needs are just what's missing, and they can still be met.
+spec fn is_on_track<K: Key + Copy + Owned>(
+  topology: Topology<K>,
+  needs: [Int],
+  degrees: [Int],
+) -> Bool {
+  needs.size == topology.node_count()
+    and degrees.size == topology.node_count()
+    and every a in 0..needs.size, b in 0..needs.size {
+      needs[a] == 0 or needs[b] == 0 or not topology.are_linked(a, b)
+    }
+    and if topology.pairing.is_unrestricted() {
+      is_balanced(needs)
+        and every node, links in needs { topology.degree(node) + links == degrees[node] }
+    }
 }

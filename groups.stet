@@ -16,8 +16,39 @@ pub type Groups<K: Key + Copy + Owned> {
   // For each group, the groups that it may be linked to.
   pub readonly partners: List<List<Group>> = [],
 }
+  claim @kinds.size == @members.size
+    and @partners.size == @members.size
+    and @all.size == @members.size
+  claim every at, group in @all { group == at }
+  claim every group in @of_node { group < @members.size }
+  claim every open in @partners {
+    every group in open { group < @members.size }
+  }
+  claim every group, nodes in @members {
+    every node in nodes { node < @of_node.size and @of_node[node] == group }
+  }
+
+// Whether these are the groups of the topology's first nodes.
+pub spec fn Groups.agrees_with(self, topology: Topology<K>) -> Bool {
+  @of_node.size <= topology.node_count()
+    and every node, group in @of_node { @kinds.key_at(group) == topology.kinds[node] }
+    and every a in 0..@partners.size, b in 0..@partners.size {
+      @partners[a].has(b) == topology.pairing.allows(@kinds.key_at(a), @kinds.key_at(b))
+    }
+}
+
+// Whether each node has a group, and just the groups that it may be linked to are open to it.
+pub spec fn Groups.describes(self, topology: Topology<K>) -> Bool {
+  @of_node.size == topology.node_count() and every a, group in @of_node {
+    every b, other in @of_node {
+      @partners[group].has(other) == topology.pairing.allows(topology.kinds[a], topology.kinds[b])
+    }
+  }
+}
 
 pub fn Groups.new(topology: Topology<K>) -> Groups<K> {
+  claim result.describes(topology)
+
   var groups = Groups<K> {}
   groups.add_new_nodes(topology)
   groups
@@ -37,7 +68,14 @@ pub fn Groups.random_candidate(self, node: Node, edit rng: Rng) -> Node? {
 
 // Adds the nodes that have joined the topology since the last call.
 pub fn Groups.add_new_nodes(edit self, topology: Topology<K>) {
+  claim if (old self).agrees_with(topology) {
+    @agrees_with(topology) and @of_node.size == topology.node_count()
+  }
+
   for node in @of_node.size..topology.node_count() {
+    invariant @of_node.size == node
+    invariant if (old self).agrees_with(topology) { @agrees_with(topology) }
+
     kind = topology.kinds[node]
     group = @kinds.position(kind) else @add_kind(kind, topology)
     @of_node.push(group)
@@ -46,12 +84,30 @@ pub fn Groups.add_new_nodes(edit self, topology: Topology<K>) {
 }
 
 fn Groups.add_kind(edit self, kind: K, topology: Topology<K>) -> Group {
+  proved require not @kinds.has(kind)
+  claim result < @count() and @kinds.key_at(result) == kind and @of_node == old @of_node
+  claim if (old self).agrees_with(topology) { @agrees_with(topology) }
+
   group = @count()
   @kinds.add(kind)
   @all.push(group)
   @members.push([])
   @partners.push([])
-  for other in 0..=group {
+  for other in 0..group + 1 {
+    invariant @partners.size == group + 1
+    invariant every open in @partners {
+      every each in open { each <= group }
+    }
+
+    invariant every a in 0..group + 1, b in 0..group + 1 {
+      @partners[a].has(b)
+        == if a < group and b < group {
+          (old @partners)[a].has(b)
+        } else {
+          min(a, b) < other and topology.pairing.allows(kind, @kinds.key_at(min(a, b)))
+        }
+    }
+
     if not topology.pairing.allows(kind, @kinds.key_at(other)) { continue }
     @partners[group].push(other)
     if other != group { @partners[other].push(group) }

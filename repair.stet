@@ -19,6 +19,9 @@ pub fn repair<K: Key + Copy + Owned>(
   edit rng: Rng,
 ) {
   claim topology.has_same_nodes(old topology)
+  claim if (old topology).has_degrees(degrees) { identical(topology, old topology) }
+
+  if topology.has_degrees(degrees) { return }
 
   // For each group, its nodes that have too few links.
   var short = groups.members.map(members => {

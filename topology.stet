@@ -66,6 +66,10 @@ pub fn Topology.are_linked(self, a: Int, b: Int) -> Bool {
 
 pub fn Topology.has_link(self, link: Link) -> Bool { @are_linked(link.low, link.high) }
 
+pub fn Topology.has_degrees(self, degrees: [Int]) -> Bool {
+  degrees.size == @node_count() and every node, degree in degrees { @degree(node) == degree }
+}
+
 pub fn Topology.link_count(self) -> Size { @neighbors.sum(others => others.size) / 2 }
 
 pub fn Topology.random_neighbor(self, node: Node, edit rng: Rng) -> Node? {
@@ -128,6 +132,10 @@ pub fn Topology.unlink(edit self, a: Node, b: Node) {
 
   @neighbors[a].swap_remove(b)
   @neighbors[b].swap_remove(a)
+}
+
+pub spec fn Topology.has_no_links(self) -> Bool {
+  every others in @neighbors { others.is_empty() }
 }
 
 // Whether both ends of this link exist, and their kinds may be paired.
