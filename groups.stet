@@ -68,6 +68,7 @@ pub fn Groups.random_candidate(self, node: Node, edit rng: Rng) -> Node? {
 
 // Adds the nodes that have joined the topology since the last call.
 pub fn Groups.add_new_nodes(edit self, topology: Topology<K>) {
+  claim @count() >= (old self).count()
   claim if (old self).agrees_with(topology) {
     @agrees_with(topology) and @of_node.size == topology.node_count()
   }

@@ -16,15 +16,47 @@ pub type Lottery<K: Key + Copy + Owned> {
   // For each group, its nodes, each repeated as often as it has links.
   link_tickets: List<List<Node>>,
 }
+  claim @link_tickets.size == @groups.count()
 
 // One of the link tickets. It's only good until the lottery next changes.
 pub type LinkTicket { pub readonly holder: Node, position: Size }
 
 pub fn Lottery.new(topology: Topology<K>) -> Lottery<K> {
+  claim result.describes(topology)
+
   groups = Groups.new(topology)
   var link_tickets = List.filled(groups.count(), List<Node>())
-  for node, group in groups.of_node { link_tickets[group].grow_by(topology.degree(node), node) }
+  for node, group in groups.of_node {
+    invariant link_tickets.size == groups.count()
+    invariant every each, holders in link_tickets {
+      every holder in holders {
+        holder < node and groups.of_node[holder] == each and topology.degree(holder) > 0
+      }
+    }
+
+    invariant every done in 0..node {
+      topology.degree(done) == 0 or link_tickets[groups.of_node[done]].size > 0
+    }
+
+    link_tickets[group].grow_by(topology.degree(node), node)
+  }
+
   Lottery { groups, link_tickets }
+}
+
+// Whether only nodes that have links hold link tickets, and each such node's group has one.
+pub spec fn Lottery.describes(self, topology: Topology<K>) -> Bool {
+  @groups.describes(topology)
+    and every holders in @link_tickets {
+      every holder in holders { topology.has_node(holder) and topology.degree(holder) > 0 }
+    }
+    and every node, group in @groups.of_node {
+      topology.degree(node) == 0 or @link_tickets[group].size > 0
+    }
+}
+
+pub spec fn Lottery.has_link_ticket(self, node: Node) -> Bool {
+  any holders in @link_tickets { holders.has(node) }
 }
 
 pub fn Lottery.add_new_nodes(edit self, topology: Topology<K>) {
@@ -39,15 +71,37 @@ pub fn Lottery.add_link_ticket(edit self, node: Node) {
 
 // Picks a link ticket, each equally likely. Returns none if there are no links.
 pub fn Lottery.draw_link_ticket(self, edit rng: Rng) -> LinkTicket? {
+  claim if result is some(ticket) {
+    @has_link_ticket(ticket.holder)
+  } else {
+    every holders in @link_tickets { holders.is_empty() }
+  }
+
+  prove every group, _ in @link_tickets { @groups.all[group] == group }
   @draw_link_ticket_from(@groups.all, edit rng)
 }
 
 // Does the same among just the groups that this node may be linked to.
 pub fn Lottery.draw_link_ticket_open_to(self, node: Node, edit rng: Rng) -> LinkTicket? {
+  claim if result is some(ticket) {
+    @has_link_ticket(ticket.holder)
+  } else {
+    every group in @groups.open_to(node) { @link_tickets[group].is_empty() }
+  }
+
   @draw_link_ticket_from(@groups.open_to(node), edit rng)
 }
 
 fn Lottery.draw_link_ticket_from(self, among: [Group], edit rng: Rng) -> LinkTicket? {
+  proved require every group in among { group < @link_tickets.size }
+  claim if result is some(ticket) {
+    @has_link_ticket(ticket.holder)
+  } else {
+    every group in among { @link_tickets[group].is_empty() }
+  }
+
+  claim never panics except [prelude.Slice.sum]
+
   group = try draws.weighted(among, each => @link_tickets[each].size, edit rng)
   position = rng.below(@link_tickets[group].size)
   LinkTicket { holder: @link_tickets[group][position], position }

@@ -10,13 +10,20 @@ pub const default_rounds = 10
 // long run every network that swaps can reach is equally likely.
 pub fn shuffle<K: Key + Copy + Owned>(edit topology: Topology<K>, rounds: Size, edit rng: Rng) {
   claim has_same_nodes_and_degrees(topology, old topology)
+  claim never panics except [prelude.Slice.sum]
 
   // No degree changes, so the tickets stay right.
   lottery = Lottery.new(topology)
   link_count = topology.link_count()
   for _ in 0..rounds {
+    invariant has_same_nodes_and_degrees(topology, old topology)
+
     for _ in 0..link_count {
+      invariant has_same_nodes_and_degrees(topology, old topology)
+
+      prove any node in 0..topology.node_count() { topology.degree(node) > 0 }
       a = lottery.draw_link_ticket(edit rng)?.holder else panic("there's a link")
+      prove topology.are_linked(a, topology.neighbors[a].key_at(0))
       c = lottery.draw_link_ticket_open_to(a, edit rng)?.holder else panic("a has a link")
       b = topology.random_neighbor(a, edit rng) else panic("a link ticket's holder has a link")
       d = topology.random_neighbor(c, edit rng) else panic("a link ticket's holder has a link")

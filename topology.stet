@@ -70,10 +70,10 @@ pub fn Topology.has_degrees(self, degrees: [Int]) -> Bool {
   degrees.size == @node_count() and every node, degree in degrees { @degree(node) == degree }
 }
 
-pub fn Topology.link_count(self) -> Size { @neighbors.sum(others => others.size) / 2 }
+pub fn Topology.link_count(self) -> Int { @neighbors.sum(others => others.size) / 2 }
 
 pub fn Topology.random_neighbor(self, node: Node, edit rng: Rng) -> Node? {
-  claim if result is some(other) { @are_linked(node, other) }
+  claim if result is some(other) { @are_linked(node, other) } else { @degree(node) == 0 }
 
   others = @neighbors[node]
   if others.is_empty() { none } else { others.key_at(rng.below(others.size)) }
