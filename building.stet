@@ -57,8 +57,9 @@ fn link_greedily<K: Key + Copy + Owned>(
 ) {
   proved require groups.describes(topology) and topology.has_no_links()
   proved require degrees.size == topology.node_count() and is_balanced(degrees)
-  claim topology.has_same_nodes(old topology)
+  claim topology.has_same_nodes(old topology) and topology.is_within(degrees)
   claim if topology.pairing.is_unrestricted() { topology.has_degrees(degrees) }
+  claim terminates
 
   proof degree_lists.balanced_needs_are_not_negative(degrees)
   var queues = Queues.new(groups.count(), groups.of_node)
@@ -86,6 +87,7 @@ fn link_greedily<K: Key + Copy + Owned>(
     }
 
     while queues.pop(group) is some(need) {
+      decreases queues.needs.sum()
       invariant topology.has_same_nodes(old topology)
       invariant queues.group_of == groups.of_node and queues.group_count() == groups.count()
       invariant is_on_track(topology, queues.needs, degrees)
@@ -115,6 +117,7 @@ fn take_turn<K: Key + Copy + Owned>(
   claim topology.has_same_nodes(old topology) and queues.has_same_groups(old queues)
   claim is_on_track(topology, queues.needs, degrees)
   claim every node, links in queues.needs { links <= (old queues.needs)[node] }
+  claim queues.needs.sum() <= (old queues.needs).sum()
 
   spec waiting = queues.needs
   spec before = waiting.with_item_at(taker.node, taker.links)
@@ -168,6 +171,7 @@ spec fn is_on_track<K: Key + Copy + Owned>(
     and every a in 0..needs.size, b in 0..needs.size {
       needs[a] == 0 or needs[b] == 0 or not topology.are_linked(a, b)
     }
+    and every node, links in needs { topology.degree(node) + links <= degrees[node] }
     and if topology.pairing.is_unrestricted() {
       is_balanced(needs)
         and every node, links in needs { topology.degree(node) + links == degrees[node] }

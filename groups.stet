@@ -57,11 +57,17 @@ pub fn Groups.new(topology: Topology<K>) -> Groups<K> {
 pub fn Groups.count(self) -> Size { @members.size }
 
 // The groups that this node may be linked to.
-pub fn Groups.open_to(self, node: Node) -> [Group] { @partners[@of_node[node]] }
+pub fn Groups.open_to(self, node: Node) -> [Group] {
+  require node < @of_node.size
+
+  @partners[@of_node[node]]
+}
 
 // Picks a member of the groups that are open to this node, each equally likely. That may be the
 // node itself, or one of its neighbors.
 pub fn Groups.random_candidate(self, node: Node, edit rng: Rng) -> Node? {
+  require node < @of_node.size
+
   group = try draws.weighted(@open_to(node), each => @members[each].size, edit rng)
   rng.choice(@members[group])
 }

@@ -54,7 +54,9 @@ pub spec fn Network.continues(self, earlier: Network<K>) -> Bool {
 
 // Returns a network that has no nodes yet.
 pub fn Network.new(take pairing: Pairing<K>) -> Network<K> {
-  claim result.node_count() == 0 and identical(result.pairing(), old pairing)
+  claim result.node_count() == 0
+    and result.step_count == 0
+    and identical(result.pairing(), old pairing)
 
   Network { topology: Topology.new(pairing) }
 }
@@ -75,6 +77,7 @@ pub fn Network.from_degrees(
   require kinds.size == degrees.size
   claim if succeeds {
     result.node_count() == degrees.size
+      and result.step_count == 1
       and identical(result.pairing(), pairing)
       and every node, degree in degrees {
         result.degree(node) == degree and identical(result.kind(node), kinds[node])
@@ -83,6 +86,11 @@ pub fn Network.from_degrees(
 
   claim if fails :impossible(_) { degree_lists.is_impossible(degrees) }
   claim if fails and pairing.is_unrestricted() { degree_lists.is_impossible(degrees) }
+
+  // To a caller, a panic or a hang would be a refusal too. The exception is a total that overflows
+  // an Int, which takes billions of nodes.
+  claim never panics except [prelude.Slice.sum]
+  claim terminates
 
   var network = Network.new(pairing)
   network.begin_step()
@@ -227,7 +235,7 @@ pub fn Network.unlink(edit self, a: Int, b: Int) -> Bool {
 
 // A step is a call of begin_step, and then any number of the changes below.
 
-internal fn Network.begin_step(edit self) { @step_count += 1 }
+internal inline fn Network.begin_step(edit self) { @step_count += 1 }
 
 internal fn Network.record_node(edit self, take kind: K) -> Node {
   proved require @step_count > 0

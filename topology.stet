@@ -73,6 +73,7 @@ pub fn Topology.has_degrees(self, degrees: [Int]) -> Bool {
 pub fn Topology.link_count(self) -> Int { @neighbors.sum(others => others.size) / 2 }
 
 pub fn Topology.random_neighbor(self, node: Node, edit rng: Rng) -> Node? {
+  require node < @node_count()
   claim if result is some(other) { @are_linked(node, other) } else { @degree(node) == 0 }
 
   others = @neighbors[node]
@@ -137,6 +138,14 @@ pub fn Topology.unlink(edit self, a: Node, b: Node) {
 pub spec fn Topology.has_no_links(self) -> Bool {
   every others in @neighbors { others.is_empty() }
 }
+
+// Whether no node has more links than its degree in the list.
+pub spec fn Topology.is_within(self, degrees: [Int]) -> Bool {
+  degrees.size == @node_count() and every node, degree in degrees { @degree(node) <= degree }
+}
+
+// Each link has two ends.
+pub spec fn Topology.end_count(self) -> Int { @neighbors.sum(others => others.size) }
 
 // Whether both ends of this link exist, and their kinds may be paired.
 pub spec fn Topology.allows(self, link: Link) -> Bool {
