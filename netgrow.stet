@@ -52,6 +52,12 @@ pub spec fn Network.continues(self, earlier: Network<K>) -> Bool {
     and every at in earlier.history.size..@history.size { @history[at].step > earlier.step_count }
 }
 
+// Whether this is an earlier network with one more step, which has just this change.
+pub spec fn Network.added_step(self, earlier: Network<K>, change: Change) -> Bool {
+  @step_count == earlier.step_count + 1
+    and @history == earlier.history + [Event { step: @step_count, change }]
+}
+
 // Returns a network that has no nodes yet.
 pub fn Network.new(take pairing: Pairing<K>) -> Network<K> {
   claim result.node_count() == 0
@@ -73,7 +79,7 @@ pub fn Network.from_degrees(
   degrees: [Int],
   edit rng: Rng,
   patience: u32 = 50,
-) -> Network<K> fails BuildError {
+) -> Network<K> fails BuildError uses nothing {
   require kinds.size == degrees.size
   claim if succeeds {
     result.node_count() == degrees.size
@@ -179,7 +185,12 @@ pub fn Network.as_of(self, step: Size) -> Network<K> {
 //
 // Each call begins by reading the whole network, so prefer a few large calls, and use `as_of` to
 // see the stages between.
-pub fn Network.grow(edit self, count: Size, recipe: Recipe<K>, edit rng: Rng) fails RecipeError {
+pub fn Network.grow(edit self, count: Size, recipe: Recipe<K>, edit rng: Rng) fails RecipeError
+    uses nothing {
+  claim succeeds
+    == (recipe.newcomers.any(newcomer => newcomer.share > 0)
+      and recipe.habits != Habits {}
+      and 0.0 <= recipe.rewiring <= 1.0)
   claim if fails {
     identical(self, old self)
   } else {
@@ -193,7 +204,8 @@ pub fn Network.grow(edit self, count: Size, recipe: Recipe<K>, edit rng: Rng) fa
 // Rearranges the links at random, as one step, and leaves each node with as many as it had. Each
 // round tries to swap the ends of as many pairs of links as there are links. Few swaps are possible
 // in a very dense network, so that needs more rounds. The history gets only the net change.
-pub fn Network.shuffle(edit self, edit rng: Rng, rounds: Size = shuffling.default_rounds) {
+pub fn Network.shuffle(edit self, edit rng: Rng, rounds: Size = shuffling.default_rounds)
+    uses nothing {
   claim @step_count == old @step_count + 1
   claim @node_count() == (old self).node_count() and identical(@pairing(), (old self).pairing())
   claim every node in 0..@node_count() {
@@ -209,6 +221,7 @@ pub fn Network.shuffle(edit self, edit rng: Rng, rounds: Size = shuffling.defaul
 // Adds a node that has no links, as one step.
 pub fn Network.add_node(edit self, take kind: K) -> Node {
   claim result == (old self).node_count() and identical(@kind(result), old kind)
+  claim @added_step(old self, :joined(result))
 
   @begin_step()
   @record_node(kind)
@@ -216,7 +229,14 @@ pub fn Network.add_node(edit self, take kind: K) -> Node {
 
 // Adds a link, as one step.
 pub fn Network.link(edit self, a: Int, b: Int) fails LinkError {
+  claim succeeds
+    == (0 <= a < @node_count()
+      and 0 <= b < @node_count()
+      and a != b
+      and not (old self).are_linked(a, b)
+      and @pairing().allows(@kind(a), @kind(b)))
   claim if fails { identical(self, old self) } else { @are_linked(a, b) }
+  claim if succeeds { @added_step(old self, :linked(Link.between(a, b), :by_hand)) }
 
   if @topology.link_refusal(a, b) is some(reason) { fail reason }
   @begin_step()
@@ -226,6 +246,11 @@ pub fn Network.link(edit self, a: Int, b: Int) fails LinkError {
 // Removes a link, as one step. If there isn't one, it returns false and takes no step.
 pub fn Network.unlink(edit self, a: Int, b: Int) -> Bool {
   claim result == (old self).are_linked(a, b) and not @are_linked(a, b)
+  claim if result {
+    @added_step(old self, :unlinked(Link.between(a, b), :by_hand))
+  } else {
+    identical(self, old self)
+  }
 
   if not @are_linked(a, b) { return false }
   @begin_step()

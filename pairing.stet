@@ -25,6 +25,8 @@ pub fn Pairing.except(pairs: [(K, K)]) -> Pairing<K> {
     result.allows(a, b) != (pairs.has((a, b)) or pairs.has((b, a)))
   }
 
+  claim if pairs.is_empty() { result.is_unrestricted() }
+
   Pairing { listed: by_first_kind(pairs), allows_listed: false }
 }
 

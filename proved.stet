@@ -13,6 +13,7 @@ pub proof fn every_link_is_legal(network: Network<Text>, a: Node, b: Node) {
   }
 
   claim if a < network.node_count() { network.neighbors(a).has(b) == network.are_linked(a, b) }
+  claim if a < network.node_count() { network.degree(a) == network.neighbors(a).size }
 }
 
 // Each call leaves a network that continues the one before it, so the same is true of any number
