@@ -140,3 +140,14 @@ test "a built network is shuffled for ten rounds" (seed: Int) {
   shuffling.shuffle(edit expected, 10, edit rng)
   expect built([], kinds, degrees, seed).links() == expected.links()
 }
+
+// These are 100 copies of the nodes in the ring of kinds above, so the search has 100 choices to
+// mend. That takes more tries than a patience of 1 allows in a row.
+test "a search goes on for as long as it makes progress" {
+  pairing = Pairing<Text>.only([("a", "b"), ("b", "d"), ("d", "c"), ("c", "e"), ("e", "a")])
+  names: List<Text> = ["a", "b", "c", "d", "e"]
+  kinds = List.filled_by(500, node => names[node % 5])
+  degrees = kinds.map(kind => Int(kind != "c"))
+  var rng = random.new(each(1..=3))
+  expect Network.from_degrees(pairing, kinds, degrees, edit rng, patience: 1) succeeds
+}

@@ -70,3 +70,15 @@ test "a partner for rewiring is chosen evenly" {
 
   expect counts.all(count => 900 < count < 1100)
 }
+
+test "a partner for rewiring is chosen evenly, however many nodes each kind has" {
+  var topology = Topology.new(Pairing<Role>.unrestricted()), rng = random.new(1), counts = [0; 5]
+  for kind in [Role.page, :person, :person, :person, :person] { _ = topology.add_node(kind) }
+  newcomer = topology.add_node(:bot)
+  lottery = Lottery.new(topology)
+  for _ in 0..5000 {
+    counts[try lottery.any_partner(topology, newcomer, edit rng)] += 1
+  }
+
+  expect counts.all(count => 900 < count < 1100)
+}
