@@ -81,7 +81,6 @@ pub fn Groups.add_new_nodes(edit self, topology: Topology<K>) {
 
   for node in @of_node.size..topology.node_count() {
     invariant @of_node.size == node
-    invariant if (old self).agrees_with(topology) { @agrees_with(topology) }
 
     kind = topology.kinds[node]
     group = @kinds.position(kind) else @add_kind(kind, topology)
@@ -101,11 +100,6 @@ fn Groups.add_kind(edit self, kind: K, topology: Topology<K>) -> Group {
   @members.push([])
   @partners.push([])
   for other in 0..group + 1 {
-    invariant @partners.size == group + 1
-    invariant every open in @partners {
-      every each in open { each <= group }
-    }
-
     invariant every a in 0..group + 1, b in 0..group + 1 {
       @partners[a].has(b)
         == if a < group and b < group {

@@ -27,13 +27,6 @@ pub fn Lottery.new(topology: Topology<K>) -> Lottery<K> {
   groups = Groups.new(topology)
   var link_tickets = List.filled(groups.count(), List<Node>())
   for node, group in groups.of_node {
-    invariant link_tickets.size == groups.count()
-    invariant every each, holders in link_tickets {
-      every holder in holders {
-        holder < node and groups.of_node[holder] == each and topology.degree(holder) > 0
-      }
-    }
-
     invariant every done in 0..node {
       topology.degree(done) == 0 or link_tickets[groups.of_node[done]].size > 0
     }
@@ -77,7 +70,6 @@ pub fn Lottery.draw_link_ticket(self, edit rng: Rng) -> LinkTicket? {
     every holders in @link_tickets { holders.is_empty() }
   }
 
-  prove every group, _ in @link_tickets { @groups.all[group] == group }
   @draw_link_ticket_from(@groups.all, edit rng)
 }
 

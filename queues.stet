@@ -64,14 +64,11 @@ fn Queues.greatest_need(self, group: Group) -> Int {
 
   claim result >= 0
 
-  proof heap_root_is_minimum(@heaps[group].items(), is_needier)
   prove every node, links in @needs {
     if @group_of[node] == group and links > 0 {
       @heaps[group].items().count_of(Need { node, links }) == 1
     }
   }
-
-  prove if @heaps[group].peek() is some(need) { @heaps[group].items().count_of(need) > 0 }
 
   @heaps[group].peek()?.links else 0
 }
@@ -93,7 +90,6 @@ pub fn Queues.pop(edit self, group: Group) -> Need? {
     }
   }
 
-  spec greatest = @greatest_need(group)
   spec items = @heaps[group].items()
   prove every node, links in @needs {
     if @group_of[node] == group and links > 0 { items.count_of(Need { node, links }) == 1 }
@@ -121,12 +117,6 @@ pub fn Queues.take_neediest(edit self, among: [Group], count: Int) -> List<Need>
 
     group = among.max_by(each => @greatest_need(each)) else break
     prove every each in among { @greatest_need(each) <= @greatest_need(group) }
-    prove every node, links in @needs {
-      if among.has(@group_of[node]) {
-        links <= @greatest_need(@group_of[node])
-          and @greatest_need(@group_of[node]) <= @greatest_need(group)
-      }
-    }
 
     taken.push(@pop(group) else break)
   }

@@ -19,10 +19,9 @@ pub fn shuffle<K: Key + Copy + Owned>(edit topology: Topology<K>, rounds: Size, 
     invariant has_same_nodes_and_degrees(topology, old topology)
 
     for _ in 0..link_count {
-      invariant has_same_nodes_and_degrees(topology, old topology)
-
-      prove any node in 0..topology.node_count() { topology.degree(node) > 0 }
       a = lottery.draw_link_ticket(edit rng)?.holder else panic("there's a link")
+
+      // A neighbor of a holds a ticket too, and its group is open to a.
       prove topology.are_linked(a, topology.neighbors[a].key_at(0))
       c = lottery.draw_link_ticket_open_to(a, edit rng)?.holder else panic("a has a link")
       b = topology.random_neighbor(a, edit rng) else panic("a link ticket's holder has a link")

@@ -55,7 +55,6 @@ pub fn record_differences<K: Key + Copy + Owned>(
 
   old_links = before.links()
   for at, link in old_links {
-    invariant adds_to_step(history, old history, step)
     invariant is_legal(history, after) and node_count_after(history) == after.node_count()
     invariant every each: Link {
       is_removed = old_links[..at].has(each) and not after.has_link(each)

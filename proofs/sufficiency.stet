@@ -118,15 +118,8 @@ proof fn no_threshold_is_crowded(degrees: [Int], threshold: Int) {
   decreases max(degrees.size - threshold, 0)
   claim not is_crowded(degrees, threshold)
 
-  if threshold >= degrees.size {
-    prove degrees.count(degree => degree >= threshold) == 0
-  } else if not degrees.has(threshold) {
+  if threshold < degrees.size and not degrees.has(threshold) {
     no_threshold_is_crowded(degrees, threshold + 1)
-    prove degrees.count(degree => degree >= threshold)
-      == degrees.count(degree => degree >= threshold + 1)
-    prove needed_by_hubs(degrees, threshold) == needed_by_hubs(degrees, threshold + 1)
-    hubs = degrees.count(degree => degree >= threshold)
-    prove offered_to_hubs(degrees, threshold, hubs) == offered_to_hubs(degrees, threshold + 1, hubs)
   }
 }
 

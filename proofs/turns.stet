@@ -9,6 +9,8 @@ pub proof fn has_enough_partners(needs: [Int], taker: Int) {
   claim needs[taker] < needs.count(need => need > 0)
 
   circle = Circle { members: needs.map(need => need > 0) }
+
+  // So no member, such as the taker, needs more links than there are other members.
   balance_holds_for(needs, circle)
   nothing_comes_from_outside(needs, circle, taker, circle.size_below(needs.size), needs.size)
 }
@@ -79,7 +81,6 @@ proof fn circle_is_still_served(before: [Int], after: [Int], taker: Int, circle:
   decreases mismatches(before, after, taker, circle, before.size)
   claim shortfall(after, circle) <= 0
 
-  balance_holds_for(before, circle)
   nodes = range_list(0, before.size)
   left_out =
     nodes.first_where(node => is_chosen(before, after, taker, node) and not circle.has(node))
@@ -88,9 +89,9 @@ proof fn circle_is_still_served(before: [Int], after: [Int], taker: Int, circle:
   if circle.has(taker) {
     one_mismatch_fewer(before, after, taker, circle, taker, before.size)
     circle_is_still_served(before, after, taker, circle.with_member(taker, false))
-    more_room(after, circle, circle.size_below(after.size), after.size)
     node_leaves(after, circle, taker)
   } else if left_out is some(outsider) and passed_over is some(member) {
+    // Either move leaves one mismatch fewer, so the induction covers both.
     one_mismatch_fewer(before, after, taker, circle, outsider, before.size)
     circle_is_still_served(before, after, taker, circle.with_member(outsider, true))
     one_mismatch_fewer(before, after, taker, circle, member, before.size)
