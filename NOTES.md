@@ -28,6 +28,8 @@
   or its chance of rewiring isn't from 0 to 1.
 - A shuffle's history has only its net change: first the links that went, and then those that came.
   It takes a step even if nothing moved.
+- `from_degrees` shuffles what it has built for ten rounds, or its hubs would be linked to each
+  other far more often than by chance.
 - A shuffle swaps the ends of two links at a time. Under pairing restrictions, some networks with
   the same degrees may be out of its reach.
 - A refused `link`, or an `unlink` of a link that isn't there, takes no step.

@@ -75,20 +75,39 @@ to build from degrees, in about 1 GB. Each draw looks at every kind, so keep to 
 - No network has a self-link, a duplicate link or a forbidden pairing, and no call changes its rules
   or a node's kind.
 - A shuffle leaves every node's degree as it was.
-- Without pairing restrictions, `from_degrees` refuses a list only if no simple network has it. With
-  them, the same is true of `:impossible`.
-- Replaying the whole history leaves exactly the links that the network has.
+- A network from `from_degrees` has exactly the degrees and kinds that were asked for.
+- Without pairing restrictions, `from_degrees` builds every list that a simple network has, and
+  refuses all others. With them, it says `:impossible` only if no simple network has the list.
+- Replaying the whole history leaves exactly the nodes and links that the network has. Its steps are
+  in order, and each change was legal when it was made.
+- No call changes the history of a step that has ended, and nor does a later newcomer in one `grow`.
+  So `as_of(step)` has the nodes, kinds, links and history that the network had then.
+- `link` accepts just the legal links, and `grow` just the recipes that have a newcomer, a habit and
+  a chance of rewiring from 0 to 1. A refusal leaves the network alone.
+- A hand edit records its one change. Each hand edit, newcomer, shuffle or build is one step.
 
-The code is generic in the kind, and the proofs are checked for sample types of kind, such as the
-demo's. They cover calls that return or fail, and don't rule out a panic.
+**Where the proofs stop:**
+- The code is generic in the kind, and the proofs are checked for sample types of kind, such as the
+  demo's. They take the claims of Stet's own libraries as given.
+- `from_degrees` always ends, and its only panics are for lists of different sizes, or a total that
+  overflows an Int. A test shows that huge counts are refused before they're added up, so that total
+  would take billions of nodes.
+- `as_of` never panics for a step that has happened.
+- For the other calls, the proofs cover those that return or fail, and don't rule out a panic.
+- No proof covers running out of memory, or how long a call takes.
 
-**Checked on every call:** `from_degrees` compares each node's degree with the list before it returns.
+**Checked by the compiler:** `grow`, `shuffle` and `from_degrees` can't read the clock, or any
+random numbers but yours.
+
+**Checked on every call:** under pairing restrictions, `from_degrees` compares each node's degree
+with the list, and that's what decides whether its search succeeded.
 
 **Only tested:**
-- That `from_degrees` does build every possible list when there are no restrictions (it would panic
-  if it couldn't). The tests try every list for up to five nodes, and generated larger ones.
-- How often its search succeeds under restrictions.
-- The habits' odds, the hubs and cliques that they make, and that a shuffle moves links and mixes
-  them evenly.
-- The history's steps and causes, `as_of`, `lifetimes` and `average_clustering`.
-- That a seed always gives the same network.
+- How often that search succeeds, and that rules which just make two sides need no search.
+- That a newcomer makes as many of its links as it can.
+- The odds of each choice that the habits and rewiring make, and the hubs and cliques that result.
+- How many rounds a shuffle or a build runs, and that they move links and mix them evenly.
+- The causes that growing, shuffling and building record, and that a shuffle records just its net
+  change.
+- `lifetimes`, `average_clustering`, and which reason a refusal gives.
+- That a seed always gives the same network and history.
