@@ -151,3 +151,14 @@ test "a search goes on for as long as it makes progress" {
   var rng = random.new(each(1..=3))
   expect Network.from_degrees(pairing, kinds, degrees, edit rng, patience: 1) succeeds
 }
+
+// No swap of two links can change how many links join people to pages here. Of all the networks
+// with these degrees, nearly every one has about 89.
+test "pages that stand between people and bots are built with links to both" {
+  kinds = List.filled_by(300, node => Role.all[node % 3])
+  degrees = kinds.map(kind => [4, 2, 6][Int(kind)])
+  network = built([(:person, :bot), (:page, :page)], kinds, degrees, each(1..=3))
+  to_people = network.links()
+    .count(link => Set.of([kinds[link.low], kinds[link.high]]) == Set.of([Role.person, :page]))
+  expect 65 < to_people < 113
+}
