@@ -63,6 +63,55 @@ test "every arrangement is about equally likely, even where kinds have different
   expect counts.size == 12 and counts.all((_, count) => 150 < count < 250)
 }
 
+// Every network in which these nodes have these degrees, each as a sorted list of its links.
+fn every_arrangement(
+  kinds: [Role],
+  degrees: [Int],
+  forbidden: [(Role, Role)],
+) -> List<List<(Node, Node)>> {
+  var found: List<List<(Node, Node)>> = [[]]
+  for a in 0..kinds.size {
+    for b in a + 1..kinds.size {
+      if forbidden.has((kinds[a], kinds[b])) or forbidden.has((kinds[b], kinds[a])) { continue }
+      found += found.map(links => links + [(a, b)])
+    }
+
+    found.retain(links => links.count(link => link.0 == a or link.1 == a) == degrees[a])
+  }
+
+  found
+}
+
+// This counts random outcomes, so it uses a fixed seed and not generated ones.
+test "under each set of rules for three kinds, shuffles reach every arrangement equally often" {
+  set_time_limit(120s)
+
+  var forbidden = List<(Role, Role)>()
+  for at, kind in Role.all {
+    for other in Role.all[at..] {
+      if each(false, true) { forbidden.push((kind, other)) }
+    }
+  }
+
+  degrees = each([1, 1, 1, 1, 1, 1], [1, 1, 2, 1, 1], [1, 2, 1, 1, 3, 1, 1])
+  kinds = List.filled_by(degrees.size, node => Role.all[node % 3])
+  arrangements = every_arrangement(kinds, degrees, forbidden)
+  start = arrangements.first() else return
+
+  var topology = Topology.new(Pairing.except(forbidden)), rng = random.new(1)
+  for kind in kinds { _ = topology.add_node(kind) }
+  for (a, b) in start { topology.link(a, b) }
+
+  var counts = Map<List<(Node, Node)>, Int>()
+  for _ in 0..100 * arrangements.size {
+    shuffle(edit topology, 20, edit rng)
+    counts.increment(topology.links().map(link => (link.low, link.high)).sorted())
+  }
+
+  expect counts.keys().sorted() == arrangements.sorted()
+  expect counts.all((_, count) => 55 < count < 145)
+}
+
 fn shared_link_count(a: Network<Role>, b: Network<Role>) -> Int {
   a.links().count(link => b.are_linked(link.low, link.high))
 }
