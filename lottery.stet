@@ -99,6 +99,11 @@ fn Lottery.draw_link_ticket_from(self, among: [Group], edit rng: Rng) -> LinkTic
   LinkTicket { holder: @link_tickets[group][position], position }
 }
 
+// How many tickets `draw_link_ticket_open_to` picks from.
+pub fn Lottery.link_ticket_count_open_to(self, node: Node) -> Int {
+  @groups.open_to(node).sum(group => @link_tickets[group].size)
+}
+
 // Notes that the ticket's holder has lost a link, and that another node has gained one.
 pub fn Lottery.hand_over(edit self, ticket: LinkTicket, to: Node) {
   _ = @link_tickets[@groups.of_node[ticket.holder]].swap_remove(ticket.position)

@@ -1,22 +1,24 @@
 // Shuffles a network's links by swapping their ends, which leaves each node's degree as it was.
 
 import random { Rng }
+import ./chains { Move, try_chain }
 import ./lottery { Lottery }
 import ./topology { Node, Topology }
 
 pub const default_rounds = 10
 
 // Each round tries one swap for each link. A swap is as likely as the one that undoes it, so in the
-// long run every network that swaps can reach is equally likely.
+// long run every network that swaps can reach is equally likely. Without pairing restrictions,
+// swaps of two links reach them all. With them, it can take a longer chain.
 pub fn shuffle<K: Key + Copy + Owned>(edit topology: Topology<K>, rounds: Size, edit rng: Rng) {
-  claim has_same_nodes_and_degrees(topology, old topology)
+  claim topology.has_same_nodes_and_degrees(old topology)
   claim never panics except [prelude.Slice.sum]
 
   // No degree changes, so the tickets stay right.
   lottery = Lottery.new(topology)
   link_count = topology.link_count()
   for _ in 0..rounds {
-    invariant has_same_nodes_and_degrees(topology, old topology)
+    invariant topology.has_same_nodes_and_degrees(old topology)
 
     for _ in 0..link_count {
       a = lottery.draw_link_ticket(edit rng)?.holder else panic("there's a link")
@@ -26,8 +28,11 @@ pub fn shuffle<K: Key + Copy + Owned>(edit topology: Topology<K>, rounds: Size, 
       c = lottery.draw_link_ticket_open_to(a, edit rng)?.holder else panic("a has a link")
       b = topology.random_neighbor(a, edit rng) else panic("a link ticket's holder has a link")
       d = topology.random_neighbor(c, edit rng) else panic("a link ticket's holder has a link")
-      if topology.can_link(a, c) and topology.can_link(b, d) {
+      if not topology.can_link(a, c) { continue }
+      if topology.can_link(b, d) {
         swap_ends(edit topology, a, b, c, d)
+      } else if topology.keeps_apart(b, d) and not topology.pairing.is_unrestricted() {
+        try_chain(edit topology, lottery, Move { keeper: a, from: b, to: c }, d, edit rng)
       }
     }
   }
@@ -43,17 +48,10 @@ fn swap_ends<K: Key + Copy + Owned>(
 ) {
   proved require topology.are_linked(a, b) and topology.are_linked(c, d)
   proved require topology.can_link(a, c) and topology.can_link(b, d)
-  claim has_same_nodes_and_degrees(topology, old topology)
+  claim topology.has_same_nodes_and_degrees(old topology)
 
   topology.unlink(a, b)
   topology.unlink(c, d)
   topology.link(a, c)
   topology.link(b, d)
-}
-
-pub spec fn has_same_nodes_and_degrees<K: Key + Copy + Owned>(
-  a: Topology<K>,
-  b: Topology<K>,
-) -> Bool {
-  a.has_same_nodes(b) and every node in 0..a.node_count() { a.degree(node) == b.degree(node) }
 }

@@ -115,6 +115,11 @@ pub fn Topology.link_refusal(self, a: Int, b: Int) -> LinkError? {
 
 pub fn Topology.can_link(self, a: Int, b: Int) -> Bool { @link_refusal(a, b) is none }
 
+// Whether these nodes can never be linked, whatever other links there are.
+pub fn Topology.keeps_apart(self, a: Node, b: Node) -> Bool {
+  a == b or not @pairing.allows(@kinds[a], @kinds[b])
+}
+
 pub fn Topology.add_node(edit self, take kind: K) -> Node {
   @kinds.push(kind)
   @neighbors.push(Set())
@@ -155,6 +160,10 @@ pub spec fn Topology.allows(self, link: Link) -> Bool {
 // Whether two topologies differ in nothing but their links.
 pub spec fn Topology.has_same_nodes(self, other: Topology<K>) -> Bool {
   identical(@pairing, other.pairing) and identical(@kinds, other.kinds)
+}
+
+pub spec fn Topology.has_same_nodes_and_degrees(self, other: Topology<K>) -> Bool {
+  @has_same_nodes(other) and every node in 0..@node_count() { @degree(node) == other.degree(node) }
 }
 
 // Whether this has the earlier topology's pairing, and all of its nodes with the same kinds.
