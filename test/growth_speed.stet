@@ -35,5 +35,10 @@ fn late_pages(first_pages: Size, more_pages: Size, links: Size, edit rng: Rng) {
 
 fn main() {
   var rng = random.new(1)
-  late_pages(20, 50_000, 40, edit rng)
+  for first_pages in [5, 20, 100] {
+    // The new pages hold from none of the popularity to a fifth of it.
+    for more_pages in [0, 500, 50_000, 500_000] {
+      late_pages(first_pages, more_pages, 2 * first_pages, edit rng)
+    }
+  }
 }
