@@ -1,4 +1,4 @@
-// Draws nodes by popularity, in a time that doesn't depend on the network's size. A node holds one
+// Draws nodes by popularity. One draw's time doesn't depend on the network's size. A node holds one
 // ticket for being a member, so that it can win its first link, and one more for each of its links.
 
 import random { Rng }
@@ -126,7 +126,10 @@ pub fn Lottery.any_partner(self, topology: Topology<K>, node: Node, edit rng: Rn
 // Returns none only if there's no such node.
 pub fn Lottery.popular_partner(self, topology: Topology<K>, node: Node, edit rng: Rng) -> Node? {
   open = @groups.open_to(node)
-  for _ in 0..draws_per_search {
+
+  // The last resort reads every candidate, so it waits until the draws have cost as much.
+  candidate_count = open.sum(group => @groups.members[group].size)
+  for _ in 0..max(draws_per_search, candidate_count) {
     group = try draws.weighted(open, each => @ticket_count(each), edit rng)
     winner = @ticket_holder(group, rng.below(@ticket_count(group)))
     if topology.can_link(node, winner) { return winner }
