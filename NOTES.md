@@ -30,8 +30,7 @@
   It takes a step even if nothing moved.
 - `from_degrees` shuffles what it has built for ten rounds, or its hubs would be linked to each
   other far more often than by chance.
-- A shuffle swaps the ends of two links at a time, or of up to eight where the rules block a swap of
-  two.
+- A shuffle swaps the ends of two links at a time, or of up to 16 where the rules block that.
 - A refused `link`, or an `unlink` of a link that isn't there, takes no step.
 - A negative link count is refused as impossible, and an empty list builds an empty network.
 - It's the caller's mistake, and a panic, to ask for the kind, degree or neighbors of a node that

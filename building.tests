@@ -162,3 +162,12 @@ test "pages that stand between people and bots are built with links to both" {
     .count(link => Set.of([kinds[link.low], kinds[link.high]]) == Set.of([Role.person, :page]))
   expect 65 < to_people < 113
 }
+
+// The builder pairs these kinds off, and it takes a chain of nine links to join the pairs.
+test "nine kinds in a row are built with links between each and the next" {
+  pairs = List.filled_by(8, kind => (Int(kind), kind + 1)) + [(0, 0), (8, 8)]
+  kinds = List.filled_by(900, node => node / 100)
+  var rng = random.new(each(1..=3))
+  network = Network.from_degrees(Pairing.only(pairs), kinds, List.filled(900, 1), edit rng)
+  expect Set.of(network.links().map(link => (kinds[link.low], kinds[link.high]))) == Set.of(pairs)
+}

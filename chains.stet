@@ -9,7 +9,7 @@ import ./lottery { Lottery }
 import ./topology { Node, Topology }
 
 // This bounds the work of a try. A draw would hardly ever find a longer chain that was needed.
-const longest_chain = 8
+const longest_chain = 16
 
 // The keeper's link to `from` becomes a link to `to`.
 pub data Move { keeper: Node, from: Node, to: Node }
