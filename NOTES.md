@@ -5,7 +5,11 @@
   suggest not, so a link, and a rule about a pair of kinds, goes both ways.
 - **May a list of link counts be refused under pairing restrictions, though a network has it?** The
   spec only promises an exact answer without restrictions. With them, the builder searches, and if
-  it gives up it says so, and doesn't call the list impossible.
+  it gives up it says so, and doesn't call the list impossible. REVIEWS.md has such a list.
+- **Whose links should a newcomer copy when the rules make two sides?** The spec says a neighbor's,
+  but those all lead to the newcomer's own side, so nothing is copied.
+- **How well mixed must a built network be, and must `grow` be fast for one newcomer at a time?**
+  The spec says neither. README.md gives today's limits, and REVIEWS.md the alternatives.
 
 ## Rules that must always hold
 1. No node is linked to itself, and no two nodes are linked twice.

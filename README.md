@@ -45,7 +45,8 @@ For each of its links, a newcomer draws one of the recipe's habits by their weig
 | `copying` | A node that its first neighbor is linked to | Cliques around that neighbor |
 | `triangle_closing` | A friend of any of its friends | Cliques |
 
-A first link is always made by popularity, and so is one for which the habit finds nobody.
+A first link is always made by popularity, and so is one for which the habit finds nobody. So the
+other habits do nothing if newcomers make one link each, or if the rules just make two sides.
 `rewiring` is the chance, for each new link, that some link has one end moved to a random node. That
 makes shortcuts and loosens cliques, and it can cut a node off.
 
@@ -65,11 +66,17 @@ makes shortcuts and loosens cliques, and it can cut a node off.
 | `as_of(step)` | Returns the network as it was then. |
 
 `from_degrees` fails with `:impossible(reason)` if no simple network has the degrees. Under pairing
-restrictions it can also fail with `:not_found`, which means that its search gave up. Most often the
-rules leave no such network, but one may exist, and a larger `patience` searches for longer.
+restrictions it can also fail with `:not_found`, which means that its search gave up. A network may
+still exist, and a larger `patience` searches for longer. Even that can miss one whose hubs need
+nearly every partner that the rules allow.
+
+`from_degrees` shuffles for ten rounds, which is too few if nearly every pair is linked, or if the
+rules put more than about ten kinds in a row or a ring. For a fair sample of those, call `shuffle`
+with many more rounds. From about 16 kinds in a row, even that may leave two allowed kinds unlinked.
 
 A million nodes with three million links take about 2 seconds to grow, and 45 seconds to shuffle or
 to build from degrees, in about 1 GB. Each draw looks at every kind, so keep to a few hundred kinds.
+Each call of `grow` reads the whole network first, so add many newcomers in one call.
 
 ## What's proved
 - No network has a self-link, a duplicate link or a forbidden pairing, and no call changes its rules
@@ -89,6 +96,8 @@ to build from degrees, in about 1 GB. Each draw looks at every kind, so keep to 
 **Where the proofs stop:**
 - The code is generic in the kind, and the proofs are checked for sample types of kind, such as the
   demo's. They take the claims of Stet's own libraries as given.
+- "Without pairing restrictions" means `Pairing.unrestricted()` or `.except([])`, and not other
+  rules that happen to allow every pair.
 - `from_degrees` always ends, and its only panics are for lists of different sizes, or a total that
   overflows an Int. A test shows that huge counts are refused before they're added up, so that total
   would take billions of nodes.
@@ -106,7 +115,9 @@ with the list, and that's what decides whether its search succeeded.
 - How often that search succeeds, and that rules which just make two sides need no search.
 - That a newcomer makes as many of its links as it can.
 - The odds of each choice that the habits and rewiring make, and the hubs and cliques that result.
-- How many rounds a shuffle or a build runs, and that they move links and mix them evenly.
+- How many rounds a shuffle or a build runs, and that they move links and mix them evenly. Evenness
+  is counted on small networks, under every set of rules for three kinds.
+- That growth stays fast when a few hubs hold nearly all the links.
 - The causes that growing, shuffling and building record, and that a shuffle records just its net
   change.
 - `lifetimes`, `average_clustering`, and which reason a refusal gives.
