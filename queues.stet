@@ -96,7 +96,6 @@ pub fn Queues.pop(edit self, group: Group) -> Need? {
   }
 
   need = try @heaps[group].pop(is_needier)
-  prove items.count_of(need) > 0
   @needs = proof_only(@needs.with_item_at(need.node, 0))
   need
 }

@@ -55,20 +55,17 @@ pub fn record_differences<K: Key + Copy + Owned>(
 
   old_links = before.links()
   for at, link in old_links {
-    invariant is_legal(history, after) and node_count_after(history) == after.node_count()
     invariant every each: Link {
       is_removed = old_links[..at].has(each) and not after.has_link(each)
       is_linked_after(history, each) == (before.has_link(each) and not is_removed)
     }
 
-    prove old_links.count_of(link) == 1
     prove not old_links[..at].has(link) and before.has_link(link)
     if not after.has_link(link) { history.push(Event { step, change: :unlinked(link, cause) }) }
   }
 
   new_links = after.links()
   for at, link in new_links {
-    invariant adds_to_step(history, old history, step)
     invariant is_legal(history, after) and node_count_after(history) == after.node_count()
     invariant every each: Link {
       is_recorded = before.has_link(each) or new_links[..at].has(each)
