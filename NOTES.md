@@ -1,16 +1,5 @@
 # Notes
 
-## Open questions
-- **Are links directed?** The spec doesn't say. Its "simple network" and single count for each node
-  suggest not, so a link, and a rule about a pair of kinds, goes both ways.
-- **May a list of link counts be refused under pairing restrictions, though a network has it?** The
-  spec only promises an exact answer without restrictions. With them, the builder searches, and if
-  it gives up it says so, and doesn't call the list impossible. REVIEWS.md has such a list.
-- **Whose links should a newcomer copy when the rules make two sides?** The spec says a neighbor's,
-  but those all lead to the newcomer's own side, so nothing is copied.
-- **How well mixed must a built network be, and must `grow` be fast for one newcomer at a time?**
-  The spec says neither. README.md gives today's limits, and REVIEWS.md the alternatives.
-
 ## Rules that must always hold
 1. No node is linked to itself, and no two nodes are linked twice.
 2. No link joins two kinds that my rules keep apart.
@@ -21,6 +10,7 @@
 7. The same inputs and random numbers give me the same network and history.
 
 ## Other rules
+- A link has no direction, and nor does a rule about a pair of kinds.
 - A newcomer makes fewer links than its recipe says only when no other node may be linked to it, as
   happens to the first few.
 - Copying and triangle closing look at 32 random candidates before they give way to popularity, and
