@@ -249,3 +249,56 @@ test "rewiring chooses its link, the end that stays and the new partner evenly" 
   expect by_end.all(count => 1870 < count < 2130)
   expect by_partner_age.all(count => 890 < count < 1110)
 }
+
+const copying_alone = Habits { copying: 1 }
+
+fn two_sides() -> Pairing<Role> { Pairing<Role>.only([(:person, :page)]) }
+
+// Nodes 0 to 3 are pages. Then comes a person for each list, who follows the pages in it.
+fn four_pages(follows: [List<Node>], pairing: Pairing<Role> = two_sides()) -> Network<Role> {
+  var network = Network.new(pairing)
+  for _ in 0..4 { _ = network.add_node(:page) }
+  for pages in follows {
+    person = network.add_node(:person)
+    for page in pages { network.link(person, page) }
+  }
+
+  network
+}
+
+test "between two sides, a newcomer copies someone who follows its first page" {
+  start = four_pages([[0, 1], [2, 3]])
+  var copied = 0
+  for seed in 0..1000 {
+    var rng = random.new(seed)
+    made = next_links(start, people(2, copying_alone), edit rng)
+    pages = made.map(life => life.link.low).sorted()
+    copied += Int(pages == [0, 1] and made[1].cause == :copying(4))
+    copied += Int(pages == [2, 3] and made[1].cause == :copying(5))
+  }
+
+  expect copied >= 990
+}
+
+// If only the peer's page were drawn again, the chances would be 1/2, 1/4 and 1/4.
+test "a newcomer that can't link to a peer's page draws both the peer and the page again" {
+  start = four_pages([[0, 1], [0, 2, 3]])
+  var rng = random.new(1), counts = [0; 4]
+  while counts.sum() < 3500 {
+    made = next_links(start, people(2, copying_alone), edit rng)
+    if made[0].link.low == 0 { counts[made[1].link.low] += 1 }
+  }
+
+  for page, expected in [0, 1500, 1000, 1000] { expect (counts[page] - expected).abs() < 100 }
+}
+
+test "two sides that grow by copying alone have nearly all their later links copied" {
+  recipe = Recipe<Role> {
+    newcomers: [Newcomer { kind: :person, links: 4 }, Newcomer { kind: :page, links: 1 }],
+    habits: copying_alone,
+  }
+
+  lifetimes = grown(two_sides(), 5000, recipe, each(1..=3)).lifetimes()
+  later_links = lifetimes.size - Set.of(lifetimes.map(life => life.made_at)).size
+  expect 100 * lifetimes.count(life => life.cause is :copying(_)) > 95 * later_links
+}
