@@ -302,3 +302,87 @@ test "two sides that grow by copying alone have nearly all their later links cop
   later_links = lifetimes.size - Set.of(lifetimes.map(life => life.made_at)).size
   expect 100 * lifetimes.count(life => life.cause is :copying(_)) > 95 * later_links
 }
+
+// For each (model, partner), the chance that one draw picks them and the partner is free.
+fn draw_chances(
+  network: Network<Role>,
+  models: [Node],
+  newcomer: Node,
+) -> List<((Node, Node), F64)> {
+  models.flat_map(model => {
+    chance = 1.0 / F64(models.size * network.degree(model))
+    network.neighbors(model)
+      .filter(partner => network.topology.can_link(newcomer, partner))
+      .map(partner => ((model, partner), chance))
+  })
+}
+
+// A plain model of copying. It gives the chance of each (model, partner) for a newcomer's next
+// link.
+fn copying_chances(network: Network<Role>, newcomer: Node, first: Node) -> Map<(Node, Node), F64> {
+  kind = network.kind(newcomer)
+  var searches: List<List<Node>> = [[first]]
+  if not network.pairing().allows(kind, kind) {
+    others = network.neighbors(first).keys()
+    searches.push(others.filter(other => other != newcomer and network.kind(other) == kind))
+  }
+
+  var chances = Map<(Node, Node), F64>(), still_looking = 1.0
+  for models in searches {
+    one_draw = draw_chances(network, models, newcomer)
+    hit = one_draw.map(each => each.1).sum()
+    found = still_looking * (1.0 - (1.0 - hit).powi(32))
+    for (pair, chance) in one_draw { chances[pair] = found * chance / hit }
+    still_looking -= found
+  }
+
+  chances
+}
+
+test "under each set of rules for three kinds, links are copied with the odds of a plain model" {
+  var forbidden = List<(Role, Role)>()
+  for at, a in Role.all {
+    for b in Role.all[at..] {
+      if each(false, true) { forbidden.push((a, b)) }
+    }
+  }
+
+  newcomers = Role.all.map(kind => Newcomer { kind, links: 3 })
+  start = grown(Pairing.except(forbidden), 14, Recipe { newcomers, rewiring: 0.5 }, 1)
+  recipe = Recipe { newcomers, habits: copying_alone }
+  var rng = random.new(1), expected = Map<(Node, Node), F64>(), seen = Map<(Node, Node), Int>()
+  for _ in 0..400 {
+    var joined = copy start, replayed = copy start
+    joined.grow(1, recipe, edit rng)
+    newcomer = replayed.add_node(joined.kind(start.node_count()))
+    made = joined.lifetimes().filter(life => life.link.high == newcomer)
+    for at, life in made {
+      if at > 0 {
+        chances = copying_chances(replayed, newcomer, made[0].link.low)
+        for pair, chance in chances { expected.get_or_insert(pair, 0.0) += chance }
+      }
+
+      if life.cause is :copying(model) { seen.increment((model, life.link.low)) }
+      replayed.link(newcomer, life.link.low)
+    }
+  }
+
+  expect seen.all((pair, _) => expected.has(pair))
+  for pair, mean in expected {
+    expect (F64(seen.get(pair) else 0) - mean).abs() < 2.0 + 4.0 * mean.sqrt()
+  }
+}
+
+test "peers are drawn evenly, however many nodes of another kind share their page" {
+  var start = four_pages([[0, 1], [0, 2]], Pairing.only([(Role.person, Role.page), (:bot, :page)]))
+  for _ in 0..each(1, 30, 300) { start.link(start.add_node(:bot), 0) }
+
+  var rng = random.new(1), causes = List<Cause>()
+  while causes.size < 400 {
+    made = next_links(start, people(2, copying_alone), edit rng)
+    if made[0].link.low == 0 { causes.push(made[1].cause) }
+  }
+
+  expect Set.of(causes) == Set.of([Cause.copying(4), :copying(5)])
+  expect 165 < causes.count(cause => cause == :copying(4)) < 235
+}
