@@ -8,14 +8,15 @@
 5. Without pairing restrictions, my link counts are refused only if no simple network has them.
 6. The history is the whole story: replaying it gives the network as it was at any step.
 7. The same inputs and random numbers give me the same network and history.
+8. A copied link goes to a node that the one named in its cause was linked to at that moment.
 
 ## Other rules
 - A link has no direction, and nor does a rule about a pair of kinds.
 - A newcomer makes fewer links than its recipe says only when no other node may be linked to it, as
   happens to the first few.
 - Copying and triangle closing look at 32 random candidates before they give way to popularity, and
-  the history then gives popularity as the cause. Where the rules forbid every triangle, as with two
-  sides, all links are made by popularity.
+  the history then gives popularity as the cause. A newcomer that may copy a peer first looks at 32
+  more among its peers' neighbors. Its peers are always found, however rare they are.
 - Rewiring happens after a newcomer has made its links, in the same step, and may move one of those.
   If 32 random candidates give no new partner, the link stays.
 - A recipe is refused, and the network left alone, if its shares or its habits' weights are all 0,

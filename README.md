@@ -42,11 +42,18 @@ For each of its links, a newcomer draws one of the recipe's habits by their weig
 | Habit | The newcomer links to | It makes |
 |-|-|-|
 | `popularity` | Any node, with a chance in proportion to its degree plus one | Hubs |
-| `copying` | A node that its first neighbor is linked to | Cliques around that neighbor |
+| `copying` | A node that its first neighbor, or else a peer, is linked to | Cliques, or shared tastes |
 | `triangle_closing` | A friend of any of its friends | Cliques |
 
+If a newcomer's kind may not be linked to itself, and copying finds nobody among its first
+neighbor's links, it copies a peer: another node of its kind that's linked to that neighbor. So with
+only person-page links, a person follows the pages of other people who follow its first page. The
+link's cause names the peer.
+
 A first link is always made by popularity, and so is one for which the habit finds nobody. So the
-other habits do nothing if newcomers make one link each, or if the rules just make two sides.
+other habits do nothing if newcomers make one link each, and triangle closing does nothing if the
+rules just make two sides.
+
 `rewiring` is the chance, for each new link, that some link has one end moved to a random node. That
 makes shortcuts and loosens cliques, and it can cut a node off.
 

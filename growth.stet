@@ -4,6 +4,7 @@ import random { Rng }
 import ./draws
 import ./lottery { Lottery, draws_per_search }
 import ./netgrow { Network }
+import ./peers { Peers }
 import ./timeline { Cause }
 import ./topology { Node, Topology }
 
@@ -16,7 +17,8 @@ pub data Habits {
   // Link to any node, with a chance in proportion to its number of links plus one.
   popularity: u32 = 0,
 
-  // Copy one of the links of the newcomer's first neighbor.
+  // Copy one of the links of the newcomer's first neighbor. Failing that, a newcomer whose kind may
+  // not be linked to itself copies a peer: another node of its kind that's linked to that neighbor.
   copying: u32 = 0,
 
   // Pick any one of the newcomer's friends, and link to a friend of theirs.
@@ -72,14 +74,17 @@ pub fn grow<K: Key + Copy + Owned>(
   claim network.node_count() == (old network).node_count() + count
   claim network.step_count == old network.step_count + count
 
-  var lottery = Lottery.new(network.topology)
-  for _ in 0..count { add_newcomer(edit network, edit lottery, recipe, edit rng) }
+  var lottery = Lottery.new(network.topology), peers = Peers<K>.new()
+  for _ in 0..count {
+    add_newcomer(edit network, edit lottery, edit peers, recipe, edit rng)
+  }
 }
 
 // This is one step. Its claims protect the steps that end in the middle of a call of `grow`.
 fn add_newcomer<K: Key + Copy + Owned>(
   edit network: Network<K>,
   edit lottery: Lottery<K>,
+  edit peers: Peers<K>,
   recipe: Recipe<K>,
   edit rng: Rng,
 ) {
@@ -94,17 +99,24 @@ fn add_newcomer<K: Key + Copy + Owned>(
   node = network.record_node(newcomer.kind)
   lottery.add_new_nodes(network.topology)
   for _ in 0..newcomer.links {
-    (partner, cause) =
-      choose_partner(network.topology, lottery, node, recipe.habits, edit rng) else break
+    (partner, cause) = choose_partner(
+      network.topology,
+      lottery,
+      edit peers,
+      node,
+      recipe.habits,
+      edit rng,
+    ) else break
 
     network.record_link(node, partner, cause)
     lottery.add_link_ticket(node)
     lottery.add_link_ticket(partner)
+    peers.note_change(network.topology, node, partner)
   }
 
   links_made = network.degree(node)
   for _ in 0..links_made {
-    if rng.chance(recipe.rewiring) { rewire(edit network, edit lottery, edit rng) }
+    if rng.chance(recipe.rewiring) { rewire(edit network, edit lottery, edit peers, edit rng) }
   }
 }
 
@@ -112,6 +124,7 @@ fn add_newcomer<K: Key + Copy + Owned>(
 fn choose_partner<K: Key + Copy + Owned>(
   topology: Topology<K>,
   lottery: Lottery<K>,
+  edit peers: Peers<K>,
   node: Node,
   habits: Habits,
   edit rng: Rng,
@@ -124,6 +137,10 @@ fn choose_partner<K: Key + Copy + Owned>(
     if topology.can_link(node, partner) { return (partner, cause) }
   }
 
+  if habit == :copying and copy_peer(topology, edit peers, node, edit rng) is some(choice) {
+    return choice
+  }
+
   (try lottery.popular_partner(topology, node, edit rng), :popularity)
 }
 
@@ -134,12 +151,10 @@ fn introduction<K: Key + Copy + Owned>(
   habit: Habit,
   edit rng: Rng,
 ) -> (Node, Cause)? {
-  if topology.degree(node) == 0 { return none }
   match habit {
     :popularity => none
     :copying => {
-      // A newcomer only gains links while it chooses them, so they're in the order it made them.
-      model = topology.neighbors[node].key_at(0)
+      model = try first_neighbor(topology, node)
       (try topology.random_neighbor(model, edit rng), :copying(model))
     }
     :triangle_closing => {
@@ -149,10 +164,36 @@ fn introduction<K: Key + Copy + Owned>(
   }
 }
 
+// Searches the neighbors of a newcomer's peers, if its kind may not be linked to itself.
+fn copy_peer<K: Key + Copy + Owned>(
+  topology: Topology<K>,
+  edit peers: Peers<K>,
+  node: Node,
+  edit rng: Rng,
+) -> (Node, Cause)? {
+  first = try first_neighbor(topology, node)
+  kind = topology.kinds[node]
+  if topology.pairing.allows(kind, kind) { return none }
+
+  for _ in 0..draws_per_search {
+    peer = try peers.draw(topology, node, first, edit rng)
+    partner = topology.random_neighbor(peer, edit rng) else panic("a peer has a link")
+    if topology.can_link(node, partner) { return (partner, :copying(peer)) }
+  }
+
+  none
+}
+
+// A newcomer only gains links while it chooses them, so they're in the order it made them.
+fn first_neighbor<K: Key + Copy + Owned>(topology: Topology<K>, newcomer: Node) -> Node? {
+  if topology.degree(newcomer) == 0 { none } else { topology.neighbors[newcomer].key_at(0) }
+}
+
 // Moves one end of a random link. The link stays as it is if no new partner is found.
 fn rewire<K: Key + Copy + Owned>(
   edit network: Network<K>,
   edit lottery: Lottery<K>,
+  edit peers: Peers<K>,
   edit rng: Rng,
 ) {
   proved require network.step_count > 0
@@ -166,4 +207,6 @@ fn rewire<K: Key + Copy + Owned>(
   network.record_unlink(keeper, ticket.holder, :rewiring)
   network.record_link(keeper, partner, :rewiring)
   lottery.hand_over(ticket, partner)
+  peers.note_change(network.topology, keeper, ticket.holder)
+  peers.note_change(network.topology, keeper, partner)
 }

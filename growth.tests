@@ -128,10 +128,10 @@ test "after a newcomer's first link, habits are followed in proportion to their 
   expect 2850 < lifetimes.count(life => life.cause is :triangle_closing(_)) < 3150
 }
 
-test "where every triangle is forbidden, the links are made by popularity" {
+test "where every triangle is forbidden, triangle closing gives way to popularity" {
   recipe = Recipe<Role> {
     newcomers: [Newcomer { kind: :person, share: 4, links: 3 }, Newcomer { kind: :page, links: 1 }],
-    habits: Habits { copying: 1, triangle_closing: 1 },
+    habits: Habits { triangle_closing: 1 },
   }
 
   network = grown(Pairing.only([(Role.person, Role.page)]), 200, recipe, 1)

@@ -2,7 +2,7 @@
 
 import ./topology { Link, Node, Topology }
 
-// Why a link was made or removed. `copying` holds the neighbor whose link was copied, and
+// Why a link was made or removed. `copying` holds the neighbor or peer whose link was copied, and
 // `triangle_closing` holds the friend that the two nodes had in common.
 pub type Cause =
   | by_hand
