@@ -386,3 +386,55 @@ test "peers are drawn evenly, however many nodes of another kind share their pag
   expect Set.of(causes) == Set.of([Cause.copying(4), :copying(5)])
   expect 165 < causes.count(cause => cause == :copying(4)) < 235
 }
+
+test "popularity follows the links that were made and removed by hand since the last newcomer" {
+  var start = Network.new(Pairing<Role>.unrestricted()), rng = random.new(1), counts = [0; 4]
+  for _ in 0..3 { _ = start.add_node(:person) }
+  start.link(0, 1)
+  start.grow(1, people(0), edit rng)
+  start.link(0, 2)
+  start.link(0, 3)
+  expect start.unlink(0, 1)
+
+  for _ in 0..8000 {
+    counts[next_links(start, people(1), edit rng)[0].link.low] += 1
+  }
+
+  for node, expected in [3000, 1000, 2000, 2000] { expect (counts[node] - expected).abs() < 150 }
+}
+
+fn make_random_call(edit network: Network<Role>, edit rng: Rng) {
+  count = network.node_count()
+  (a, b) = (rng.below(count), rng.below(count))
+  match rng.below(20) {
+    0 => network.shuffle(edit rng)
+    1 => network = network.as_of(1 + rng.below(network.step_count))
+    2 => {
+      kinds = List.filled_by(count, node => network.kind(node))
+      network = Network.from_degrees(network.pairing(), kinds, degrees_of(network), edit rng)
+    }
+    3..=4 => _ = network.add_node(Role.all[rng.below(3)])
+    5..=7 => {
+      newcomers = Role.all.map(kind => Newcomer { kind, links: 2 })
+      network.grow(rng.below(3), Recipe { newcomers, habits: every_habit, rewiring: 0.5 }, edit rng)
+    }
+    else => if a != b and not network.unlink(a, b) { network.link(a, b) }
+  }
+}
+
+test "popularity goes by each node's present links plus one, whatever calls came before" {
+  var start = clique(4), rng = random.new(each(0..30))
+  for _ in 0..30 { make_random_call(edit start, edit rng) }
+
+  var counts = List.filled(start.node_count(), 0)
+  weights = degrees_of(start).map(degree => degree + 1)
+  for _ in 0..100 * weights.sum() {
+    var joined = copy start
+    joined.grow(1, people(1), edit rng)
+    counts[joined.neighbors(start.node_count()).key_at(0)] += 1
+  }
+
+  for node, weight in weights {
+    expect (counts[node] - 100 * weight).abs() < 4 * (100 * weight).isqrt()
+  }
+}
