@@ -83,7 +83,9 @@ with many more rounds. From about 16 kinds in a row, even that may leave two all
 
 A million nodes with three million links take about 2 seconds to grow, and 45 seconds to shuffle or
 to build from degrees, in about 1 GB. Each draw looks at every kind, so keep to a few hundred kinds.
-Each call of `grow` reads the whole network first, so add many newcomers in one call.
+You can call `grow(1, …)` in a loop, with `add_node`, `link` and `unlink` in between: 200,000 calls
+take under a second. Only the first `grow` after a shuffle, a build or `as_of` reads the whole
+network.
 
 ## What's proved
 - No network has a self-link, a duplicate link or a forbidden pairing, and no call changes its rules

@@ -60,8 +60,7 @@ fn draw_chain<K: Key + Copy + Owned>(
 
     if chain.size + 1 == longest_chain { return none }
     prove topology.are_linked(keeper, from)
-    to = lottery.draw_link_ticket_open_to(keeper, edit rng)?.holder
-      else panic("a keeper has a link")
+    to = lottery.draw_link_ticket_open_to(keeper, edit rng) else panic("a keeper has a link")
     chain.push(Move { keeper, from, to })
     keeper = topology.random_neighbor(to, edit rng) else panic("a link ticket's holder has a link")
     from = to

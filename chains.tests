@@ -16,7 +16,7 @@ fn arrivals(start: Topology<Role>, keeper: Node, goal: Topology<Role>) -> Int {
   lottery = Lottery.new(start)
   var rng = random.new(1), count = 0
   for _ in 0..32_000 {
-    to = lottery.draw_link_ticket_open_to(keeper, edit rng)?.holder else panic("there are links")
+    to = lottery.draw_link_ticket_open_to(keeper, edit rng) else panic("there are links")
     neighbor = start.random_neighbor(to, edit rng) else panic("each node has a link")
     if not start.can_link(keeper, to) { continue }
 

@@ -46,10 +46,12 @@ pub spec fn Groups.describes(self, topology: Topology<K>) -> Bool {
   }
 }
 
+pub fn Groups.empty() -> Groups<K> { Groups {} }
+
 pub fn Groups.new(topology: Topology<K>) -> Groups<K> {
   claim result.describes(topology)
 
-  var groups = Groups<K> {}
+  var groups = Groups<K>.empty()
   groups.add_new_nodes(topology)
   groups
 }

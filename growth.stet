@@ -2,9 +2,8 @@
 
 import random { Rng }
 import ./draws
-import ./lottery { Lottery, draws_per_search }
+import ./lottery { draws_per_search }
 import ./netgrow { Network }
-import ./peers { Peers }
 import ./timeline { Cause }
 import ./topology { Node, Topology }
 
@@ -74,20 +73,11 @@ pub fn grow<K: Key + Copy + Owned>(
   claim network.node_count() == (old network).node_count() + count
   claim network.step_count == old network.step_count + count
 
-  var lottery = Lottery.new(network.topology), peers = Peers<K>.new()
-  for _ in 0..count {
-    add_newcomer(edit network, edit lottery, edit peers, recipe, edit rng)
-  }
+  for _ in 0..count { add_newcomer(edit network, recipe, edit rng) }
 }
 
 // This is one step. Its claims protect the steps that end in the middle of a call of `grow`.
-fn add_newcomer<K: Key + Copy + Owned>(
-  edit network: Network<K>,
-  edit lottery: Lottery<K>,
-  edit peers: Peers<K>,
-  recipe: Recipe<K>,
-  edit rng: Rng,
-) {
+fn add_newcomer<K: Key + Copy + Owned>(edit network: Network<K>, recipe: Recipe<K>, edit rng: Rng) {
   claim network.continues(old network)
   claim network.node_count() == (old network).node_count() + 1
   claim network.step_count == old network.step_count + 1
@@ -97,34 +87,22 @@ fn add_newcomer<K: Key + Copy + Owned>(
 
   network.begin_step()
   node = network.record_node(newcomer.kind)
-  lottery.add_new_nodes(network.topology)
+  network.update_lottery()
   for _ in 0..newcomer.links {
-    (partner, cause) = choose_partner(
-      network.topology,
-      lottery,
-      edit peers,
-      node,
-      recipe.habits,
-      edit rng,
-    ) else break
+    (partner, cause) = choose_partner(edit network, node, recipe.habits, edit rng) else break
 
     network.record_link(node, partner, cause)
-    lottery.add_link_ticket(node)
-    lottery.add_link_ticket(partner)
-    peers.note_change(network.topology, node, partner)
   }
 
   links_made = network.degree(node)
   for _ in 0..links_made {
-    if rng.chance(recipe.rewiring) { rewire(edit network, edit lottery, edit peers, edit rng) }
+    if rng.chance(recipe.rewiring) { rewire(edit network, edit rng) }
   }
 }
 
 // A habit that finds nobody gives way to popularity, as it must for a newcomer's first link.
 fn choose_partner<K: Key + Copy + Owned>(
-  topology: Topology<K>,
-  lottery: Lottery<K>,
-  edit peers: Peers<K>,
+  edit network: Network<K>,
   node: Node,
   habits: Habits,
   edit rng: Rng,
@@ -133,15 +111,13 @@ fn choose_partner<K: Key + Copy + Owned>(
     else panic("a recipe has a habit")
 
   for _ in 0..draws_per_search {
-    (partner, cause) = introduction(topology, node, habit, edit rng) else break
-    if topology.can_link(node, partner) { return (partner, cause) }
+    (partner, cause) = introduction(network.topology, node, habit, edit rng) else break
+    if network.topology.can_link(node, partner) { return (partner, cause) }
   }
 
-  if habit == :copying and copy_peer(topology, edit peers, node, edit rng) is some(choice) {
-    return choice
-  }
+  if habit == :copying and copy_peer(edit network, node, edit rng) is some(choice) { return choice }
 
-  (try lottery.popular_partner(topology, node, edit rng), :popularity)
+  (try network.lottery.popular_partner(network.topology, node, edit rng), :popularity)
 }
 
 // Suggests a neighbor of a neighbor, if the habit works that way and the node has a neighbor.
@@ -166,19 +142,18 @@ fn introduction<K: Key + Copy + Owned>(
 
 // Searches the neighbors of a newcomer's peers, if its kind may not be linked to itself.
 fn copy_peer<K: Key + Copy + Owned>(
-  topology: Topology<K>,
-  edit peers: Peers<K>,
+  edit network: Network<K>,
   node: Node,
   edit rng: Rng,
 ) -> (Node, Cause)? {
-  first = try first_neighbor(topology, node)
-  kind = topology.kinds[node]
-  if topology.pairing.allows(kind, kind) { return none }
+  first = try first_neighbor(network.topology, node)
+  kind = network.kind(node)
+  if network.pairing().allows(kind, kind) { return none }
 
   for _ in 0..draws_per_search {
-    peer = try peers.draw(topology, node, first, edit rng)
-    partner = topology.random_neighbor(peer, edit rng) else panic("a peer has a link")
-    if topology.can_link(node, partner) { return (partner, :copying(peer)) }
+    peer = try network.draw_peer(node, first, edit rng)
+    partner = network.topology.random_neighbor(peer, edit rng) else panic("a peer has a link")
+    if network.topology.can_link(node, partner) { return (partner, :copying(peer)) }
   }
 
   none
@@ -190,23 +165,15 @@ fn first_neighbor<K: Key + Copy + Owned>(topology: Topology<K>, newcomer: Node) 
 }
 
 // Moves one end of a random link. The link stays as it is if no new partner is found.
-fn rewire<K: Key + Copy + Owned>(
-  edit network: Network<K>,
-  edit lottery: Lottery<K>,
-  edit peers: Peers<K>,
-  edit rng: Rng,
-) {
+fn rewire<K: Key + Copy + Owned>(edit network: Network<K>, edit rng: Rng) {
   proved require network.step_count > 0
 
-  // A ticket, and then one of its holder's neighbors, makes each end of each link equally likely.
-  ticket = lottery.draw_link_ticket(edit rng) else panic("a link was just made")
-  keeper = network.topology.random_neighbor(ticket.holder, edit rng)
-    else panic("a link ticket's holder has a link")
+  // This makes each end of each link equally likely.
+  loser =
+    network.lottery.draw_link_end(network.topology, edit rng) else panic("a link was just made")
+  keeper = network.topology.random_neighbor(loser, edit rng) else panic("a link has two ends")
 
-  partner = lottery.any_partner(network.topology, keeper, edit rng) else return
-  network.record_unlink(keeper, ticket.holder, :rewiring)
+  partner = network.lottery.any_partner(network.topology, keeper, edit rng) else return
+  network.record_unlink(keeper, loser, :rewiring)
   network.record_link(keeper, partner, :rewiring)
-  lottery.hand_over(ticket, partner)
-  peers.note_change(network.topology, keeper, ticket.holder)
-  peers.note_change(network.topology, keeper, partner)
 }

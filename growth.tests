@@ -438,3 +438,27 @@ test "popularity goes by each node's present links plus one, whatever calls came
     expect (counts[node] - 100 * weight).abs() < 4 * (100 * weight).isqrt()
   }
 }
+
+test "a newcomer's peers are a page's present followers, after edits or a shuffle" {
+  var start = four_pages([[0, 1], [2, 3]], Pairing.only([(Role.person, Role.page), (:bot, :page)]))
+  for at in 0..200 { start.link(start.add_node(:bot), at % 2) }
+
+  var rng = random.new(1), models = Set<Node>()
+  start.grow(6, people(2, copying_alone), edit rng)
+  if each(false, true) {
+    start.shuffle(edit rng)
+  } else {
+    expect start.unlink(4, 0)
+    start.link(0, 5)
+  }
+
+  // A page of their own gives each follower something to be copied.
+  followers = start.neighbors(0).filter(node => start.kind(node) == :person)
+  for person in followers { start.link(person, start.add_node(:page)) }
+  for _ in 0..400 {
+    made = next_links(start, people(2, copying_alone), edit rng)
+    if made[0].link.low == 0 and made[1].cause is :copying(model) { models.add(model) }
+  }
+
+  expect models == followers
+}

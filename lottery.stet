@@ -10,31 +10,28 @@ import ./topology { Node, Topology }
 // them would do, it misses about once in 10,000 searches.
 pub const draws_per_search = 32
 
+// It holds the first nodes of a topology. The rest take no part until `add_new_nodes` is called.
 pub type Lottery<K: Key + Copy + Owned> {
-  groups: Groups<K>,
+  groups: Groups<K> = Groups.empty(),
 
-  // For each group, its nodes, each repeated as often as it has links.
-  link_tickets: List<List<Node>>,
+  // For each group, its nodes, each repeated as often as it has links and spare tickets.
+  link_tickets: List<List<Node>> = [],
+
+  // A node that loses a link keeps the ticket for a while, because an index to find it by would
+  // slow down every new link. These count such tickets, for each node and for each group.
+  spares: List<Size> = [],
+  spares_in_group: List<Size> = [],
 }
   claim @link_tickets.size == @groups.count()
 
-// One of the link tickets. It's only good until the lottery next changes.
-pub type LinkTicket { pub readonly holder: Node, position: Size }
+pub fn Lottery.empty() -> Lottery<K> { Lottery {} }
 
 pub fn Lottery.new(topology: Topology<K>) -> Lottery<K> {
   claim result.describes(topology)
 
-  groups = Groups.new(topology)
-  var link_tickets = List.filled(groups.count(), List<Node>())
-  for node, group in groups.of_node {
-    invariant every done in 0..node {
-      topology.degree(done) == 0 or link_tickets[groups.of_node[done]].size > 0
-    }
-
-    link_tickets[group].grow_by(topology.degree(node), node)
-  }
-
-  Lottery { groups, link_tickets }
+  var lottery = Lottery<K>.empty()
+  lottery.add_new_nodes(topology)
+  lottery
 }
 
 // Whether only nodes that have links hold link tickets, and each such node's group has one.
@@ -52,20 +49,67 @@ pub spec fn Lottery.has_link_ticket(self, node: Node) -> Bool {
   any holders in @link_tickets { holders.has(node) }
 }
 
+// Adds the nodes that have joined the topology since the last call, with tickets for their links.
 pub fn Lottery.add_new_nodes(edit self, topology: Topology<K>) {
+  first_new = @spares.size
   @groups.add_new_nodes(topology)
   @link_tickets.grow_to(@groups.count(), [])
+  @spares.grow_to(topology.node_count(), 0)
+  @spares_in_group.grow_to(@groups.count(), 0)
+  for node in first_new..topology.node_count() {
+    @link_tickets[@groups.of_node[node]].grow_by(topology.degree(node), node)
+  }
 }
 
 // Notes that a node has gained a link.
 pub fn Lottery.add_link_ticket(edit self, node: Node) {
-  @link_tickets[@groups.of_node[node]].push(node)
+  group = @groups.of_node.get(node) else return
+  if @spares[node] == 0 {
+    @link_tickets[group].push(node)
+  } else {
+    @spares[node] -= 1
+    @spares_in_group[group] -= 1
+  }
 }
 
-// Picks a link ticket, each equally likely. Returns none if there are no links.
-pub fn Lottery.draw_link_ticket(self, edit rng: Rng) -> LinkTicket? {
-  claim if result is some(ticket) {
-    @has_link_ticket(ticket.holder)
+// Notes that a node has lost a link.
+pub fn Lottery.cancel_link_ticket(edit self, node: Node) {
+  group = @groups.of_node.get(node) else return
+  @spares[node] += 1
+  @spares_in_group[group] += 1
+
+  // So at most half of the draws are wasted, and a sweep reads two tickets for each that it drops.
+  if 2 * @spares_in_group[group] > @link_tickets[group].size { @drop_spares(group) }
+}
+
+fn Lottery.drop_spares(edit self, group: Group) {
+  var kept = List<Node>()
+  for holder in @link_tickets[group] {
+    if @spares[holder] == 0 { kept.push(holder) } else { @spares[holder] -= 1 }
+  }
+
+  @link_tickets[group] = kept
+  @spares_in_group[group] = 0
+}
+
+// Decides whether a link ticket that was just drawn is one of its holder's spare ones.
+fn Lottery.is_spare(self, topology: Topology<K>, holder: Node, edit rng: Rng) -> Bool {
+  spares = @spares[holder]
+  spares > 0 and rng.below(spares + topology.degree(holder)) < spares
+}
+
+// Picks a node, each as likely as its number of links. Returns none if there are no links.
+pub fn Lottery.draw_link_end(self, topology: Topology<K>, edit rng: Rng) -> Node? {
+  loop {
+    holder = try @draw_link_ticket(edit rng)
+    if not @is_spare(topology, holder, edit rng) { return holder }
+  }
+}
+
+// Picks a link ticket, spare or not, and returns its holder. Each ticket is equally likely.
+pub fn Lottery.draw_link_ticket(self, edit rng: Rng) -> Node? {
+  claim if result is some(holder) {
+    @has_link_ticket(holder)
   } else {
     every holders in @link_tickets { holders.is_empty() }
   }
@@ -74,9 +118,9 @@ pub fn Lottery.draw_link_ticket(self, edit rng: Rng) -> LinkTicket? {
 }
 
 // Does the same among just the groups that this node may be linked to.
-pub fn Lottery.draw_link_ticket_open_to(self, node: Node, edit rng: Rng) -> LinkTicket? {
-  claim if result is some(ticket) {
-    @has_link_ticket(ticket.holder)
+pub fn Lottery.draw_link_ticket_open_to(self, node: Node, edit rng: Rng) -> Node? {
+  claim if result is some(holder) {
+    @has_link_ticket(holder)
   } else {
     every group in @groups.open_to(node) { @link_tickets[group].is_empty() }
   }
@@ -84,10 +128,10 @@ pub fn Lottery.draw_link_ticket_open_to(self, node: Node, edit rng: Rng) -> Link
   @draw_link_ticket_from(@groups.open_to(node), edit rng)
 }
 
-fn Lottery.draw_link_ticket_from(self, among: [Group], edit rng: Rng) -> LinkTicket? {
+fn Lottery.draw_link_ticket_from(self, among: [Group], edit rng: Rng) -> Node? {
   proved require every group in among { group < @link_tickets.size }
-  claim if result is some(ticket) {
-    @has_link_ticket(ticket.holder)
+  claim if result is some(holder) {
+    @has_link_ticket(holder)
   } else {
     every group in among { @link_tickets[group].is_empty() }
   }
@@ -95,19 +139,12 @@ fn Lottery.draw_link_ticket_from(self, among: [Group], edit rng: Rng) -> LinkTic
   claim never panics except [prelude.Slice.sum]
 
   group = try draws.weighted(among, each => @link_tickets[each].size, edit rng)
-  position = rng.below(@link_tickets[group].size)
-  LinkTicket { holder: @link_tickets[group][position], position }
+  @link_tickets[group][rng.below(@link_tickets[group].size)]
 }
 
 // How many tickets `draw_link_ticket_open_to` picks from.
 pub fn Lottery.link_ticket_count_open_to(self, node: Node) -> Int {
   @groups.open_to(node).sum(group => @link_tickets[group].size)
-}
-
-// Notes that the ticket's holder has lost a link, and that another node has gained one.
-pub fn Lottery.hand_over(edit self, ticket: LinkTicket, to: Node) {
-  _ = @link_tickets[@groups.of_node[ticket.holder]].swap_remove(ticket.position)
-  @add_link_ticket(to)
 }
 
 // Picks one of the nodes that this one can be linked to, each equally likely. It gives up if
@@ -122,7 +159,7 @@ pub fn Lottery.any_partner(self, topology: Topology<K>, node: Node, edit rng: Rn
   none
 }
 
-// Picks one of the nodes that this one can be linked to, each as likely as its number of tickets.
+// Picks one of the nodes that this one can be linked to, each as likely as its links plus one.
 // Returns none only if there's no such node.
 pub fn Lottery.popular_partner(self, topology: Topology<K>, node: Node, edit rng: Rng) -> Node? {
   open = @groups.open_to(node)
@@ -131,7 +168,7 @@ pub fn Lottery.popular_partner(self, topology: Topology<K>, node: Node, edit rng
   candidate_count = open.sum(group => @groups.members[group].size)
   for _ in 0..max(draws_per_search, candidate_count) {
     group = try draws.weighted(open, each => @ticket_count(each), edit rng)
-    winner = @ticket_holder(group, rng.below(@ticket_count(group)))
+    winner = @draw_winner(topology, group, edit rng) else continue
     if topology.can_link(node, winner) { return winner }
   }
 
@@ -145,7 +182,12 @@ fn Lottery.ticket_count(self, group: Group) -> Int {
   @groups.members[group].size + @link_tickets[group].size
 }
 
-fn Lottery.ticket_holder(self, group: Group, ticket: Size) -> Node {
+// Draws one of all the group's tickets. Returns none if it's a spare one.
+fn Lottery.draw_winner(self, topology: Topology<K>, group: Group, edit rng: Rng) -> Node? {
   members = @groups.members[group]
-  if ticket < members.size { members[ticket] } else { @link_tickets[group][ticket - members.size] }
+  ticket = rng.below(@ticket_count(group))
+  if ticket < members.size { return members[ticket] }
+
+  holder = @link_tickets[group][ticket - members.size]
+  if @is_spare(topology, holder, edit rng) { none } else { holder }
 }

@@ -44,20 +44,50 @@ test "there's no partner once every allowed node is linked" {
   expect lottery.popular_partner(topology, bot, edit rng) is none
 }
 
-test "a ticket that's handed over counts for its new holder, even in another group" (seed: Int) {
-  topology = three_pages(2)
-  var lottery = Lottery.new(topology), rng = random.new(seed)
-  var expected = List.filled_by(topology.node_count(), node => Int(topology.degree(node)))
-  for to in [2, 4, 0] {
-    ticket = try lottery.draw_link_ticket(edit rng)
-    expected[ticket.holder] -= 1
-    expected[to] += 1
-    lottery.hand_over(ticket, to)
+type OneOfSix = Int where 0 <= it <= 5
+
+test "tickets follow the links as they come and go, and at most half of a group's are spare" (
+  toggled: List<(OneOfSix, OneOfSix)>,
+) {
+  var topology = three_pages(2), lottery = Lottery.new(topology)
+  for (a, b) in toggled {
+    if topology.are_linked(a, b) {
+      topology.unlink(a, b)
+      for node in [a, b] { lottery.cancel_link_ticket(node) }
+    } else if topology.can_link(a, b) {
+      topology.link(a, b)
+      for node in [a, b] { lottery.add_link_ticket(node) }
+    }
+
+    for group, holders in lottery.link_tickets {
+      members = lottery.groups.members[group]
+      expect holders.size <= 2 * members.sum(node => topology.degree(node))
+      expect lottery.spares_in_group[group] == members.sum(node => lottery.spares[node])
+      for node in members {
+        expect holders.count(each => each == node) == topology.degree(node) + lottery.spares[node]
+      }
+    }
+  }
+}
+
+test "spare tickets change no odds" {
+  var topology = three_pages(5), rng = random.new(1)
+  newcomer = topology.add_node(:person)
+  var lottery = Lottery.new(topology)
+  for (person, page) in [(3, 0), (4, 0), (8, 1)] {
+    topology.unlink(person, page)
+    for node in [person, page] { lottery.cancel_link_ticket(node) }
   }
 
-  for node, count in expected {
-    expect lottery.link_tickets[lottery.groups.of_node[node]].count(each => each == node) == count
+  expect lottery.spares.sum() == 6
+  var partners = [0; 3], ends = [0; 10]
+  for _ in 0..6000 {
+    partners[try lottery.popular_partner(topology, newcomer, edit rng)] += 1
+    ends[try lottery.draw_link_end(topology, edit rng)] += 1
   }
+
+  for page, expected in [4000, 1000, 1000] { expect (partners[page] - expected).abs() < 150 }
+  for node, count in ends { expect (count - 1000 * topology.degree(node)).abs() < 150 }
 }
 
 test "a partner for rewiring is chosen evenly" {

@@ -8,8 +8,10 @@ import random { Rng }
 import ./building
 import ./degree_lists
 import ./growth
+import ./lottery { Lottery }
 import ./measures
 import ./pairing as pairings
+import ./peers { Peers }
 import ./shuffling
 import ./timeline
 import ./topology as topologies { Topology }
@@ -34,6 +36,10 @@ pub type Network<K: Key + Copy + Owned> {
   internal readonly topology: Topology<K>,
   pub readonly history: List<Event> = [],
   pub readonly step_count: Size = 0,
+
+  // Growth keeps these between calls. Only growing fills them, so they cost other networks nothing.
+  internal readonly lottery: Lottery<K> = Lottery.empty(),
+  peers: Peers<K> = Peers.new(),
 }
   claim timeline.accounts_for(@history, @topology)
   claim timeline.is_in_order(@history, @step_count)
@@ -183,8 +189,8 @@ pub fn Network.as_of(self, step: Size) -> Network<K> {
 // Adds `count` newcomers, each as one step. A newcomer makes fewer links than the recipe says only
 // if no other node may be linked to it.
 //
-// Each call begins by reading the whole network, so prefer a few large calls, and use `as_of` to
-// see the stages between.
+// The first call after a shuffle, a build or `as_of` reads the whole network. Later calls don't, so
+// it's fine to add one newcomer at a time, and to edit the network in between.
 pub fn Network.grow(edit self, count: Size, recipe: Recipe<K>, edit rng: Rng) fails RecipeError
     uses nothing {
   claim succeeds
@@ -258,6 +264,13 @@ pub fn Network.unlink(edit self, a: Int, b: Int) -> Bool {
   true
 }
 
+// Lets the nodes that have joined since the last newcomer be drawn by popularity.
+internal fn Network.update_lottery(edit self) { @lottery.add_new_nodes(@topology) }
+
+internal fn Network.draw_peer(edit self, node: Node, hub: Node, edit rng: Rng) -> Node? {
+  @peers.draw(@topology, node, hub, edit rng)
+}
+
 // A step is a call of begin_step, and then any number of the changes below.
 
 internal inline fn Network.begin_step(edit self) { @step_count += 1 }
@@ -275,6 +288,9 @@ internal fn Network.record_link(edit self, a: Node, b: Node, cause: Cause) {
   proved require @step_count > 0
 
   @topology.link(a, b)
+  @lottery.add_link_ticket(a)
+  @lottery.add_link_ticket(b)
+  @peers.note_change(@topology, a, b)
   @history.push(Event { step: @step_count, change: :linked(Link.between(a, b), cause) })
 }
 
@@ -283,6 +299,9 @@ internal fn Network.record_unlink(edit self, a: Node, b: Node, cause: Cause) {
   proved require @step_count > 0
 
   @topology.unlink(a, b)
+  @lottery.cancel_link_ticket(a)
+  @lottery.cancel_link_ticket(b)
+  @peers.note_change(@topology, a, b)
   @history.push(Event { step: @step_count, change: :unlinked(Link.between(a, b), cause) })
 }
 
@@ -292,4 +311,6 @@ fn Network.record_new_links(edit self, take topology: Topology<K>, cause: Cause)
 
   timeline.record_differences(edit @history, @topology, topology, @step_count, cause)
   @topology = topology
+  @lottery = Lottery.empty()
+  @peers = Peers.new()
 }

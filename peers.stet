@@ -37,6 +37,8 @@ pub fn Peers.draw(edit self, topology: Topology<K>, node: Node, hub: Node, edit 
 
 // Notes that a link between these nodes has just been made or removed.
 pub fn Peers.note_change(edit self, topology: Topology<K>, a: Node, b: Node) {
+  if @rare.is_empty() { return }  // This is usual, and saves two lookups for each link.
+
   for (hub, other) in [(a, b), (b, a)] {
     edit by_kind = @rare.get(hub) else continue
     edit same_kind = by_kind.get(topology.kinds[other]) else continue

@@ -21,11 +21,11 @@ pub fn shuffle<K: Key + Copy + Owned>(edit topology: Topology<K>, rounds: Size, 
     invariant topology.has_same_nodes_and_degrees(old topology)
 
     for _ in 0..link_count {
-      a = lottery.draw_link_ticket(edit rng)?.holder else panic("there's a link")
+      a = lottery.draw_link_ticket(edit rng) else panic("there's a link")
 
       // A neighbor of a holds a ticket too, and its group is open to a.
       prove topology.are_linked(a, topology.neighbors[a].key_at(0))
-      c = lottery.draw_link_ticket_open_to(a, edit rng)?.holder else panic("a has a link")
+      c = lottery.draw_link_ticket_open_to(a, edit rng) else panic("a has a link")
       b = topology.random_neighbor(a, edit rng) else panic("a link ticket's holder has a link")
       d = topology.random_neighbor(c, edit rng) else panic("a link ticket's holder has a link")
       if not topology.can_link(a, c) { continue }

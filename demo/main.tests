@@ -14,8 +14,8 @@ test "the demo prints its table and its timeline" {
     "  rebuilt from its degrees",
   ] {
     expect printed.lines()
-      .any(line => line.starts_with("{row} 18409") and line.ends_with("[178, 172, 120]"))
+      .any(line => line.starts_with("{row} 18529") and line.ends_with("[199, 193, 173]"))
   }
 
-  expect printed.contains("4998  + 2129-4997 by copying(351)\n")
+  expect printed.contains("5000  + 1835-4999 by copying(1089)\n")
 }
