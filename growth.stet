@@ -150,6 +150,9 @@ fn copy_peer<K: Key + Copy + Owned>(
   kind = network.kind(node)
   if network.pairing().allows(kind, kind) { return none }
 
+  // Where the other side is tiny, a search for nobody would double the time that growing takes.
+  if network.degree(node) == network.lottery.candidate_count(node) { return none }
+
   for _ in 0..draws_per_search {
     peer = try network.draw_peer(node, first, edit rng)
     partner = network.topology.random_neighbor(peer, edit rng) else panic("a peer has a link")

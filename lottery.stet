@@ -165,8 +165,7 @@ pub fn Lottery.popular_partner(self, topology: Topology<K>, node: Node, edit rng
   open = @groups.open_to(node)
 
   // The last resort reads every candidate, so it waits until the draws have cost as much.
-  candidate_count = open.sum(group => @groups.members[group].size)
-  for _ in 0..max(draws_per_search, candidate_count) {
+  for _ in 0..max(draws_per_search, @candidate_count(node)) {
     group = try draws.weighted(open, each => @ticket_count(each), edit rng)
     winner = @draw_winner(topology, group, edit rng) else continue
     if topology.can_link(node, winner) { return winner }
@@ -176,6 +175,11 @@ pub fn Lottery.popular_partner(self, topology: Topology<K>, node: Node, edit rng
   rest =
     open.flat_map(group => @groups.members[group].filter(each => topology.can_link(node, each)))
   draws.weighted(rest, each => 1 + topology.degree(each), edit rng)
+}
+
+// How many nodes are of the kinds that this one may be linked to.
+pub fn Lottery.candidate_count(self, node: Node) -> Int {
+  @groups.open_to(node).sum(group => @groups.members[group].size)
 }
 
 fn Lottery.ticket_count(self, group: Group) -> Int {
