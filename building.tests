@@ -171,3 +171,24 @@ test "nine kinds in a row are built with links between each and the next" {
   network = Network.from_degrees(Pairing.only(pairs), kinds, List.filled(900, 1), edit rng)
   expect Set.of(network.links().map(link => (kinds[link.low], kinds[link.high]))) == Set.of(pairs)
 }
+
+// What a caller would print.
+fn outcome(forbidden: [(Role, Role)], kinds: [Role], degrees: [Int]) -> Text {
+  _ = built(forbidden, kinds, degrees) catch e { return "{e}" }
+  "built"
+}
+
+test "a node that asks for more links than it has possible partners is named" {
+  expect outcome(two_sides, [:person, :person, :person, :page, :page], [1, 3, 2, 2, 2])
+    == "the pairing rules bar these link counts: node 1 asks for 3 links, and has 2 possible partners"
+}
+
+test "a kind that asks for more links than all its partners is named" {
+  forbidden = [(Role.page, Role.page)]
+  kinds = [Role.person, :person, :page, :page]
+  expect outcome(forbidden, kinds, [1, 1, 2, 2])
+    == "the pairing rules bar these link counts: node 2's kind asks for 4 links, and its partners for 2"
+  expect outcome(forbidden, kinds, [2, 2, 1, 1]) == "built"
+  expect outcome(forbidden, kinds, [2, 2, 2, 2]) == "built"
+  expect built(forbidden, kinds, [1, 0, 2, 2]) fails :impossible(_)
+}
