@@ -1,6 +1,7 @@
 // Links the nodes of a network so that each has an exact degree.
 
 import random { Rng }
+import ./bars { Bar }
 import ./degree_lists { Obstacle, find_obstacle, is_balanced, is_impossible, is_turn }
 import ./groups { Group, Groups }
 import ./queues { Need, Queues }
@@ -14,11 +15,15 @@ pub type BuildError =
   // A simple network has them, but none was found that also keeps the pairing rules. One may exist.
   | not_found
 
+  // A simple network has them, but none that also keeps the pairing rules.
+  | barred(Bar)
+
 BuildError is Shown {
   fn text(self) -> Text {
     match self {
       :impossible(obstacle) => "no network has these link counts: {obstacle}"
       :not_found => "found no network with these link counts that keeps the pairing rules"
+      :barred(bar) => "the pairing rules bar these link counts: {bar}"
     }
   }
 }

@@ -1,8 +1,9 @@
 import random
 import ./helpers {
-  Role, degrees_of, every_degree_list, every_list, expect_true_history, expect_well_formed,
+  Role, degrees_of, each_set_of_rules, every_degree_list, every_list, expect_true_history,
+  expect_well_formed,
 }
-import ./netgrow { Network, Pairing }
+import ./netgrow { Network, Pairing, Shortage }
 import ./shuffling
 
 fn built(forbidden: [(Role, Role)], kinds: [Role], degrees: [Int], seed: Int = 1) -> Network<Role> {
@@ -172,6 +173,12 @@ test "nine kinds in a row are built with links between each and the next" {
   expect Set.of(network.links().map(link => (kinds[link.low], kinds[link.high]))) == Set.of(pairs)
 }
 
+fn failure(pairing: Pairing<Role>, kinds: [Role], degrees: [Int], patience: u32) -> BuildError? {
+  var rng = random.new(1)
+  _ = Network.from_degrees(pairing, kinds, degrees, edit rng, patience) catch e { return e }
+  none
+}
+
 // What a caller would print.
 fn outcome(forbidden: [(Role, Role)], kinds: [Role], degrees: [Int]) -> Text {
   _ = built(forbidden, kinds, degrees) catch e { return "{e}" }
@@ -191,4 +198,46 @@ test "a kind that asks for more links than all its partners is named" {
   expect outcome(forbidden, kinds, [2, 2, 1, 1]) == "built"
   expect outcome(forbidden, kinds, [2, 2, 2, 2]) == "built"
   expect built(forbidden, kinds, [1, 0, 2, 2]) fails :impossible(_)
+}
+
+// A plain model of the two reasons, which compares each node with every other.
+fn plain_bar(forbidden: [(Role, Role)], kinds: [Role], degrees: [Int]) -> Bar? {
+  pairing = Pairing.except(forbidden)
+  nodes = List.filled_by(kinds.size, node => node)
+  for node, asked in degrees {
+    available = nodes.count(other => other != node and pairing.allows(kinds[node], kinds[other]))
+    if asked > available {
+      return :node_asks_too_much(Shortage { node, asked, available })
+    }
+  }
+
+  for node, kind in kinds {
+    if pairing.allows(kind, kind) { continue }
+    asked = nodes.filter(other => kinds[other] == kind).sum(other => degrees[other])
+    available =
+      nodes.filter(other => pairing.allows(kind, kinds[other])).sum(other => degrees[other])
+    if asked > available {
+      return :kind_asks_too_much(Shortage { node, asked, available })
+    }
+  }
+
+  none
+}
+
+// A search with the most patience would never end.
+test "under each set of rules for three kinds, a list is barred for its first reason, with no search" {
+  forbidden = each_set_of_rules()
+  pairing = Pairing.except(forbidden)
+  var rng = random.new(1)
+  for seed in 0..200 {
+    kinds = List.filled_by(rng.below(13), _ => Role.all[rng.below(3)])
+    degrees = possible_degrees([], kinds, seed)
+    if plain_bar(forbidden, kinds, degrees) is some(bar) {
+      for patience in [0, u32.max_value()] {
+        expect failure(pairing, kinds, degrees, patience) == :barred(bar)
+      }
+    } else {
+      expect failure(pairing, kinds, degrees, 0) is none | some(:not_found)
+    }
+  }
 }

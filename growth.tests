@@ -1,5 +1,5 @@
 import random
-import ./helpers { Role, degrees_of, expect_true_history, expect_well_formed }
+import ./helpers { Role, degrees_of, each_set_of_rules, expect_true_history, expect_well_formed }
 import ./netgrow { Lifetime, Link, Pairing }
 
 type Few = Int where 0 <= it <= 5
@@ -340,13 +340,7 @@ fn copying_chances(network: Network<Role>, newcomer: Node, first: Node) -> Map<(
 }
 
 test "under each set of rules for three kinds, links are copied with the odds of a plain model" {
-  var forbidden = List<(Role, Role)>()
-  for at, a in Role.all {
-    for b in Role.all[at..] {
-      if each(false, true) { forbidden.push((a, b)) }
-    }
-  }
-
+  forbidden = each_set_of_rules()
   newcomers = Role.all.map(kind => Newcomer { kind, links: 3 })
   start = grown(Pairing.except(forbidden), 14, Recipe { newcomers, rewiring: 0.5 }, 1)
   recipe = Recipe { newcomers, habits: copying_alone }

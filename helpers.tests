@@ -86,3 +86,15 @@ pub fn every_degree_list(kinds: [Role], forbidden: [(Role, Role)]) -> Set<List<I
 pub fn every_list(size: Size) -> List<List<Int>> {
   List.filled_by(size.pow(size), code => List.filled_by(size, at => code / size.pow(at) % size))
 }
+
+// Makes the test run once for each of the 64 sets of forbidden pairs.
+pub fn each_set_of_rules() -> List<(Role, Role)> {
+  var forbidden = List<(Role, Role)>()
+  for at, a in Role.all {
+    for b in Role.all[at..] {
+      if each(false, true) { forbidden.push((a, b)) }
+    }
+  }
+
+  forbidden
+}

@@ -5,6 +5,7 @@
 pub module
 
 import random { Rng }
+import ./bars
 import ./building
 import ./degree_lists
 import ./growth
@@ -30,6 +31,8 @@ pub type Habits = growth.Habits
 pub type RecipeError = growth.RecipeError
 pub type BuildError = building.BuildError
 pub type Obstacle = degree_lists.Obstacle
+pub type Bar = bars.Bar
+pub type Shortage = bars.Shortage
 
 // A network whose nodes each have a kind of type K, with the history of how it came to be.
 pub type Network<K: Key + Copy + Owned> {

@@ -1,5 +1,5 @@
 import random
-import ./helpers { Role, degrees_of, expect_true_history, expect_well_formed }
+import ./helpers { Role, degrees_of, each_set_of_rules, expect_true_history, expect_well_formed }
 import ./netgrow { Event, Habits, Link, Network, Newcomer, Pairing, Recipe }
 
 type Few = Int where 0 <= it <= 5
@@ -86,13 +86,7 @@ fn every_arrangement(
 test "under each set of rules for three kinds, shuffles reach every arrangement equally often" {
   set_time_limit(120s)
 
-  var forbidden = List<(Role, Role)>()
-  for at, kind in Role.all {
-    for other in Role.all[at..] {
-      if each(false, true) { forbidden.push((kind, other)) }
-    }
-  }
-
+  forbidden = each_set_of_rules()
   degrees = each([1, 1, 1, 1, 1, 1], [1, 1, 2, 1, 1], [1, 2, 1, 1, 3, 1, 1])
   kinds = List.filled_by(degrees.size, node => Role.all[node % 3])
   arrangements = every_arrangement(kinds, degrees, forbidden)

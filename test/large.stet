@@ -1,7 +1,7 @@
 // Runs each operation on networks that are too large for the other tests, including the lopsided
 // ones in which a careless search would take quadratic time.
 
-import netgrow { Habits, Network, Newcomer, Pairing, Recipe }
+import netgrow { Habits, Network, Newcomer, Pairing, Recipe, Shortage }
 import random { Rng }
 
 type Role = person | page
@@ -61,8 +61,29 @@ fn one_page(edit rng: Rng) {
   shuffle_and_rebuild(star, edit rng)
 }
 
+// People ask for twice as many links as the pages that they would follow.
+fn unequal_sides(edit rng: Rng) {
+  kinds = List.filled_by(node_count, node => Role.all[node % 2])
+  degrees = kinds.map(kind => if kind == :person { 4 } else { 2 })
+  start = Clock.monotonic()
+  _ = Network.from_degrees(
+    Pairing<Role>.only([(:person, :page)]),
+    kinds,
+    degrees,
+    edit rng,
+  ) catch e {
+    check(Clock.monotonic() - start < 1s, "a list is barred within a second")
+    shortage = Shortage { node: 0, asked: 200_000, available: 100_000 }
+    check(e == :barred(:kind_asks_too_much(shortage)), "a barred list has its reason")
+    return
+  }
+
+  panic("broken: unequal sides are refused")
+}
+
 fn main() {
   var rng = random.new(1)
   social_site(edit rng)
   one_page(edit rng)
+  unequal_sides(edit rng)
 }

@@ -1,0 +1,31 @@
+// Finds the plain reasons that pairing rules bar a list of degrees. A list that has none of them
+// may still be out of reach.
+
+import ./topology { Node }
+
+// Why no network has some list of degrees under its pairing rules.
+pub type Bar =
+  // This node asks for more links than there are other nodes that it may be linked to.
+  | node_asks_too_much(Shortage)
+
+  // This node's kind may not be linked to itself, and asks for more links in total than all the
+  // kinds that it may be linked to.
+  | kind_asks_too_much(Shortage)
+
+// `node` is the lowest node for which the reason holds.
+pub data Shortage { node: Node, asked: Int, available: Int }
+
+Bar is Shown {
+  fn text(self) -> Text {
+    match self {
+      :node_asks_too_much(Shortage { node, asked, available }) => {
+        partners = available.with_noun("possible partner")
+        "node {node} asks for {asked.with_noun("link")}, and has {partners}"
+      }
+      :kind_asks_too_much(Shortage { node, asked, available }) => {
+        links = asked.with_noun("link")
+        "node {node}'s kind asks for {links}, and its partners for {available.with_commas()}"
+      }
+    }
+  }
+}
