@@ -9,6 +9,8 @@
 6. The history is the whole story: replaying it gives the network as it was at any step.
 7. The same inputs and random numbers give me the same network and history.
 8. A copied link goes to a node that the one named in its cause was linked to at that moment.
+9. Popularity goes by each node's present number of links plus one, whatever calls came before.
+10. I'm told that my rules bar a list only if no network has it under those rules.
 
 ## Other rules
 - A link has no direction, and nor does a rule about a pair of kinds.

@@ -72,10 +72,20 @@ makes shortcuts and loosens cliques, and it can cut a node off.
 | `lifetimes()` | Says when and why each link was made, and when it was removed. |
 | `as_of(step)` | Returns the network as it was then. |
 
-`from_degrees` fails with `:impossible(reason)` if no simple network has the degrees. Under pairing
-restrictions it can also fail with `:not_found`, which means that its search gave up. A network may
-still exist, and a larger `patience` searches for longer. Even that can miss one whose hubs need
-nearly every partner that the rules allow.
+`from_degrees` fails with the first of these that applies. All but `:impossible` need pairing
+restrictions. You can print a failure, or read it as data.
+
+| Failure | What it means |
+|-|-|
+| `:impossible(reason)` | No simple network has the degrees, whatever the rules. |
+| `:barred(:node_asks_too_much(shortage))` | A node asks for more links than there are other nodes that it may be linked to. |
+| `:barred(:kind_asks_too_much(shortage))` | A kind that may not be linked to itself asks for more links than all its partners ask for together. |
+| `:not_found` | The search gave up. |
+
+`:barred` comes before any search, and means that no network has the degrees under your rules. Its
+`Shortage` holds the lowest such `node`, and the two numbers as `asked` and `available`. After
+`:not_found` a network may still exist, and a larger `patience` searches for longer. Even that can
+miss one whose hubs need nearly every partner that the rules allow.
 
 `from_degrees` shuffles for ten rounds, which is too few if nearly every pair is linked, or if the
 rules put more than about ten kinds in a row or a ring. For a fair sample of those, call `shuffle`

@@ -1,6 +1,7 @@
 // Finds the plain reasons that pairing rules bar a list of degrees. A list that has none of them
 // may still be out of reach.
 
+import ./groups { Groups }
 import ./topology { Node }
 
 // Why no network has some list of degrees under its pairing rules.
@@ -28,4 +29,27 @@ Bar is Shown {
       }
     }
   }
+}
+
+pub fn find_bar<K: Key + Copy + Owned>(groups: Groups<K>, degrees: [Int]) -> Bar? {
+  candidates = groups.open_totals(List.filled(degrees.size, 1))
+  for node, group in groups.of_node {
+    asked = degrees[node]
+    available = candidates[group] - Int(groups.partners[group].has(group))
+    if asked > available {
+      return :node_asks_too_much(Shortage { node, asked, available })
+    }
+  }
+
+  // A kind that may be linked to itself counts on both sides, so it never asks for too much.
+  own_totals = groups.totals(degrees)
+  open_totals = groups.open_totals(degrees)
+  for node, group in groups.of_node {
+    (asked, available) = (own_totals[group], open_totals[group])
+    if asked > available {
+      return :kind_asks_too_much(Shortage { node, asked, available })
+    }
+  }
+
+  none
 }

@@ -1,7 +1,7 @@
 // Links the nodes of a network so that each has an exact degree.
 
 import random { Rng }
-import ./bars { Bar }
+import ./bars { Bar, find_bar }
 import ./degree_lists { Obstacle, find_obstacle, is_balanced, is_impossible, is_turn }
 import ./groups { Group, Groups }
 import ./queues { Need, Queues }
@@ -47,6 +47,7 @@ pub fn build<K: Key + Copy + Owned>(
 
   if find_obstacle(degrees) is some(obstacle) { fail :impossible(obstacle) }
   groups = Groups.new(topology)
+  if find_bar(groups, degrees) is some(bar) { fail :barred(bar) }
   link_greedily(edit topology, groups, degrees)
   repair(edit topology, groups, degrees, patience, edit rng)
   if not topology.has_degrees(degrees) { fail :not_found }

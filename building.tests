@@ -65,7 +65,7 @@ test "the degrees of any network are built, if it has no rules or two sides" (
 }
 
 test "a list that only the rules prevent isn't called impossible" {
-  expect built([(:page, :page)], [:page, :page], [1, 1]) fails :not_found
+  expect built([(:page, :page)], [:page, :page], [1, 1]) fails :barred(_)
   expect built([(:page, :page)], [:page, :page], [1, 0]) fails :impossible(:odd_total)
 }
 
@@ -92,7 +92,9 @@ test "under each set of rules for two kinds, four nodes are built exactly when t
       expect degrees_of(network) == degrees
       expect_well_formed(network, forbidden)
     } else if possible_without_rules.has(degrees) {
-      expect built(forbidden, kinds, degrees) fails :not_found
+      expected =
+        plain_bar(forbidden, kinds, degrees).map(bar => BuildError.barred(bar)) else :not_found
+      expect failure(Pairing.except(forbidden), kinds, degrees, 50) == expected
     } else {
       expect built(forbidden, kinds, degrees) fails :impossible(_)
     }
@@ -240,4 +242,10 @@ test "under each set of rules for three kinds, a list is barred for its first re
       expect failure(pairing, kinds, degrees, 0) is none | some(:not_found)
     }
   }
+}
+
+// The two people need both of the pages that have links, and one of those only has one.
+test "a list that no network has, but for neither plain reason, is still searched" {
+  kinds = [Role.person, :person, :page, :page, :page, :person]
+  expect built(two_sides, kinds, [2, 2, 3, 1, 0, 0]) fails :not_found
 }

@@ -65,6 +65,17 @@ pub fn Groups.open_to(self, node: Node) -> [Group] {
   @partners[@of_node[node]]
 }
 
+// Given an amount for each node, returns the total of each group's members.
+pub fn Groups.totals(self, amounts: [Int]) -> List<Int> {
+  @members.map(nodes => nodes.sum(node => amounts[node]))
+}
+
+// Does the same for all the nodes that are open to each group.
+pub fn Groups.open_totals(self, amounts: [Int]) -> List<Int> {
+  totals = @totals(amounts)
+  @partners.map(open => open.sum(group => totals[group]))
+}
+
 // Picks a member of the groups that are open to this node, each equally likely. That may be the
 // node itself, or one of its neighbors.
 pub fn Groups.random_candidate(self, node: Node, edit rng: Rng) -> Node? {

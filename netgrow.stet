@@ -80,8 +80,9 @@ pub fn Network.new(take pairing: Pairing<K>) -> Network<K> {
 // The whole of it is step 1. Without pairing restrictions, this fails only if there's no such
 // network.
 //
-// With restrictions it may have to search, and it gives up with :not_found once it has made no
-// progress in `patience` tries for each node and link.
+// With restrictions it fails at once with :barred if a node or a kind asks for more links than its
+// partners can give. Otherwise it may have to search, and it gives up with :not_found once it has
+// made no progress in `patience` tries for each node and link.
 pub fn Network.from_degrees(
   pairing: Pairing<K>,
   kinds: [K],
