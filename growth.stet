@@ -107,6 +107,8 @@ fn choose_partner<K: Key + Copy + Owned>(
   habits: Habits,
   edit rng: Rng,
 ) -> (Node, Cause)? {
+  proved require network.lottery.node_count() == network.node_count()
+
   habit = draws.weighted(Habit.all, each => habits.weight(each), edit rng)
     else panic("a recipe has a habit")
 

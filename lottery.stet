@@ -18,11 +18,18 @@ pub type Lottery<K: Key + Copy + Owned> {
   link_tickets: List<List<Node>> = [],
 
   // A node that loses a link keeps the ticket for a while, because an index to find it by would
-  // slow down every new link. These count such tickets, for each node and for each group.
+  // slow down every new link. This counts each node's spare tickets.
   spares: List<Size> = [],
-  spares_in_group: List<Size> = [],
+
+  // For each group, how many links its nodes have lost since its spare tickets were last dropped.
+  losses: List<Size> = [],
 }
-  claim @link_tickets.size == @groups.count()
+  claim @link_tickets.size == @groups.count() and @losses.size == @groups.count()
+  claim @spares.size == @groups.of_node.size
+  claim every group, lost in @losses { 2 * lost <= @link_tickets[group].size }
+  claim every group, holders in @link_tickets {
+    every holder in holders { holder < @spares.size and @groups.of_node[holder] == group }
+  }
 
 pub fn Lottery.empty() -> Lottery<K> { Lottery {} }
 
@@ -31,6 +38,11 @@ pub fn Lottery.new(topology: Topology<K>) -> Lottery<K> {
 
   var lottery = Lottery<K>.empty()
   lottery.add_new_nodes(topology)
+  prove every node, group in lottery.groups.of_node {
+    lottery.link_count(node) == lottery.link_tickets[group].count_of(node)
+      and lottery.link_tickets[group].has(node) == (topology.degree(node) > 0)
+  }
+
   lottery
 }
 
@@ -49,47 +61,100 @@ pub spec fn Lottery.has_link_ticket(self, node: Node) -> Bool {
   any holders in @link_tickets { holders.has(node) }
 }
 
+pub spec fn Lottery.node_count(self) -> Int { @groups.of_node.size }
+
+// How many of a node's link tickets aren't spare.
+pub spec fn Lottery.link_count(self, node: Node) -> Int {
+  require node < @node_count()
+
+  @link_tickets[@groups.of_node[node]].count_of(node) - @spares[node]
+}
+
+// Whether each node that it holds has just one ticket for each link, apart from its spare ones.
+pub spec fn Lottery.agrees_with(self, topology: Topology<K>) -> Bool {
+  @groups.agrees_with(topology)
+    and every node in 0..@node_count() { @link_count(node) == topology.degree(node) }
+}
+
+pub spec fn Lottery.is_current(self, topology: Topology<K>) -> Bool {
+  @agrees_with(topology) and @node_count() == topology.node_count()
+}
+
+// Whether this is an earlier lottery in which just this node's number of links has changed.
+pub spec fn Lottery.differs_by(self, earlier: Lottery<K>, node: Node, links: Int) -> Bool {
+  identical(@groups, earlier.groups) and every each in 0..@node_count() {
+    @link_count(each) == earlier.link_count(each) + if each == node { links } else { 0 }
+  }
+}
+
 // Adds the nodes that have joined the topology since the last call, with tickets for their links.
 pub fn Lottery.add_new_nodes(edit self, topology: Topology<K>) {
+  proved require @agrees_with(topology)
+  claim @is_current(topology)
+  claim every node in (old self).node_count()..@node_count() { @spares[node] == 0 }
+
   first_new = @spares.size
   @groups.add_new_nodes(topology)
   @link_tickets.grow_to(@groups.count(), [])
   @spares.grow_to(topology.node_count(), 0)
-  @spares_in_group.grow_to(@groups.count(), 0)
+  @losses.grow_to(@groups.count(), 0)
   for node in first_new..topology.node_count() {
+    invariant @link_tickets.size == @groups.count()
+    invariant every group, lost in @losses { 2 * lost <= @link_tickets[group].size }
+    invariant every group, holders in @link_tickets {
+      every holder in holders { holder < node and @groups.of_node[holder] == group }
+    }
+
+    invariant every done in 0..node {
+      @link_tickets[@groups.of_node[done]].count_of(done) == topology.degree(done) + @spares[done]
+    }
+
     @link_tickets[@groups.of_node[node]].grow_by(topology.degree(node), node)
   }
 }
 
 // Notes that a node has gained a link.
 pub fn Lottery.add_link_ticket(edit self, node: Node) {
+  claim @differs_by(old self, node, 1)
+
   group = @groups.of_node.get(node) else return
-  if @spares[node] == 0 {
-    @link_tickets[group].push(node)
-  } else {
-    @spares[node] -= 1
-    @spares_in_group[group] -= 1
-  }
+  if @spares[node] == 0 { @link_tickets[group].push(node) } else { @spares[node] -= 1 }
 }
 
 // Notes that a node has lost a link.
 pub fn Lottery.cancel_link_ticket(edit self, node: Node) {
+  claim @differs_by(old self, node, -1)
+
   group = @groups.of_node.get(node) else return
   @spares[node] += 1
-  @spares_in_group[group] += 1
+  @losses[group] += 1
 
-  // So at most half of the draws are wasted, and a sweep reads two tickets for each that it drops.
-  if 2 * @spares_in_group[group] > @link_tickets[group].size { @drop_spares(group) }
+  // So at most half of the draws are wasted, and a sweep reads under two tickets for each loss.
+  if 2 * @losses[group] > @link_tickets[group].size {
+    @link_tickets[group] = without_spares(@link_tickets[group], edit @spares)
+    @losses[group] = 0
+  }
 }
 
-fn Lottery.drop_spares(edit self, group: Group) {
-  var kept = List<Node>()
-  for holder in @link_tickets[group] {
-    if @spares[holder] == 0 { kept.push(holder) } else { @spares[holder] -= 1 }
+// Leaves out each holder's spare tickets, and takes those off its count.
+fn without_spares(holders: [Node], edit spares: [Size]) -> List<Node> {
+  proved require every holder in holders { holder < spares.size }
+  claim every holder in result { holders.has(holder) }
+  claim every node, left in spares {
+    result.count_of(node) - left == holders.count_of(node) - (old spares)[node]
   }
 
-  @link_tickets[group] = kept
-  @spares_in_group[group] = 0
+  var kept = List<Node>()
+  for at, holder in holders {
+    invariant every each in kept { holders.has(each) }
+    invariant every node, left in spares {
+      kept.count_of(node) - left == holders[..at].count_of(node) - (old spares)[node]
+    }
+
+    if spares[holder] == 0 { kept.push(holder) } else { spares[holder] -= 1 }
+  }
+
+  kept
 }
 
 // Decides whether a link ticket that was just drawn is one of its holder's spare ones.
@@ -162,6 +227,8 @@ pub fn Lottery.any_partner(self, topology: Topology<K>, node: Node, edit rng: Rn
 // Picks one of the nodes that this one can be linked to, each as likely as its links plus one.
 // Returns none only if there's no such node.
 pub fn Lottery.popular_partner(self, topology: Topology<K>, node: Node, edit rng: Rng) -> Node? {
+  proved require @is_current(topology)
+
   open = @groups.open_to(node)
 
   // The last resort reads every candidate, so it waits until the draws have cost as much.

@@ -62,7 +62,6 @@ test "tickets follow the links as they come and go, and at most half of a group'
     for group, holders in lottery.link_tickets {
       members = lottery.groups.members[group]
       expect holders.size <= 2 * members.sum(node => topology.degree(node))
-      expect lottery.spares_in_group[group] == members.sum(node => lottery.spares[node])
       for node in members {
         expect holders.count(each => each == node) == topology.degree(node) + lottery.spares[node]
       }

@@ -46,6 +46,7 @@ pub type Network<K: Key + Copy + Owned> {
 }
   claim timeline.accounts_for(@history, @topology)
   claim timeline.is_in_order(@history, @step_count)
+  claim @lottery.agrees_with(@topology)
 
   // Nothing can make a link legal by changing the rules, or a node's kind.
   claim every pub method { @topology.extends((old self).topology) }
@@ -171,7 +172,7 @@ pub fn Network.as_of(self, step: Size) -> Network<K> {
   claim result.step_count == step and @continues(result)
   claim never panics
 
-  var past = Network.new(@topology.pairing)
+  var past = Network.new(copy @topology.pairing)
   for at, event in @history {
     invariant past.history == @history[..at] and past.step_count <= step
     invariant past.step_count == if at == 0 { 0 } else { @history[at - 1].step }

@@ -44,7 +44,14 @@ fn lists<K: Key + Copy + Owned>(listed: Map<K, Set<K>>, first: K, second: K) -> 
 }
 
 fn by_first_kind<K: Key + Copy + Owned>(pairs: [(K, K)]) -> Map<K, Set<K>> {
+  claim every a: K, b: K { lists(result, a, b) == pairs.has((a, b)) }
+
   var listed = Map<K, Set<K>>()
-  for (first, second) in pairs { listed.get_or_insert(first, Set()).add(second) }
+  for at, (first, second) in pairs {
+    invariant every a: K, b: K { lists(listed, a, b) == pairs[..at].has((a, b)) }
+
+    listed.get_or_insert(first, Set()).add(second)
+  }
+
   listed
 }
