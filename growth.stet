@@ -108,6 +108,7 @@ fn choose_partner<K: Key + Copy + Owned>(
   edit rng: Rng,
 ) -> (Node, Cause)? {
   proved require network.lottery.node_count() == network.node_count()
+  claim if result is some((partner, :copying(model))) { network.are_linked(model, partner) }
 
   habit = draws.weighted(Habit.all, each => habits.weight(each), edit rng)
     else panic("a recipe has a habit")

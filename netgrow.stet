@@ -291,6 +291,7 @@ internal fn Network.record_node(edit self, take kind: K) -> Node {
 internal fn Network.record_link(edit self, a: Node, b: Node, cause: Cause) {
   require @topology.can_link(a, b)
   proved require @step_count > 0
+  proved require if cause is :copying(model) { @are_linked(model, min(a, b)) }
 
   @topology.link(a, b)
   @lottery.add_link_ticket(a)
@@ -313,6 +314,7 @@ internal fn Network.record_unlink(edit self, a: Node, b: Node, cause: Cause) {
 // Replaces all the links with those of a topology that has the same nodes.
 fn Network.record_new_links(edit self, take topology: Topology<K>, cause: Cause) {
   proved require topology.has_same_nodes(@topology) and @step_count > 0
+  proved require cause is not :copying(_)
 
   timeline.record_differences(edit @history, @topology, topology, @step_count, cause)
   @topology = topology

@@ -3,6 +3,7 @@
 
 import ./degree_lists { Table, has_degrees, is_impossible }
 import ./netgrow { Link, Network, Node }
+import ./timeline { is_linked_after }
 
 // This holds for every network, however it was made.
 pub proof fn every_link_is_legal(network: Network<Text>, a: Node, b: Node) {
@@ -35,6 +36,14 @@ pub proof fn the_past_is_kept(then: Network<Text>, now: Network<Text>, a: Node, 
 
   if a != b {
     prove seen.topology.has_link(Link.between(a, b)) == then.topology.has_link(Link.between(a, b))
+  }
+}
+
+// Just before a link was copied, the node named in its cause was linked to the newcomer's partner.
+pub proof fn a_copied_link_had_a_model(network: Network<Text>, at: Size) {
+  require at < network.history.size
+  claim if network.history[at].change is :linked(link, :copying(model)) {
+    model != link.low and is_linked_after(network.history[..at], Link.between(model, link.low))
   }
 }
 

@@ -50,6 +50,7 @@ pub fn record_differences<K: Key + Copy + Owned>(
   cause: Cause,
 ) {
   proved require accounts_for(history, before) and after.has_same_nodes(before)
+  proved require cause is not :copying(_)
   claim accounts_for(history, after)
   claim adds_to_step(history, old history, step)
 
@@ -112,11 +113,17 @@ spec fn can_follow<K: Key + Copy + Owned>(
 ) -> Bool {
   match change {
     :joined(node) => node == node_count_after(history) and topology.has_node(node)
-    :linked(link, _) => link.high < node_count_after(history)
+    :linked(link, cause) => link.high < node_count_after(history)
       and not is_linked_after(history, link)
       and topology.allows(link)
+      and if cause is :copying(model) { can_copy(history, model, link) }
     :unlinked(link, _) => is_linked_after(history, link)
   }
+}
+
+// A newcomer is its link's high end, so the model has to be linked to the low one.
+spec fn can_copy(history: [Event], model: Node, link: Link) -> Bool {
+  model != link.low and is_linked_after(history, Link.between(model, link.low))
 }
 
 pub spec fn node_count_after(history: [Event]) -> Int {
