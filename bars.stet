@@ -1,8 +1,12 @@
 // Finds the plain reasons that pairing rules bar a list of degrees. A list that has none of them
 // may still be out of reach.
 
-import ./groups { Groups }
-import ./topology { Node }
+part proofs/bars
+
+import ./degree_lists { Table, has_degrees, links_below, links_between, need_of }
+import ./groups { Group, Groups }
+import ./pairing { Pairing }
+import ./topology { Node, Topology }
 
 // Why no network has some list of degrees under its pairing rules.
 pub type Bar =
@@ -31,11 +35,23 @@ Bar is Shown {
   }
 }
 
-pub fn find_bar<K: Key + Copy + Owned>(groups: Groups<K>, degrees: [Int]) -> Bar? {
-  candidates = groups.open_totals(List.filled(degrees.size, 1))
+// Returns the first reason that applies. The topology supplies the rules and the kinds.
+pub fn find_bar<K: Key + Copy + Owned>(
+  topology: Topology<K>,
+  groups: Groups<K>,
+  degrees: [Int],
+) -> Bar? {
+  proved require groups.describes(topology) and degrees.size == topology.node_count()
+  claim if result is not none { is_barred(topology.pairing, topology.kinds, degrees) }
+  claim never panics except [prelude.Slice.sum]
+
+  ones = List.filled(degrees.size, 1)
+  candidates = groups.open_totals(ones)
   for node, group in groups.of_node {
+    proof node_shortage_bars(topology, groups, degrees, ones, node)
+    kind = topology.kinds[node]
     asked = degrees[node]
-    available = candidates[group] - Int(groups.partners[group].has(group))
+    available = candidates[group] - Int(topology.pairing.allows(kind, kind))
     if asked > available {
       return :node_asks_too_much(Shortage { node, asked, available })
     }
@@ -45,6 +61,7 @@ pub fn find_bar<K: Key + Copy + Owned>(groups: Groups<K>, degrees: [Int]) -> Bar
   own_totals = groups.totals(degrees)
   open_totals = groups.open_totals(degrees)
   for node, group in groups.of_node {
+    proof kind_shortage_bars(topology, groups, degrees, node)
     (asked, available) = (own_totals[group], open_totals[group])
     if asked > available {
       return :kind_asks_too_much(Shortage { node, asked, available })
@@ -52,4 +69,26 @@ pub fn find_bar<K: Key + Copy + Owned>(groups: Groups<K>, degrees: [Int]) -> Bar
   }
 
   none
+}
+
+// Whether no simple network has these degrees and keeps the pairing rules.
+pub spec fn is_barred<K: Key + Copy + Owned>(
+  pairing: Pairing<K>,
+  kinds: [K],
+  degrees: [Int],
+) -> Bool {
+  every table: Table { not is_solution(table, pairing, kinds, degrees) }
+}
+
+pub spec fn is_solution<K: Key + Copy + Owned>(
+  table: Table,
+  pairing: Pairing<K>,
+  kinds: [K],
+  degrees: [Int],
+) -> Bool {
+  kinds.size == degrees.size
+    and has_degrees(table, degrees)
+    and every a in 0..kinds.size, b in 0..kinds.size {
+      links_between(table, a, b) == 0 or pairing.allows(kinds[a], kinds[b])
+    }
 }

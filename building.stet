@@ -1,7 +1,7 @@
 // Links the nodes of a network so that each has an exact degree.
 
 import random { Rng }
-import ./bars { Bar, find_bar }
+import ./bars { Bar, find_bar, is_barred }
 import ./degree_lists { Obstacle, find_obstacle, is_balanced, is_impossible, is_turn }
 import ./groups { Group, Groups }
 import ./queues { Need, Queues }
@@ -43,11 +43,12 @@ pub fn build<K: Key + Copy + Owned>(
   }
 
   claim if fails :impossible(_) { is_impossible(degrees) }
+  claim if fails :barred(_) { is_barred(topology.pairing, topology.kinds, degrees) }
   claim if fails :not_found { not topology.pairing.is_unrestricted() }
 
   if find_obstacle(degrees) is some(obstacle) { fail :impossible(obstacle) }
   groups = Groups.new(topology)
-  if find_bar(groups, degrees) is some(bar) { fail :barred(bar) }
+  if find_bar(topology, groups, degrees) is some(bar) { fail :barred(bar) }
   link_greedily(edit topology, groups, degrees)
   repair(edit topology, groups, degrees, patience, edit rng)
   if not topology.has_degrees(degrees) { fail :not_found }

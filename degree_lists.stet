@@ -138,7 +138,7 @@ spec fn shortfall_of(need: Int, is_member: Bool, size: Int) -> Int {
   if is_member { max(need - (size - 1), 0) } else { -need }
 }
 
-spec fn need_of(needs: [Int], node: Int) -> Int {
+pub spec fn need_of(needs: [Int], node: Int) -> Int {
   if 0 <= node < needs.size { needs[node] } else { 0 }
 }
 
@@ -161,11 +161,11 @@ pub spec fn has_degrees(table: Table, degrees: [Int]) -> Bool {
 }
 
 // The number of links that node a has to the nodes in 0..end.
-spec fn links_below(table: Table, a: Int, end: Int) -> Int {
+pub spec fn links_below(table: Table, a: Int, end: Int) -> Int {
   range_list(0, end).sum(b => links_between(table, a, b))
 }
 
-spec fn links_between(table: Table, a: Int, b: Int) -> Int {
+pub spec fn links_between(table: Table, a: Int, b: Int) -> Int {
   claim 0 <= result <= 1
 
   Int(0 <= a < table.size and 0 <= b < table[a].size and table[a][b])

@@ -1,6 +1,9 @@
 // Groups a network's nodes by kind, so that a search for a partner can skip the forbidden kinds.
 
+part proofs/groups
+
 import random { Rng }
+import ./degree_lists { need_of }
 import ./draws
 import ./topology { Node, Topology }
 
@@ -26,6 +29,12 @@ pub type Groups<K: Key + Copy + Owned> {
   }
   claim every group, nodes in @members {
     every node in nodes { node < @of_node.size and @of_node[node] == group }
+  }
+
+  // Nothing is listed twice, and no node is left out.
+  claim every node, group in @of_node { @members[group].count_of(node) == 1 }
+  claim every open in @partners {
+    every group: Group { open.count_of(group) <= 1 }
   }
 
 // Whether these are the groups of the topology's first nodes.
@@ -67,13 +76,43 @@ pub fn Groups.open_to(self, node: Node) -> [Group] {
 
 // Given an amount for each node, returns the total of each group's members.
 pub fn Groups.totals(self, amounts: [Int]) -> List<Int> {
+  proved require amounts.size == @of_node.size
+  claim result.size == @count()
+    and every group, total in result { total == @total_of([group], amounts) }
+
+  prove every group, nodes in @members {
+    nodes.sum(node => need_of(amounts, node)) == @total_of([group], amounts)
+  } by {
+    sum_by_node(nodes, amounts)
+  }
+
   @members.map(nodes => nodes.sum(node => amounts[node]))
 }
 
 // Does the same for all the nodes that are open to each group.
 pub fn Groups.open_totals(self, amounts: [Int]) -> List<Int> {
+  proved require amounts.size == @of_node.size
+  claim result.size == @count()
+    and every group, total in result { total == @total_of(@partners[group], amounts) }
+
   totals = @totals(amounts)
+  prove every open in @partners {
+    open.sum(group => need_of(totals, group)) == @total_of(open, amounts)
+  } by {
+    sum_by_group(self, open, amounts, totals)
+  }
+
   @partners.map(open => open.sum(group => totals[group]))
+}
+
+// The total amount of the nodes in these groups.
+pub spec fn Groups.total_of(self, among: [Group], amounts: [Int]) -> Int {
+  range_list(0, amounts.size)
+    .sum(node => if @is_among(node, among) { need_of(amounts, node) } else { 0 })
+}
+
+pub spec fn Groups.is_among(self, node: Int, among: [Group]) -> Bool {
+  0 <= node < @of_node.size and among.has(@of_node[node])
 }
 
 // Picks a member of the groups that are open to this node, each equally likely. That may be the
@@ -120,6 +159,10 @@ fn Groups.add_kind(edit self, kind: K, topology: Topology<K>) -> Group {
         } else {
           min(a, b) < other and topology.pairing.allows(kind, @kinds.key_at(min(a, b)))
         }
+    }
+
+    invariant every open in @partners {
+      every each: Group { open.count_of(each) <= 1 }
     }
 
     if not topology.pairing.allows(kind, @kinds.key_at(other)) { continue }

@@ -102,6 +102,7 @@ pub fn Network.from_degrees(
   }
 
   claim if fails :impossible(_) { degree_lists.is_impossible(degrees) }
+  claim if fails :barred(_) { bars.is_barred(pairing, kinds, degrees) }
   claim if fails and pairing.is_unrestricted() { degree_lists.is_impossible(degrees) }
 
   // To a caller, a panic or a hang would be a refusal too. The exception is a total that overflows

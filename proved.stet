@@ -1,8 +1,9 @@
 // The package's promises, stated with only the calls that its users have. This file is here for its
 // proofs, and users can't import it.
 
+import ./bars { is_barred, is_solution }
 import ./degree_lists { Table, has_degrees, is_impossible }
-import ./netgrow { Link, Network, Node }
+import ./netgrow { Link, Network, Node, Pairing }
 import ./timeline { is_linked_after }
 
 // This holds for every network, however it was made.
@@ -54,4 +55,12 @@ pub proof fn a_triangle_is_possible() {
 
   triangle: Table = [[false, true, true], [true, false, true], [true, true, false]]
   prove has_degrees(triangle, [2, 2, 2])
+}
+
+// The same goes for `is_solution` and the lists that count as barred.
+pub proof fn an_allowed_link_is_not_barred(pairing: Pairing<Text>, a: Text, b: Text) {
+  require pairing.allows(a, b)
+  claim not is_barred(pairing, [a, b], [1, 1])
+
+  prove is_solution([[false, true], [true, false]], pairing, [a, b], [1, 1])
 }
