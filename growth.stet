@@ -90,7 +90,6 @@ fn add_newcomer<K: Key + Copy + Owned>(edit network: Network<K>, recipe: Recipe<
   network.update_lottery()
   for _ in 0..newcomer.links {
     (partner, cause) = choose_partner(edit network, node, recipe.habits, edit rng) else break
-
     network.record_link(node, partner, cause)
   }
 

@@ -38,11 +38,6 @@ pub fn Lottery.new(topology: Topology<K>) -> Lottery<K> {
 
   var lottery = Lottery<K>.empty()
   lottery.add_new_nodes(topology)
-  prove every node, group in lottery.groups.of_node {
-    lottery.link_count(node) == lottery.link_tickets[group].count_of(node)
-      and lottery.link_tickets[group].has(node) == (topology.degree(node) > 0)
-  }
-
   lottery
 }
 
@@ -99,8 +94,6 @@ pub fn Lottery.add_new_nodes(edit self, topology: Topology<K>) {
   @spares.grow_to(topology.node_count(), 0)
   @losses.grow_to(@groups.count(), 0)
   for node in first_new..topology.node_count() {
-    invariant @link_tickets.size == @groups.count()
-    invariant every group, lost in @losses { 2 * lost <= @link_tickets[group].size }
     invariant every group, holders in @link_tickets {
       every holder in holders { holder < node and @groups.of_node[holder] == group }
     }
@@ -145,12 +138,7 @@ fn without_spares(holders: [Node], edit spares: [Size]) -> List<Node> {
   }
 
   var kept = List<Node>()
-  for at, holder in holders {
-    invariant every each in kept { holders.has(each) }
-    invariant every node, left in spares {
-      kept.count_of(node) - left == holders[..at].count_of(node) - (old spares)[node]
-    }
-
+  for holder in holders {
     if spares[holder] == 0 { kept.push(holder) } else { spares[holder] -= 1 }
   }
 

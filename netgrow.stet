@@ -176,6 +176,8 @@ pub fn Network.as_of(self, step: Size) -> Network<K> {
   var past = Network.new(copy @topology.pairing)
   for at, event in @history {
     invariant past.history == @history[..at] and past.step_count <= step
+
+    // So taking the next event's step never goes back in time.
     invariant past.step_count == if at == 0 { 0 } else { @history[at - 1].step }
     invariant @topology.extends(past.topology)
 

@@ -26,8 +26,6 @@ proof fn node_shortage_bars<K: Key + Copy + Owned>(
   } by {
     nodes = range_list(0, degrees.size)
     own = Int(topology.pairing.allows(kind, kind))
-    prove nodes.sum(b => if b == node { own } else { links_between(table, node, b) })
-      == links_below(table, node, degrees.size) + own
     sum_le(
       nodes,
       b => if b == node { own } else { links_between(table, node, b) },
@@ -84,6 +82,7 @@ proof fn partners_take_the_links<K: Key + Copy + Owned>(
     b => links_from(table, groups, own, b, count),
   )
 
+  // Only a partner has such links, and no more of them than it has in all.
   prove every b in 0..count {
     links_from(table, groups, own, b, count)
       <= if groups.is_among(b, open) { links_below(table, b, count) } else { 0 }

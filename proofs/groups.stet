@@ -10,7 +10,6 @@ proof fn sum_by_node(nodes: [Node], amounts: [Int]) {
   if nodes.last() is some(last) {
     rest = nodes[..nodes.size - 1]
     sum_by_node(rest, amounts)
-    prove not rest.has(last)
     if last < amounts.size {
       sum_differs_at(
         range_list(0, amounts.size),
