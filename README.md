@@ -95,7 +95,8 @@ A million nodes with three million links take about 2 seconds to grow, and 45 se
 to build from degrees, in about 1 GB. Each draw looks at every kind, so keep to a few hundred kinds.
 You can call `grow(1, …)` in a loop, with `add_node`, `link` and `unlink` in between: 200,000 calls
 take under a second. Only the first `grow` after a shuffle, a build or `as_of` reads the whole
-network.
+network. A link is slower if the newcomer is already linked to nodes that hold nearly all the
+popularity. A loop whose edits kept it that way took 0.5 seconds for 200,000 calls, and 5 for 800,000.
 
 ## What's proved
 - No network has a self-link, a duplicate link or a forbidden pairing, and no call changes its rules
@@ -103,7 +104,11 @@ network.
 - A shuffle leaves every node's degree as it was.
 - A network from `from_degrees` has exactly the degrees and kinds that were asked for.
 - Without pairing restrictions, `from_degrees` builds every list that a simple network has, and
-  refuses all others. With them, it says `:impossible` only if no simple network has the list.
+  refuses all others. With them, it says `:impossible` only if no simple network has the list,
+  and `:barred` only if no network has it under your rules.
+- A copied link goes to a node that the one named in its cause was linked to at that moment.
+- Whatever calls came before, popularity draws from tables that hold every node, with its present
+  number of links. The odds of that draw are only tested.
 - Replaying the whole history leaves exactly the nodes and links that the network has. Its steps are
   in order, and each change was legal when it was made.
 - No call changes the history of a step that has ended, and nor does a later newcomer in one `grow`.
@@ -132,12 +137,14 @@ with the list, and that's what decides whether its search succeeded.
 
 **Only tested:**
 - How often that search succeeds, and that rules which just make two sides need no search.
+- That every list with one of the two reasons is barred, before any search.
 - That a newcomer makes as many of its links as it can.
 - The odds of each choice that the habits and rewiring make, and the hubs and cliques that result.
+- When a peer is copied, and that the node named is the first neighbor or a peer.
 - How many rounds a shuffle or a build runs, and that they move links and mix them evenly. Evenness
   is counted on small networks, under every set of rules for three kinds.
-- That growth stays fast when a few hubs hold nearly all the links.
+- That growth stays fast when a few hubs hold nearly all the links, or newcomers come one at a time.
 - The causes that growing, shuffling and building record, and that a shuffle records just its net
   change.
-- `lifetimes`, `average_clustering`, and which reason a refusal gives.
+- `lifetimes`, `average_clustering`, and which reason, node and numbers a refusal gives.
 - That a seed always gives the same network and history.

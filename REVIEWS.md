@@ -11,8 +11,9 @@
    following 20 pages, and 50,000 new pages, 2,500 more people with 40 links each took 8 seconds.
    They now take 0.2.
 
-### For the owner to decide
-The spec allows each of these, so they stay, and README.md warns of them.
+### Put to the owner, and since settled
+Items 2 and 3 are fixed, and so is the slow refusal in item 1. The rest stay, and README.md warns of
+them.
 1. **Under restrictions, `from_degrees` can miss a network that exists.** Give node i of 30 the kind
    i % 3, keep kinds 0 and 2 apart, and link each allowed pair with i + j >= 30. That network's own
    degrees get `:not_found` 20 times in 20, and 15 times with 100 times the patience. So did 3 of 60
