@@ -456,3 +456,26 @@ test "a newcomer's peers are a page's present followers, after edits or a shuffl
 
   expect models == followers
 }
+
+// These numbers come from the package as it was before nodes could leave.
+test "where nobody leaves, a seed gives the history that it always has" {
+  (pairing, expected) = each(
+    (Pairing<Role>.unrestricted(), u64(16666896679874003937)),
+    (two_sides(), u64(7966457360735939727)),
+    (Pairing<Role>.except([(:page, :page), (:person, :bot)]), u64(13944350050342091195)),
+  )
+  newcomers = Role.all.map(kind => Newcomer { kind, links: 4 - Int(kind) })
+  recipe = Recipe { newcomers, habits: every_habit, rewiring: 0.3 }
+  var network = Network.new(pairing), rng = random.new(1)
+  network.grow(200, recipe, edit rng)
+  for other in network.neighbors(3).keys() { expect network.unlink(3, other) }
+  network.grow(100, recipe, edit rng)
+  network.shuffle(edit rng, 1)
+  network.grow(100, recipe, edit rng)
+  network = network.as_of(network.step_count - 50)
+  network.grow(100, recipe, edit rng)
+
+  var fingerprint = rng.next()
+  for byte in "{network.history}".bytes { fingerprint = fingerprint *% 31 +% u64(byte) }
+  expect fingerprint == expected
+}
