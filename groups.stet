@@ -14,7 +14,12 @@ pub type Groups<K: Key + Copy + Owned> {
   kinds: Set<K> = Set(),
   pub readonly all: List<Group> = [],
   pub readonly of_node: List<Group> = [],
+
+  // For each group, its nodes that are present.
   pub readonly members: List<List<Node>> = [],
+
+  // Each node's position among its group's members, or none if it has left.
+  positions: List<Size?> = [],
 
   // For each group, the groups that it may be linked to.
   pub readonly partners: List<List<Group>> = [],
@@ -137,8 +142,22 @@ pub fn Groups.add_new_nodes(edit self, topology: Topology<K>) {
     kind = topology.kinds[node]
     group = @kinds.position(kind) else @add_kind(kind, topology)
     @of_node.push(group)
-    @members[group].push(node)
+    if topology.is_present(node) {
+      @positions.push(@members[group].size)
+      @members[group].push(node)
+    } else {
+      @positions.push(none)
+    }
   }
+}
+
+// Notes that a node has left. One that hasn't been added yet will be left out when it is.
+pub fn Groups.remove_member(edit self, node: Node) {
+  group = @of_node.get(node) else return
+  at = @positions[node] else panic("a node leaves only once")
+  @positions[node] = none
+  @members[group].swap_remove(at)
+  if @members[group].get(at) is some(moved) { @positions[moved] = at }
 }
 
 fn Groups.add_kind(edit self, kind: K, topology: Topology<K>) -> Group {

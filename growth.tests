@@ -397,10 +397,10 @@ test "popularity follows the links that were made and removed by hand since the 
   for node, expected in [3000, 1000, 2000, 2000] { expect (counts[node] - expected).abs() < 150 }
 }
 
-fn make_random_call(edit network: Network<Role>, edit rng: Rng) {
+fn make_random_call(edit network: Network<Role>, may_leave: Bool, edit rng: Rng) {
   count = network.node_count()
   (a, b) = (rng.below(count), rng.below(count))
-  match rng.below(20) {
+  match rng.below(if may_leave { 22 } else { 20 }) {
     0 => network.shuffle(edit rng)
     1 => network = network.as_of(1 + rng.below(network.step_count))
     2 => {
@@ -412,16 +412,19 @@ fn make_random_call(edit network: Network<Role>, edit rng: Rng) {
       newcomers = Role.all.map(kind => Newcomer { kind, links: 2 })
       network.grow(rng.below(3), Recipe { newcomers, habits: every_habit, rewiring: 0.5 }, edit rng)
     }
-    else => if a != b and not network.unlink(a, b) { network.link(a, b) }
+    20..=21 => if network.present_count() > 1 { _ = network.leave(a) }
+    else => if not network.unlink(a, b) and network.topology.can_link(a, b) { network.link(a, b) }
   }
 }
 
 test "popularity goes by each node's present links plus one, whatever calls came before" {
   var start = clique(4), rng = random.new(each(0..30))
-  for _ in 0..30 { make_random_call(edit start, edit rng) }
+  may_leave = each(false, true)
+  for _ in 0..30 { make_random_call(edit start, may_leave, edit rng) }
 
   var counts = List.filled(start.node_count(), 0)
-  weights = degrees_of(start).map(degree => degree + 1)
+  weights =
+    List.filled_by(start.node_count(), node => start.degree(node) + Int(start.is_present(node)))
   for _ in 0..100 * weights.sum() {
     var joined = copy start
     joined.grow(1, people(1), edit rng)
@@ -429,7 +432,11 @@ test "popularity goes by each node's present links plus one, whatever calls came
   }
 
   for node, weight in weights {
-    expect (counts[node] - 100 * weight).abs() < 4 * (100 * weight).isqrt()
+    if weight == 0 {
+      expect counts[node] == 0
+    } else {
+      expect (counts[node] - 100 * weight).abs() < 4 * (100 * weight).isqrt()
+    }
   }
 }
 
@@ -478,4 +485,14 @@ test "where nobody leaves, a seed gives the history that it always has" {
   var fingerprint = rng.next()
   for byte in "{network.history}".bytes { fingerprint = fingerprint *% 31 +% u64(byte) }
   expect fingerprint == expected
+}
+
+// If the nodes that have left were drawn and passed over, about half of the searches would give up.
+test "nodes that have left use up none of rewiring's tries" {
+  var network = grown(Pairing.unrestricted(), 5000, people(0), 1), rng = random.new(1)
+  for node in 50..5000 { expect network.leave(node) }
+  if each(false, true) { network = network.as_of(network.step_count) }
+
+  network.grow(100, Recipe { ..people(1), rewiring: 1.0 }, edit rng)
+  expect network.lifetimes().count(life => life.cause == :rewiring) == 100
 }

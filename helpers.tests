@@ -1,4 +1,4 @@
-import ./netgrow { Link, Network }
+import ./netgrow { Link, Network, Node }
 
 pub type Role = person | page | bot
 
@@ -22,27 +22,34 @@ pub fn expect_well_formed(network: Network<Role>, forbidden: [(Role, Role)]) {
 
   for node, degree in degrees {
     expect network.degree(node) == degree and not network.neighbors(node).has(node)
+    expect network.is_present(node) or degree == 0
   }
 }
 
-// Replays the history on a plain Set, and compares that with each other view of the past.
+// Replays the history on plain Sets, and compares that with each other view of the past.
 pub fn expect_true_history(network: Network<Role>) {
   lifetimes = network.lifetimes()
-  var links = Set<Link>(), node_count = 0, replayed = 0
+  var links = Set<Link>(), present = Set<Node>(), node_count = 0, replayed = 0
   for step in 0..=network.step_count {
     while network.history.get(replayed) is some(event) and event.step == step {
       match event.change {
         :joined(node) => {
           expect node == node_count
           node_count += 1
+          present.add(node)
         }
         :linked(link, _) => {
           expect link.high < node_count and not links.has(link)
+          expect present.has(link.low) and present.has(link.high)
           links.add(link)
         }
         :unlinked(link, _) => {
           expect links.has(link)
           links.swap_remove(link)
+        }
+        :left(node) => {
+          expect present.has(node) and links.all(link => link.low != node and link.high != node)
+          present.swap_remove(node)
         }
       }
 
@@ -52,7 +59,10 @@ pub fn expect_true_history(network: Network<Role>) {
     past = network.as_of(step)
     expect past.step_count == step and past.history == network.history[..replayed]
     expect past.node_count() == node_count and Set.of(past.links()) == links
-    for node in 0..node_count { expect past.kind(node) == network.kind(node) }
+    expect past.present_nodes() == present.keys().sorted() and past.present_count() == present.size
+    for node in 0..node_count {
+      expect past.kind(node) == network.kind(node) and past.is_present(node) == present.has(node)
+    }
 
     alive = lifetimes.filter(life => life.made_at <= step < (life.removed_at else step + 1))
     expect alive.size == links.size and alive.all(life => links.has(life.link))
@@ -60,6 +70,7 @@ pub fn expect_true_history(network: Network<Role>) {
 
   expect replayed == network.history.size
   expect node_count == network.node_count() and Set.of(network.links()) == links
+  expect network.present_nodes() == present.keys().sorted()
 }
 
 // The degrees of every network that these nodes can form.

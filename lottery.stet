@@ -129,6 +129,9 @@ pub fn Lottery.cancel_link_ticket(edit self, node: Node) {
   }
 }
 
+// Notes that a node has left, once it has lost its links. Any link tickets that it holds are spare.
+pub fn Lottery.remove_member(edit self, node: Node) { @groups.remove_member(node) }
+
 // Leaves out each holder's spare tickets, and takes those off its count.
 fn without_spares(holders: [Node], edit spares: [Size]) -> List<Node> {
   proved require every holder in holders { holder < spares.size }
@@ -232,7 +235,7 @@ pub fn Lottery.popular_partner(self, topology: Topology<K>, node: Node, edit rng
   draws.weighted(rest, each => 1 + topology.degree(each), edit rng)
 }
 
-// How many nodes are of the kinds that this one may be linked to.
+// How many present nodes are of the kinds that this one may be linked to.
 pub fn Lottery.candidate_count(self, node: Node) -> Int {
   @groups.open_to(node).sum(group => @groups.members[group].size)
 }

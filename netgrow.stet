@@ -52,7 +52,9 @@ pub type Network<K: Key + Copy + Owned> {
   claim every pub method { @topology.extends((old self).topology) }
 
   // No call changes a step that has ended. Those left out are internal, and add to the current one.
-  claim every pub method except [record_node, record_link, record_unlink] { @continues(old self) }
+  claim every pub method except [record_node, record_link, record_unlink, record_departure] {
+    @continues(old self)
+  }
 
 // Whether this is an earlier network with later steps added, or with none.
 pub spec fn Network.continues(self, earlier: Network<K>) -> Bool {
@@ -125,7 +127,16 @@ pub fn Network.from_degrees(
 
 pub fn Network.pairing(self) -> read Pairing<K> { @topology.pairing }
 
+// Counts every node that has ever joined, including those that have left.
 pub fn Network.node_count(self) -> Size { @topology.node_count() }
+
+// Returns false if the node has left, or doesn't exist.
+pub fn Network.is_present(self, node: Int) -> Bool { @topology.is_present(node) }
+
+pub fn Network.present_count(self) -> Size { @topology.roster.present_count }
+
+// Lists the nodes that haven't left, lowest first.
+pub fn Network.present_nodes(self) -> List<Node> { @topology.roster.present_nodes() }
 
 pub fn Network.kind(self, node: Node) -> read K {
   require node < @node_count()
@@ -187,6 +198,7 @@ pub fn Network.as_of(self, step: Size) -> Network<K> {
       :joined(node) => _ = past.record_node(@kind(node))
       :linked(link, cause) => past.record_link(link.low, link.high, cause)
       :unlinked(link, cause) => past.record_unlink(link.low, link.high, cause)
+      :left(node) => past.record_left(node)
     }
   }
 
@@ -244,8 +256,8 @@ pub fn Network.add_node(edit self, take kind: K) -> Node {
 // Adds a link, as one step.
 pub fn Network.link(edit self, a: Int, b: Int) fails LinkError {
   claim succeeds
-    == (0 <= a < @node_count()
-      and 0 <= b < @node_count()
+    == ((old self).is_present(a)
+      and (old self).is_present(b)
       and a != b
       and not (old self).are_linked(a, b)
       and @pairing().allows(@kind(a), @kind(b)))
@@ -269,6 +281,15 @@ pub fn Network.unlink(edit self, a: Int, b: Int) -> Bool {
   if not @are_linked(a, b) { return false }
   @begin_step()
   @record_unlink(a, b, :by_hand)
+  true
+}
+
+// Makes a node leave for good, as one step. It loses its links, and keeps its number and kind. If
+// it doesn't exist or has already left, this returns false and takes no step.
+pub fn Network.leave(edit self, node: Int) -> Bool {
+  if not @is_present(node) { return false }
+  @begin_step()
+  _ = @record_departure(node)
   true
 }
 
@@ -312,6 +333,26 @@ internal fn Network.record_unlink(edit self, a: Node, b: Node, cause: Cause) {
   @lottery.cancel_link_ticket(b)
   @peers.note_change(@topology, a, b)
   @history.push(Event { step: @step_count, change: :unlinked(Link.between(a, b), cause) })
+}
+
+// Removes a node's links, and then the node. Returns its former neighbors, lowest first.
+internal fn Network.record_departure(edit self, node: Node) -> List<Node> {
+  require @is_present(node)
+  proved require @step_count > 0
+
+  former = @neighbors(node).keys().sorted()
+  for other in former { @record_unlink(node, other, :leaving(node)) }
+  @record_left(node)
+  former
+}
+
+fn Network.record_left(edit self, node: Node) {
+  proved require @is_present(node) and @degree(node) == 0 and @step_count > 0
+
+  @topology.remove_node(node)
+  @lottery.remove_member(node)
+  @peers.forget(node)
+  @history.push(Event { step: @step_count, change: :left(node) })
 }
 
 // Replaces all the links with those of a topology that has the same nodes.

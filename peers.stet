@@ -45,3 +45,6 @@ pub fn Peers.note_change(edit self, topology: Topology<K>, a: Node, b: Node) {
     if topology.are_linked(a, b) { same_kind.add(other) } else { same_kind.swap_remove(other) }
   }
 }
+
+// Frees what was kept for a hub that has left.
+pub fn Peers.forget(edit self, hub: Node) { _ = @rare.swap_remove(hub) }

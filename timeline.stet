@@ -3,7 +3,8 @@
 import ./topology { Link, Node, Topology }
 
 // Why a link was made or removed. `copying` holds the neighbor or peer whose link was copied, and
-// `triangle_closing` holds the friend that the two nodes had in common.
+// `triangle_closing` holds the friend that the two nodes had in common. `leaving` holds the node
+// that left.
 pub type Cause =
   | by_hand
   | popularity
@@ -12,8 +13,9 @@ pub type Cause =
   | rewiring
   | shuffling
   | degree_list
+  | leaving(Node)
 
-pub type Change = joined(Node) | linked(Link, Cause) | unlinked(Link, Cause)
+pub type Change = joined(Node) | linked(Link, Cause) | unlinked(Link, Cause) | left(Node)
 
 // Steps count from 1. The changes that belong together share a step.
 pub data Event { step: Size, change: Change }
@@ -26,7 +28,7 @@ pub fn lifetimes(history: [Event]) -> List<Lifetime> {
   var found = List<Lifetime>(), positions = Map<Link, Size>()
   for event in history {
     match event.change {
-      :joined(_) => {}
+      :joined(_) | :left(_) => {}
       :linked(link, cause) => {
         positions[link] = found.size
         found.push(Lifetime { link, cause, made_at: event.step, removed_at: none })
@@ -93,11 +95,12 @@ pub spec fn is_in_order(history: [Event], step_count: Int) -> Bool {
   }
 }
 
-// Whether this history leaves exactly the nodes and links that the topology has, and each of its
-// changes was legal when it was made.
+// Whether this history leaves exactly the nodes, departures and links that the topology has, and
+// each of its changes was legal when it was made.
 pub spec fn accounts_for<K: Key + Copy + Owned>(history: [Event], topology: Topology<K>) -> Bool {
   node_count_after(history) == topology.node_count()
     and every link: Link { is_linked_after(history, link) == topology.has_link(link) }
+    and every node: Node { has_left_after(history, node) == topology.has_left(node) }
     and is_legal(history, topology)
 }
 
@@ -115,9 +118,16 @@ spec fn can_follow<K: Key + Copy + Owned>(
     :joined(node) => node == node_count_after(history) and topology.has_node(node)
     :linked(link, cause) => link.high < node_count_after(history)
       and not is_linked_after(history, link)
+      and not has_left_after(history, link.low)
+      and not has_left_after(history, link.high)
       and topology.allows(link)
       and if cause is :copying(model) { can_copy(history, model, link) }
     :unlinked(link, _) => is_linked_after(history, link)
+    :left(node) => node < node_count_after(history)
+      and not has_left_after(history, node)
+      and every link: Link {
+        if is_linked_after(history, link) { link.low != node and link.high != node }
+      }
   }
 }
 
@@ -128,6 +138,11 @@ spec fn can_copy(history: [Event], model: Node, link: Link) -> Bool {
 
 pub spec fn node_count_after(history: [Event]) -> Int {
   history.count(event => event.change is :joined(_))
+}
+
+pub spec fn has_left_after(history: [Event], node: Node) -> Bool {
+  last = history.last() else return false
+  last.change == :left(node) or has_left_after(history[..history.size - 1], node)
 }
 
 // Whether the last event that mentions this link made it.

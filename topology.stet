@@ -3,8 +3,9 @@
 
 import random { Rng }
 import ./pairing { Pairing }
+import ./roster { Roster }
 
-// Nodes are numbered from 0, in the order that they joined.
+// Nodes are numbered from 0, in the order that they joined. One that leaves keeps its number.
 pub type Node = Size
 
 // A link has no direction, so it's always written with its lower node first.
@@ -17,7 +18,7 @@ pub fn Link.between(a: Node, b: Node) -> Link {
 }
 
 // Why two nodes can't be linked.
-pub type LinkError = no_such_node(Int) | self_link | duplicate | forbidden_pairing
+pub type LinkError = no_such_node(Int) | self_link | duplicate | forbidden_pairing | has_left(Node)
 
 LinkError is Shown {
   fn text(self) -> Text {
@@ -26,6 +27,7 @@ LinkError is Shown {
       :self_link => "a node can't be linked to itself"
       :duplicate => "those nodes are already linked"
       :forbidden_pairing => "nodes of those kinds may not be linked"
+      :has_left(node) => "node {node} has left the network"
     }
   }
 }
@@ -35,8 +37,12 @@ pub type Topology<K: Key + Copy + Owned> {
   pub readonly pairing: Pairing<K>,
   pub readonly kinds: List<K>,
   pub readonly neighbors: List<Set<Node>>,
+  pub readonly roster: Roster,
 }
-  claim @kinds.size == @neighbors.size
+  claim @kinds.size == @neighbors.size and @roster.presence.size == @neighbors.size
+
+  // A node that has left has no links.
+  claim every node, others in @neighbors { @roster.presence[node] or others.is_empty() }
 
   // Both ends know of a link, they're different nodes, and their kinds may be paired.
   claim every a in 0..@neighbors.size {
@@ -51,12 +57,18 @@ pub type Topology<K: Key + Copy + Owned> {
   }
 
 pub fn Topology.new(take pairing: Pairing<K>) -> Topology<K> {
-  Topology { pairing, kinds: [], neighbors: [] }
+  Topology { pairing, kinds: [], neighbors: [], roster: Roster.new() }
 }
 
 pub fn Topology.node_count(self) -> Size { @neighbors.size }
 
 pub fn Topology.has_node(self, node: Int) -> Bool { 0 <= node < @neighbors.size }
+
+pub fn Topology.is_present(self, node: Int) -> Bool { @roster.is_present(node) }
+
+pub spec fn Topology.has_left(self, node: Node) -> Bool {
+  @has_node(node) and not @is_present(node)
+}
 
 pub fn Topology.degree(self, node: Node) -> Size { @neighbors[node].size }
 
@@ -107,6 +119,8 @@ pub fn Topology.links(self) -> List<Link> {
 pub fn Topology.link_refusal(self, a: Int, b: Int) -> LinkError? {
   if not @has_node(a) { return :no_such_node(a) }
   if not @has_node(b) { return :no_such_node(b) }
+  if not @is_present(a) { return :has_left(a) }
+  if not @is_present(b) { return :has_left(b) }
   if a == b { return :self_link }
   if not @pairing.allows(@kinds[a], @kinds[b]) { return :forbidden_pairing }
   if @neighbors[a].has(b) { return :duplicate }
@@ -123,7 +137,15 @@ pub fn Topology.keeps_apart(self, a: Node, b: Node) -> Bool {
 pub fn Topology.add_node(edit self, take kind: K) -> Node {
   @kinds.push(kind)
   @neighbors.push(Set())
+  @roster.add()
   @neighbors.size - 1
+}
+
+pub fn Topology.remove_node(edit self, node: Node) {
+  proved require @is_present(node) and @degree(node) == 0
+
+  @neighbors[node] = Set()  // This frees the memory that its links took.
+  @roster.remove(node)
 }
 
 pub fn Topology.link(edit self, a: Node, b: Node) {
@@ -159,16 +181,20 @@ pub spec fn Topology.allows(self, link: Link) -> Bool {
 
 // Whether two topologies differ in nothing but their links.
 pub spec fn Topology.has_same_nodes(self, other: Topology<K>) -> Bool {
-  identical(@pairing, other.pairing) and identical(@kinds, other.kinds)
+  identical(@pairing, other.pairing)
+    and identical(@kinds, other.kinds)
+    and identical(@roster, other.roster)
 }
 
 pub spec fn Topology.has_same_nodes_and_degrees(self, other: Topology<K>) -> Bool {
   @has_same_nodes(other) and every node in 0..@node_count() { @degree(node) == other.degree(node) }
 }
 
-// Whether this has the earlier topology's pairing, and all of its nodes with the same kinds.
+// Whether this has the earlier topology's pairing, and all of its nodes with the same kinds, and
+// none of them has come back.
 pub spec fn Topology.extends(self, earlier: Topology<K>) -> Bool {
   identical(@pairing, earlier.pairing)
     and @kinds.size >= earlier.kinds.size
     and every node, kind in earlier.kinds { identical(@kinds[node], kind) }
+    and every node, was_present in earlier.roster.presence { was_present or not @is_present(node) }
 }

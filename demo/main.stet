@@ -36,6 +36,7 @@ fn describe(site: Network<Role>, event: Event) -> Text {
     :joined(node) => "{site.kind(node)} {node} joins"
     :linked(link, cause) => "+ {link.low}-{link.high} by {cause}"
     :unlinked(link, cause) => "- {link.low}-{link.high} by {cause}"
+    :left(node) => "{site.kind(node)} {node} leaves"
   }
 }
 
