@@ -29,6 +29,9 @@ pub fn expect_well_formed(network: Network<Role>, forbidden: [(Role, Role)]) {
 // Replays the history on plain Sets, and compares that with each other view of the past.
 pub fn expect_true_history(network: Network<Role>) {
   lifetimes = network.lifetimes()
+  stays = network.stays()
+  expect stays.size == network.node_count()
+
   var links = Set<Link>(), present = Set<Node>(), node_count = 0, replayed = 0
   for step in 0..=network.step_count {
     while network.history.get(replayed) is some(event) and event.step == step {
@@ -66,6 +69,9 @@ pub fn expect_true_history(network: Network<Role>) {
 
     alive = lifetimes.filter(life => life.made_at <= step < (life.removed_at else step + 1))
     expect alive.size == links.size and alive.all(life => links.has(life.link))
+    for node, stay in stays {
+      expect present.has(node) == (stay.joined_at <= step < (stay.left_at else step + 1))
+    }
   }
 
   expect replayed == network.history.size

@@ -3,10 +3,12 @@
 import ./topology { Node, Topology }
 
 pub fn average_clustering<K: Key + Copy + Owned>(topology: Topology<K>) -> F64 {
-  if topology.node_count() == 0 { return 0.0 }
+  nodes = topology.roster.present_nodes()
+  if nodes.is_empty() { return 0.0 }
 
   var total = 0.0
-  for friends in topology.neighbors {
+  for node in nodes {
+    friends = topology.neighbors[node]
     if friends.size < 2 { continue }
 
     // Both of these count each pair in both orders.
@@ -19,7 +21,7 @@ pub fn average_clustering<K: Key + Copy + Owned>(topology: Topology<K>) -> F64 {
     total += F64(linked_pairs) / F64(pairs)
   }
 
-  total / F64(topology.node_count())
+  total / F64(nodes.size)
 }
 
 // This loops over the smaller set, or a hub's neighbors would be read again for each of them.

@@ -25,6 +25,7 @@ pub type Event = timeline.Event
 pub type Change = timeline.Change
 pub type Cause = timeline.Cause
 pub type Lifetime = timeline.Lifetime
+pub type Stay = timeline.Stay
 pub type Recipe<K: Key + Copy + Owned> = growth.Recipe<K>
 pub type Newcomer<K: Key + Copy + Owned> = growth.Newcomer<K>
 pub type Habits = growth.Habits
@@ -170,12 +171,16 @@ pub fn Network.links(self) -> List<Link> {
 }
 
 // How cliquish the network is, from 0 to 1: the share of the pairs of a node's neighbors that are
-// linked to each other, averaged over all nodes. A node with fewer than two links counts as 0.
+// linked to each other, averaged over the present nodes. A node with fewer than two links counts as
+// 0, and so does a network in which nobody is present.
 pub fn Network.average_clustering(self) -> F64 { measures.average_clustering(@topology) }
 
 // Says when and why each link was made, and when it was removed, in the order that they were made.
 // A link that was removed and made again is listed each time.
 pub fn Network.lifetimes(self) -> List<Lifetime> { timeline.lifetimes(@history) }
+
+// Says when each node joined and left. Node i's stay is item i. This reads the whole history.
+pub fn Network.stays(self) -> List<Stay> { timeline.stays(@history) }
 
 // Returns the network as it was when this step ended, with its history up to there. Step 0 gives
 // the empty network.

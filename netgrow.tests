@@ -112,6 +112,9 @@ test "a node leaves in one step, which first removes its links, lowest neighbor 
 
   expect network.node_count() == 4 and network.kind(1) == :bot and network.degree(1) == 0
   expect network.present_count() == 3 and network.present_nodes() == [0, 2, 3]
+  expect network.average_clustering() == 1.0
+  expect network.stays()[..2]
+    == [Stay { joined_at: 1, left_at: none }, Stay { joined_at: 2, left_at: 11 }]
   expect network.lifetimes()[0]
     == Lifetime { link: Link.between(1, 3), cause: :by_hand, made_at: 5, removed_at: 11 }
   expect network.as_of(10).is_present(1) and network.as_of(10).degree(1) == 3

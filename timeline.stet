@@ -43,6 +43,23 @@ pub fn lifetimes(history: [Event]) -> List<Lifetime> {
   found
 }
 
+// A node's time in the network. `left_at` is none if it's still present.
+pub data Stay { joined_at: Size, left_at: Size? }
+
+// Returns each node's stay, at the node's own number.
+pub fn stays(history: [Event]) -> List<Stay> {
+  var found = List<Stay>()
+  for event in history {
+    match event.change {
+      :joined(_) => found.push(Stay { joined_at: event.step, left_at: none })
+      :left(node) => found[node].left_at = event.step
+      :linked(_, _) | :unlinked(_, _) => {}
+    }
+  }
+
+  found
+}
+
 // Records the removals, and then the additions, that turn one topology's links into another's.
 pub fn record_differences<K: Key + Copy + Owned>(
   edit history: List<Event>,
