@@ -79,6 +79,18 @@ pub fn Groups.open_to(self, node: Node) -> [Group] {
   @partners[@of_node[node]]
 }
 
+// The groups of all kinds but these.
+pub fn Groups.all_except(self, kinds: [K]) -> List<Group> {
+  var is_kept = List.filled(@count(), true)
+  for kind in kinds {
+    if @kinds.position(kind) is some(group) { is_kept[group] = false }
+  }
+
+  @all.filter(group => is_kept[group])
+}
+
+pub fn Groups.member_count(self, among: [Group]) -> Int { among.sum(group => @members[group].size) }
+
 // Given an amount for each node, returns the total of each group's members.
 pub fn Groups.totals(self, amounts: [Int]) -> List<Int> {
   proved require amounts.size == @of_node.size
@@ -125,7 +137,12 @@ pub spec fn Groups.is_among(self, node: Int, among: [Group]) -> Bool {
 pub fn Groups.random_candidate(self, node: Node, edit rng: Rng) -> Node? {
   require node < @of_node.size
 
-  group = try draws.weighted(@open_to(node), each => @members[each].size, edit rng)
+  @random_member(@open_to(node), edit rng)
+}
+
+// Picks a member of these groups, each equally likely.
+pub fn Groups.random_member(self, among: [Group], edit rng: Rng) -> Node? {
+  group = try draws.weighted(among, each => @members[each].size, edit rng)
   rng.choice(@members[group])
 }
 

@@ -2,6 +2,7 @@
 
 import random { Rng }
 import ./draws
+import ./leaving { Leavers, draw_leaver }
 import ./lottery { draws_per_search }
 import ./netgrow { Network }
 import ./timeline { Cause }
@@ -41,9 +42,15 @@ pub data Recipe<K: Key + Copy + Owned> {
   // The chance, for each link that a newcomer makes, that some link in the network is then rewired.
   // A rewired link keeps one end, and its other end moves to a node that's chosen evenly.
   rewiring: F64 = 0.0,
+
+  // The chance that another node leaves, after a newcomer's links and rewiring. It's drawn as
+  // `leavers` says, from the kinds that aren't in `never_leave`.
+  leaving: F64 = 0.0,
+  leavers: Leavers = :anyone,
+  never_leave: List<K> = [],
 }
 
-pub type RecipeError = no_newcomers | no_habits | rewiring_out_of_range
+pub type RecipeError = no_newcomers | no_habits | rewiring_out_of_range | leaving_out_of_range
 
 RecipeError is Shown {
   fn text(self) -> Text {
@@ -51,6 +58,7 @@ RecipeError is Shown {
       :no_newcomers => "the recipe needs a kind of newcomer whose share is above 0"
       :no_habits => "the recipe needs a habit whose weight is above 0"
       :rewiring_out_of_range => "the chance of rewiring has to be from 0 to 1"
+      :leaving_out_of_range => "the chance of leaving has to be from 0 to 1"
     }
   }
 }
@@ -59,6 +67,7 @@ pub fn Recipe.refusal(self) -> RecipeError? {
   if @newcomers.all(newcomer => newcomer.share == 0) { return :no_newcomers }
   if Habit.all.all(habit => @habits.weight(habit) == 0) { return :no_habits }
   if not (0.0 <= @rewiring <= 1.0) { return :rewiring_out_of_range }
+  if not (0.0 <= @leaving <= 1.0) { return :leaving_out_of_range }
   none
 }
 
@@ -97,6 +106,32 @@ fn add_newcomer<K: Key + Copy + Owned>(edit network: Network<K>, recipe: Recipe<
   for _ in 0..links_made {
     if rng.chance(recipe.rewiring) { rewire(edit network, edit rng) }
   }
+
+  // A chance of 0 draws no number, so a seed gives the network that it did before nodes could
+  // leave.
+  if recipe.leaving > 0.0 and rng.chance(recipe.leaving) {
+    remove_leaver(edit network, node, recipe, edit rng)
+  }
+}
+
+// Makes a node other than the newcomer leave, if there's one that may.
+fn remove_leaver<K: Key + Copy + Owned>(
+  edit network: Network<K>,
+  newcomer: Node,
+  recipe: Recipe<K>,
+  edit rng: Rng,
+) {
+  proved require network.step_count > 0
+
+  leaver = draw_leaver(
+    network.topology,
+    network.lottery,
+    newcomer,
+    recipe.leavers,
+    recipe.never_leave,
+    edit rng,
+  ) else return
+  _ = network.record_departure(leaver)
 }
 
 // A habit that finds nobody gives way to popularity, as it must for a newcomer's first link.

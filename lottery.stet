@@ -12,7 +12,7 @@ pub const draws_per_search = 32
 
 // It holds the first nodes of a topology. The rest take no part until `add_new_nodes` is called.
 pub type Lottery<K: Key + Copy + Owned> {
-  groups: Groups<K> = Groups.empty(),
+  pub readonly groups: Groups<K> = Groups.empty(),
 
   // For each group, its nodes, each repeated as often as it has links and spare tickets.
   link_tickets: List<List<Node>> = [],
@@ -237,11 +237,17 @@ pub fn Lottery.popular_partner(self, topology: Topology<K>, node: Node, edit rng
 
 // How many present nodes are of the kinds that this one may be linked to.
 pub fn Lottery.candidate_count(self, node: Node) -> Int {
-  @groups.open_to(node).sum(group => @groups.members[group].size)
+  @groups.member_count(@groups.open_to(node))
 }
 
 fn Lottery.ticket_count(self, group: Group) -> Int {
   @groups.members[group].size + @link_tickets[group].size
+}
+
+// Draws one of all these groups' tickets. Returns none if it's a spare one, or they have none.
+pub fn Lottery.draw_popular(self, topology: Topology<K>, among: [Group], edit rng: Rng) -> Node? {
+  group = try draws.weighted(among, each => @ticket_count(each), edit rng)
+  @draw_winner(topology, group, edit rng)
 }
 
 // Draws one of all the group's tickets. Returns none if it's a spare one.

@@ -9,6 +9,7 @@ import ./bars
 import ./building
 import ./degree_lists
 import ./growth
+import ./leaving
 import ./lottery { Lottery }
 import ./measures
 import ./pairing as pairings
@@ -29,6 +30,7 @@ pub type Stay = timeline.Stay
 pub type Recipe<K: Key + Copy + Owned> = growth.Recipe<K>
 pub type Newcomer<K: Key + Copy + Owned> = growth.Newcomer<K>
 pub type Habits = growth.Habits
+pub type Leavers = leaving.Leavers
 pub type RecipeError = growth.RecipeError
 pub type BuildError = building.BuildError
 pub type Obstacle = degree_lists.Obstacle
@@ -212,7 +214,7 @@ pub fn Network.as_of(self, step: Size) -> Network<K> {
 }
 
 // Adds `count` newcomers, each as one step. A newcomer makes fewer links than the recipe says only
-// if no other node may be linked to it.
+// if no other node may be linked to it. A node that the recipe makes leave goes in the same step.
 //
 // The first call after a shuffle, a build or `as_of` reads the whole network. Later calls don't, so
 // it's fine to add one newcomer at a time, and to edit the network in between.
@@ -221,7 +223,8 @@ pub fn Network.grow(edit self, count: Size, recipe: Recipe<K>, edit rng: Rng) fa
   claim succeeds
     == (recipe.newcomers.any(newcomer => newcomer.share > 0)
       and recipe.habits != Habits {}
-      and 0.0 <= recipe.rewiring <= 1.0)
+      and 0.0 <= recipe.rewiring <= 1.0
+      and 0.0 <= recipe.leaving <= 1.0)
   claim if fails {
     identical(self, old self)
   } else {

@@ -1,0 +1,44 @@
+// Chooses who leaves a growing network.
+
+import random { Rng }
+import ./lottery { Lottery }
+import ./topology { Node, Topology }
+
+// How a leaver is drawn, by each node's links at that moment.
+pub type Leavers =
+  // Each node is equally likely.
+  | anyone
+
+  // In proportion to its links plus one, as in an attack.
+  | hubs
+
+  // In proportion to 1 / (links + 1), as when the friendless quit.
+  | loners
+
+// Picks a present node that's neither the newcomer nor of a kind that never leaves. Returns none
+// only if there's no such node.
+pub fn draw_leaver<K: Key + Copy + Owned>(
+  topology: Topology<K>,
+  lottery: Lottery<K>,
+  newcomer: Node,
+  leavers: Leavers,
+  never_leave: [K],
+  edit rng: Rng,
+) -> Node? {
+  groups = lottery.groups
+  among = groups.all_except(never_leave)
+  if groups.member_count(among) == Int(among.has(groups.of_node[newcomer])) { return none }
+
+  loop {
+    drawn = match leavers {
+      :anyone | :loners => groups.random_member(among, edit rng)
+      :hubs => lottery.draw_popular(topology, among, edit rng)
+    }
+
+    node = drawn else continue
+    if node == newcomer { continue }
+
+    // On average, finding a loner takes one draw for each link that it has to lose, and one more.
+    if leavers != :loners or rng.below(topology.degree(node) + 1) == 0 { return node }
+  }
+}

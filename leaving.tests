@@ -1,0 +1,140 @@
+import random
+import ./helpers { Role, expect_true_history, expect_well_formed }
+import ./netgrow { Habits, Network, Newcomer, Pairing, Recipe }
+
+fn network_of(kinds: [Role], links: [(Int, Int)]) -> Network<Role> {
+  var network = Network.new(Pairing<Role>.unrestricted())
+  for kind in kinds { _ = network.add_node(kind) }
+  for (a, b) in links { network.link(a, b) }
+  network
+}
+
+// Somebody leaves for each person who joins.
+fn turnover(links: Size) -> Recipe<Role> {
+  Recipe { newcomers: [Newcomer { kind: :person, links }], leaving: 1.0 }
+}
+
+// Adds one newcomer to many copies of a network, and compares who left with the weights.
+fn expect_odds_of_leaving(start: Network<Role>, recipe: Recipe<Role>, weights: [F64]) {
+  var rng = random.new(1), counts = List.filled(start.node_count(), 0)
+  for _ in 0..2000 {
+    var network = copy start
+    network.grow(1, recipe, edit rng)
+    :left(node) = network.history[network.history.size - 1].change else panic("somebody leaves")
+    counts[node] += 1
+  }
+
+  for node, count in counts {
+    chance = weights[node] / weights.sum()
+    expect (F64(count) - 2000.0 * chance).abs() <= 4.0 * (2000.0 * chance * (1.0 - chance)).sqrt()
+  }
+}
+
+test "the leaver is anyone, a hub or a loner, as the recipe says" {
+  start = network_of([:page, :person, :person, :person], [(0, 1), (0, 2)])
+  attack = Recipe { ..turnover(0), leavers: :hubs }
+  expect_odds_of_leaving(start, turnover(0), [1.0, 1.0, 1.0, 1.0])
+  expect_odds_of_leaving(start, attack, [3.0, 2.0, 2.0, 1.0])
+  expect_odds_of_leaving(start, Recipe { ..turnover(0), leavers: :loners }, [2.0, 3.0, 3.0, 6.0])
+  expect_odds_of_leaving(start, Recipe { ..attack, never_leave: [:page] }, [0.0, 2.0, 2.0, 1.0])
+}
+
+test "after generations of turnover, the odds of leaving go by the links that nodes have now" {
+  leavers = each(Leavers.all)
+  never_leave: List<Role> = if each(false, true) { [:person, :person] } else { [] }
+  newcomers = Role.all.map(kind => Newcomer { kind, links: 1 + Int(kind) })
+  var start = network_of([], []), rng = random.new(each(1..=3))
+  start.grow(50, Recipe { newcomers, rewiring: 0.3, leaving: 0.7 }, edit rng)
+  expect start.leave(start.present_nodes()[0])
+
+  weights = List.filled_by(start.node_count(), node => {
+    if not start.is_present(node) or never_leave.has(start.kind(node)) { return 0.0 }
+    match leavers {
+      :anyone => 1.0
+      :hubs => F64(start.degree(node) + 1)
+      :loners => 1.0 / F64(start.degree(node) + 1)
+    }
+  })
+
+  expect_odds_of_leaving(start, Recipe { ..turnover(0), leavers, never_leave }, weights)
+}
+
+test "the newcomer's links count toward the odds of leaving" {
+  start = network_of([:page, :person, :person, :person], [(0, 1), (0, 2)])
+  expect_odds_of_leaving(start, Recipe { ..turnover(4), leavers: :loners }, [3.0, 4.0, 4.0, 6.0])
+}
+
+test "the newcomer itself never leaves" (leavers: Leavers, seed: Int) {
+  var network = network_of([], []), rng = random.new(seed)
+  network.grow(10, Recipe { ..turnover(3), leavers }, edit rng)
+  expect network.as_of(1).present_nodes() == [0]
+  expect network.step_count == 10 and network.present_nodes() == [9] and network.links().is_empty()
+}
+
+test "nobody leaves if all the others are of kinds that never do, though they can by hand" {
+  var network = network_of([:page, :bot], []), rng = random.new(1)
+  recipe = Recipe { ..turnover(2), leavers: each(Leavers.all), never_leave: [:page, :bot] }
+  network.grow(1, recipe, edit rng)
+  expect network.present_count() == 3 and network.leave(0)
+}
+
+test "nodes leave as often as the recipe says" {
+  var network = network_of([], []), rng = random.new(1)
+  network.grow(4000, Recipe { ..turnover(2), leaving: 0.25 }, edit rng)
+  expect 2900 < network.present_count() < 3100
+}
+
+test "a chance of leaving that isn't from 0 to 1 is refused, after a chance of rewiring" {
+  var network = network_of([:person], []), rng = random.new(1)
+  recipe = Recipe { ..turnover(3), leaving: each(-0.1, 1.5, 0.0 / 0.0) }
+  expect network.grow(10, recipe, edit rng) fails :leaving_out_of_range
+  expect network.grow(10, Recipe { ..recipe, rewiring: 2.0 }, edit rng) fails :rewiring_out_of_range
+  expect network.step_count == 1 and network.present_nodes() == [0]
+}
+
+type Few = Int where 0 <= it <= 5
+data Growth { count: Few, links: Few, leaving: Few, leavers: Leavers, never_leave: List<Role> }
+type Call = grow(Growth) | leave(Few) | add(Role) | shuffle | go_back(Few)
+type Calls = List<Call> where it.size <= 20
+
+fn recipe_for(growth: Growth) -> Recipe<Role> {
+  Recipe {
+    newcomers: Role.all.map(kind => Newcomer { kind, links: growth.links }),
+    habits: Habits { popularity: 1, copying: 1, triangle_closing: 1 },
+    rewiring: 0.3,
+    leaving: F64(growth.leaving) / 5.0,
+    leavers: growth.leavers,
+    never_leave: growth.never_leave,
+  }
+}
+
+fn after_calls(forbidden: [(Role, Role)], calls: [Call], seed: Int) -> Network<Role> {
+  var network = Network.new(Pairing.except(forbidden)), rng = random.new(seed)
+  network.grow(8, Recipe { newcomers: Role.all.map(kind => Newcomer { kind, links: 2 }) }, edit rng)
+  for call in calls {
+    match call {
+      :grow(growth) => {
+        staying = network.present_nodes().filter(node => growth.never_leave.has(network.kind(node)))
+        network.grow(growth.count, recipe_for(growth), edit rng)
+        expect staying.all(node => network.is_present(node))
+      }
+      :leave(age) => _ = network.leave(network.node_count() - 1 - age)
+      :add(kind) => _ = network.add_node(kind)
+      :shuffle => network.shuffle(edit rng, 1)
+      :go_back(steps) => network = network.as_of(max(0, network.step_count - steps))
+    }
+  }
+
+  network
+}
+
+test "any calls leave a legal network, with a true history, and the same one for a seed" (
+  forbidden: List<(Role, Role)>,
+  calls: Calls,
+  seed: Int,
+) {
+  network = after_calls(forbidden, calls, seed)
+  expect_well_formed(network, forbidden)
+  expect_true_history(network)
+  expect after_calls(forbidden, calls, seed).history == network.history
+}
