@@ -1,8 +1,8 @@
-// Adds newcomers to a network, and chooses their links.
+// Adds newcomers to a network, chooses their links, and lets other nodes leave.
 
 import random { Rng }
 import ./draws
-import ./leaving { Leavers, draw_leaver }
+import ./leaving { Leavers, draw_leaver, fellow_neighbor }
 import ./lottery { draws_per_search }
 import ./netgrow { Network }
 import ./timeline { Cause }
@@ -48,9 +48,18 @@ pub data Recipe<K: Key + Copy + Owned> {
   leaving: F64 = 0.0,
   leavers: Leavers = :anyone,
   never_leave: List<K> = [],
+
+  // The chance, for each of that leaver's former neighbors, that it makes one new link. It looks
+  // among the other former neighbors first, and then goes by popularity.
+  reconnecting: F64 = 0.0,
 }
 
-pub type RecipeError = no_newcomers | no_habits | rewiring_out_of_range | leaving_out_of_range
+pub type RecipeError =
+  | no_newcomers
+  | no_habits
+  | rewiring_out_of_range
+  | leaving_out_of_range
+  | reconnecting_out_of_range
 
 RecipeError is Shown {
   fn text(self) -> Text {
@@ -59,6 +68,7 @@ RecipeError is Shown {
       :no_habits => "the recipe needs a habit whose weight is above 0"
       :rewiring_out_of_range => "the chance of rewiring has to be from 0 to 1"
       :leaving_out_of_range => "the chance of leaving has to be from 0 to 1"
+      :reconnecting_out_of_range => "the chance of reconnecting has to be from 0 to 1"
     }
   }
 }
@@ -68,6 +78,7 @@ pub fn Recipe.refusal(self) -> RecipeError? {
   if Habit.all.all(habit => @habits.weight(habit) == 0) { return :no_habits }
   if not (0.0 <= @rewiring <= 1.0) { return :rewiring_out_of_range }
   if not (0.0 <= @leaving <= 1.0) { return :leaving_out_of_range }
+  if not (0.0 <= @reconnecting <= 1.0) { return :reconnecting_out_of_range }
   none
 }
 
@@ -114,14 +125,15 @@ fn add_newcomer<K: Key + Copy + Owned>(edit network: Network<K>, recipe: Recipe<
   }
 }
 
-// Makes a node other than the newcomer leave, if there's one that may.
+// Makes a node other than the newcomer leave, if there's one that may, and lets its neighbors
+// reconnect.
 fn remove_leaver<K: Key + Copy + Owned>(
   edit network: Network<K>,
   newcomer: Node,
   recipe: Recipe<K>,
   edit rng: Rng,
 ) {
-  proved require network.step_count > 0
+  proved require network.step_count > 0 and network.lottery.node_count() == network.node_count()
 
   leaver = draw_leaver(
     network.topology,
@@ -131,7 +143,14 @@ fn remove_leaver<K: Key + Copy + Owned>(
     recipe.never_leave,
     edit rng,
   ) else return
-  _ = network.record_departure(leaver)
+  former = network.record_departure(leaver)
+  for at, node in former {
+    if not rng.chance(recipe.reconnecting) { continue }
+    partner = fellow_neighbor(network.topology, former, at, edit rng)
+      else network.lottery.popular_partner(network.topology, node, edit rng)
+      else continue
+    network.record_link(node, partner, :reconnecting(leaver))
+  }
 }
 
 // A habit that finds nobody gives way to popularity, as it must for a newcomer's first link.

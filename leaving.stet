@@ -1,7 +1,7 @@
-// Chooses who leaves a growing network.
+// Chooses who leaves a growing network, and which of its neighbors then find each other.
 
 import random { Rng }
-import ./lottery { Lottery }
+import ./lottery { Lottery, draws_per_search }
 import ./topology { Node, Topology }
 
 // How a leaver is drawn, by each node's links at that moment.
@@ -41,4 +41,24 @@ pub fn draw_leaver<K: Key + Copy + Owned>(
     // On average, finding a loner takes one draw for each link that it has to lose, and one more.
     if leavers != :loners or rng.below(topology.degree(node) + 1) == 0 { return node }
   }
+}
+
+// Picks one of a leaver's former neighbors that the one at this position can be linked to, each
+// equally likely. It gives up if they're rare, or else each would cost a pass over all the others.
+pub fn fellow_neighbor<K: Key + Copy + Owned>(
+  topology: Topology<K>,
+  former: [Node],
+  at: Size,
+  edit rng: Rng,
+) -> Node? {
+  require at < former.size
+
+  if former.size == 1 { return none }
+  for _ in 0..draws_per_search {
+    drawn = rng.below(former.size - 1)
+    other = former[if drawn < at { drawn } else { drawn + 1 }]
+    if topology.can_link(former[at], other) { return other }
+  }
+
+  none
 }

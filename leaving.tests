@@ -1,6 +1,6 @@
 import random
 import ./helpers { Role, expect_true_history, expect_well_formed }
-import ./netgrow { Habits, Network, Newcomer, Pairing, Recipe }
+import ./netgrow { Change, Habits, Link, Network, Newcomer, Pairing, Recipe }
 
 fn network_of(kinds: [Role], links: [(Int, Int)]) -> Network<Role> {
   var network = Network.new(Pairing<Role>.unrestricted())
@@ -93,7 +93,16 @@ test "a chance of leaving that isn't from 0 to 1 is refused, after a chance of r
 }
 
 type Few = Int where 0 <= it <= 5
-data Growth { count: Few, links: Few, leaving: Few, leavers: Leavers, never_leave: List<Role> }
+
+data Growth {
+  count: Few,
+  links: Few,
+  leaving: Few,
+  reconnecting: Few,
+  leavers: Leavers,
+  never_leave: List<Role>,
+}
+
 type Call = grow(Growth) | leave(Few) | add(Role) | shuffle | go_back(Few)
 type Calls = List<Call> where it.size <= 20
 
@@ -105,6 +114,7 @@ fn recipe_for(growth: Growth) -> Recipe<Role> {
     leaving: F64(growth.leaving) / 5.0,
     leavers: growth.leavers,
     never_leave: growth.never_leave,
+    reconnecting: F64(growth.reconnecting) / 5.0,
   }
 }
 
@@ -137,4 +147,118 @@ test "any calls leave a legal network, with a true history, and the same one for
   expect_well_formed(network, forbidden)
   expect_true_history(network)
   expect after_calls(forbidden, calls, seed).history == network.history
+}
+
+// People stay, so a page leaves, and all of its followers reconnect.
+fn page_closes() -> Recipe<Role> {
+  Recipe { ..turnover(0), never_leave: [:person], reconnecting: 1.0 }
+}
+
+fn last_changes(network: Network<Role>) -> List<Change> {
+  network.history.filter(event => event.step == network.step_count).map(event => event.change)
+}
+
+test "a leaver's neighbors reconnect to each other, or else by popularity" {
+  start = network_of([:page, :person, :person, :person], [(0, 1), (0, 2), (0, 3)])
+  var counts = Map<List<(Node, Node)>, Int>()
+  for seed in 0..2000 {
+    var network = copy start, rng = random.new(seed)
+    network.grow(1, page_closes(), edit rng)
+    counts.increment(network.links().map(link => (link.low, link.high)).sorted())
+    expect network.lifetimes()[3..].all(life => life.cause == :reconnecting(0))
+  }
+
+  triangle: List<(Node, Node)> = [(1, 2), (1, 3), (2, 3)]
+  star: List<(Node, Node)> = [(1, 3), (2, 3), (3, 4)]
+  expect counts.keys().sorted() == [triangle, star] and 430 < counts[star] < 570
+}
+
+test "between two sides, followers move to another page, or go without if there's none" (
+  seed: Int,
+) {
+  var network = Network.new(Pairing<Role>.only([(:person, :page)])), rng = random.new(seed)
+  page = network.add_node(:page)
+  for _ in 0..2 { network.link(page, network.add_node(:person)) }
+
+  kind = each(Role.page, :person)
+  network.grow(1, Recipe { ..page_closes(), newcomers: [Newcomer { kind, links: 0 }] }, edit rng)
+  var expected: List<Change> = [
+    :joined(3),
+    :unlinked(Link.between(0, 1), :leaving(0)),
+    :unlinked(Link.between(0, 2), :leaving(0)),
+    :left(0),
+  ]
+  if kind == :page {
+    for person in 1..=2 {
+      expected.push(:linked(Link.between(person, 3), :reconnecting(0)))
+    }
+  }
+
+  expect last_changes(network) == expected
+}
+
+test "a former neighbor picks evenly among the others that are free, even if one is a hub" {
+  var start = network_of([:page], []), rng = random.new(1), counts = [0; 6]
+  for _ in 1..=5 { start.link(0, start.add_node(:person)) }
+  start.link(1, 3)
+  for _ in 0..6 { start.link(2, start.add_node(:person)) }
+
+  for _ in 0..1500 {
+    var network = copy start
+    network.grow(1, page_closes(), edit rng)
+    counts[network.lifetimes()[12].link.high] += 1
+  }
+
+  expect [2, 4, 5].all(node => 430 < counts[node] < 570)
+}
+
+test "a leaver's only neighbor picks by links plus one" {
+  start = network_of([:page, :person, :person, :person, :person], [(0, 1), (2, 3), (2, 4)])
+  var rng = random.new(1), counts = [0; 6]
+  for _ in 0..4000 {
+    var network = copy start
+    network.grow(1, page_closes(), edit rng)
+    counts[network.neighbors(1).key_at(0)] += 1
+  }
+
+  for node, expected in [0, 0, 1500, 1000, 1000, 500] {
+    expect (counts[node] - expected).abs() < 110
+  }
+}
+
+test "neighbors reconnect as often as the recipe says, and that sets off no rewiring" {
+  var network = network_of([:page], []), rng = random.new(1)
+  for _ in 0..2000 { network.link(0, network.add_node(:person)) }
+  network.grow(1, Recipe { ..page_closes(), reconnecting: 0.25, rewiring: 1.0 }, edit rng)
+  made = network.lifetimes()[2000..]
+  expect 430 < made.size < 570 and made.all(life => life.cause == :reconnecting(0))
+}
+
+test "a step has the newcomer's links, the rewiring, the departure and the reconnecting, in order" (
+  seed: Int,
+) {
+  var network = network_of(List.filled(10, Role.person), []), rng = random.new(seed)
+  network.grow(20, Recipe { ..turnover(3), rewiring: 0.5, reconnecting: 0.5 }, edit rng)
+  phases = network.history.map(event => {
+    phase = match event.change {
+      :joined(_) => 0
+      :linked(_, :rewiring) | :unlinked(_, :rewiring) => 2
+      :unlinked(_, _) => 3
+      :left(_) => 4
+      :linked(_, :reconnecting(_)) => 5
+      :linked(_, _) => 1
+    }
+
+    (event.step, phase)
+  })
+
+  expect phases.is_sorted() and network.step_count == 30
+}
+
+test "a chance of reconnecting that isn't from 0 to 1 is refused, after a chance of leaving" {
+  var network = network_of([:person], []), rng = random.new(1)
+  recipe = Recipe { ..turnover(3), reconnecting: each(-0.1, 1.5, 0.0 / 0.0) }
+  expect network.grow(10, recipe, edit rng) fails :reconnecting_out_of_range
+  expect network.grow(10, Recipe { ..recipe, leaving: 1.5 }, edit rng) fails :leaving_out_of_range
+  expect network.step_count == 1 and network.present_nodes() == [0]
 }

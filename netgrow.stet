@@ -224,7 +224,8 @@ pub fn Network.grow(edit self, count: Size, recipe: Recipe<K>, edit rng: Rng) fa
     == (recipe.newcomers.any(newcomer => newcomer.share > 0)
       and recipe.habits != Habits {}
       and 0.0 <= recipe.rewiring <= 1.0
-      and 0.0 <= recipe.leaving <= 1.0)
+      and 0.0 <= recipe.leaving <= 1.0
+      and 0.0 <= recipe.reconnecting <= 1.0)
   claim if fails {
     identical(self, old self)
   } else {
