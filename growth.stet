@@ -147,7 +147,7 @@ fn remove_leaver<K: Key + Copy + Owned>(
   for at, node in former {
     if not rng.chance(recipe.reconnecting) { continue }
     partner = fellow_neighbor(network.topology, former, at, edit rng)
-      else network.lottery.popular_partner(network.topology, node, edit rng)
+      else network.draw_stranger(node, edit rng)
       else continue
     network.record_link(node, partner, :reconnecting(leaver))
   }

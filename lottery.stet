@@ -240,6 +240,11 @@ pub fn Lottery.candidate_count(self, node: Node) -> Int {
   @groups.member_count(@groups.open_to(node))
 }
 
+// How many tickets `popular_partner` draws from.
+pub fn Lottery.ticket_count_open_to(self, node: Node) -> Int {
+  @groups.open_to(node).sum(group => @ticket_count(group))
+}
+
 fn Lottery.ticket_count(self, group: Group) -> Int {
   @groups.members[group].size + @link_tickets[group].size
 }

@@ -15,6 +15,7 @@ import ./measures
 import ./pairing as pairings
 import ./peers { Peers }
 import ./shuffling
+import ./strangers { Strangers }
 import ./timeline
 import ./topology as topologies { Topology }
 
@@ -46,6 +47,7 @@ pub type Network<K: Key + Copy + Owned> {
   // Growth keeps these between calls. Only growing fills them, so they cost other networks nothing.
   internal readonly lottery: Lottery<K> = Lottery.empty(),
   peers: Peers<K> = Peers.new(),
+  strangers: Strangers = Strangers.new(),
 }
   claim timeline.accounts_for(@history, @topology)
   claim timeline.is_in_order(@history, @step_count)
@@ -309,6 +311,12 @@ internal fn Network.draw_peer(edit self, node: Node, hub: Node, edit rng: Rng) -
   @peers.draw(@topology, node, hub, edit rng)
 }
 
+internal fn Network.draw_stranger(edit self, node: Node, edit rng: Rng) -> Node? {
+  proved require @lottery.node_count() == @node_count()
+
+  @strangers.draw(@topology, @lottery, node, edit rng)
+}
+
 // A step is a call of begin_step, and then any number of the changes below.
 
 internal inline fn Network.begin_step(edit self) { @step_count += 1 }
@@ -341,6 +349,7 @@ internal fn Network.record_unlink(edit self, a: Node, b: Node, cause: Cause) {
   @lottery.cancel_link_ticket(a)
   @lottery.cancel_link_ticket(b)
   @peers.note_change(@topology, a, b)
+  @strangers.note_unlink(a, b)
   @history.push(Event { step: @step_count, change: :unlinked(Link.between(a, b), cause) })
 }
 
@@ -361,6 +370,7 @@ fn Network.record_left(edit self, node: Node) {
   @topology.remove_node(node)
   @lottery.remove_member(node)
   @peers.forget(node)
+  @strangers.forget(node)
   @history.push(Event { step: @step_count, change: :left(node) })
 }
 
@@ -373,4 +383,5 @@ fn Network.record_new_links(edit self, take topology: Topology<K>, cause: Cause)
   @topology = topology
   @lottery = Lottery.empty()
   @peers = Peers.new()
+  @strangers = Strangers.new()
 }

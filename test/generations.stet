@@ -96,6 +96,29 @@ fn retire_oldest(edit rng: Rng) {
   Console.print("200,000 of the oldest, by hand: {Clock.monotonic() - start}")
 }
 
+// All but a few people follow one page, so it's hard for the page to find one to reconnect to.
+fn replace_followers(pairing: Pairing<Role>, unlinked: Size, links: Size, edit rng: Rng) {
+  var site = Network.new(pairing)
+  page = site.add_node(:page)
+  for _ in 0..100_000 { site.link(page, site.add_node(:person)) }
+  for _ in 0..unlinked { _ = site.add_node(:person) }
+
+  recipe = Recipe<Role> {
+    newcomers: [Newcomer { kind: :person, links }],
+    leaving: 1.0,
+    never_leave: [:page],
+    reconnecting: 1.0,
+  }
+
+  start = Clock.monotonic()
+  for _ in 0..20_000 {
+    site.grow(1, recipe, edit rng)
+    check(Clock.monotonic() - start < 10s, "a hub reconnects without reading the whole network")
+  }
+
+  Console.print("{unlinked} don't follow, newcomers make {links}: {Clock.monotonic() - start}")
+}
+
 fn main() {
   var rng = random.new(1)
   for size in [1000, 300_000] {
@@ -109,4 +132,8 @@ fn main() {
 
   age_by_hand(edit rng)
   retire_oldest(edit rng)
+  for pairing in [Pairing<Role>.unrestricted(), Pairing<Role>.only([(:person, :page)])] {
+    replace_followers(pairing, 0, 1, edit rng)
+    for unlinked in [0, 10, 300, 1000] { replace_followers(pairing, unlinked, 0, edit rng) }
+  }
 }
