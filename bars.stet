@@ -42,6 +42,7 @@ pub fn find_bar<K: Key + Copy + Owned>(
   degrees: [Int],
 ) -> Bar? {
   proved require groups.describes(topology) and degrees.size == topology.node_count()
+  proved require groups.has_everyone()
   claim if result is not none { is_barred(topology.pairing, topology.kinds, degrees) }
   claim never panics except [prelude.Slice.sum]
 

@@ -36,7 +36,7 @@ pub fn build<K: Key + Copy + Owned>(
   edit rng: Rng,
 ) fails BuildError {
   require degrees.size == topology.node_count()
-  proved require topology.has_no_links()
+  proved require topology.has_no_links() and topology.has_everyone()
   claim topology.has_same_nodes(old topology)
   claim if succeeds {
     every node, degree in degrees { topology.degree(node) == degree }
@@ -62,7 +62,7 @@ fn link_greedily<K: Key + Copy + Owned>(
   groups: Groups<K>,
   degrees: [Int],
 ) {
-  proved require groups.describes(topology) and topology.has_no_links()
+  proved require groups.describes(topology) and topology.has_no_links() and topology.has_everyone()
   proved require degrees.size == topology.node_count() and is_balanced(degrees)
   claim topology.has_same_nodes(old topology) and topology.is_within(degrees)
   claim if topology.pairing.is_unrestricted() { topology.has_degrees(degrees) }
@@ -115,7 +115,7 @@ fn take_turn<K: Key + Copy + Owned>(
   taker: Need,
   degrees: [Int],
 ) {
-  proved require groups.describes(topology)
+  proved require groups.describes(topology) and topology.has_everyone()
   proved require queues.group_of == groups.of_node and queues.group_count() == groups.count()
   proved require taker.node < queues.needs.size
     and queues.needs[taker.node] == 0

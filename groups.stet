@@ -36,16 +36,25 @@ pub type Groups<K: Key + Copy + Owned> {
     every node in nodes { node < @of_node.size and @of_node[node] == group }
   }
 
-  // Nothing is listed twice, and no node is left out.
-  claim every node, group in @of_node { @members[group].count_of(node) == 1 }
+  claim @positions.size == @of_node.size
+  claim every node, group in @of_node {
+    if @positions[node] is some(at) { at < @members[group].size and @members[group][at] == node }
+  }
+
+  // Nothing is listed twice, and no member is left out.
+  claim every node, group in @of_node {
+    @members[group].count_of(node) == Int(@positions[node] is not none)
+  }
   claim every open in @partners {
     every group: Group { open.count_of(group) <= 1 }
   }
 
-// Whether these are the groups of the topology's first nodes.
+// Whether these are the groups of the topology's first nodes, and the members are those
+// that are present.
 pub spec fn Groups.agrees_with(self, topology: Topology<K>) -> Bool {
   @of_node.size <= topology.node_count()
     and every node, group in @of_node { @kinds.key_at(group) == topology.kinds[node] }
+    and every node, at in @positions { (at is not none) == topology.is_present(node) }
     and every a in 0..@partners.size, b in 0..@partners.size {
       @partners[a].has(b) == topology.pairing.allows(@kinds.key_at(a), @kinds.key_at(b))
     }
@@ -60,10 +69,19 @@ pub spec fn Groups.describes(self, topology: Topology<K>) -> Bool {
   }
 }
 
+pub spec fn Groups.is_member(self, node: Node) -> Bool {
+  node < @positions.size and @positions[node] is not none
+}
+
+pub spec fn Groups.has_everyone(self) -> Bool {
+  every at in @positions { at is not none }
+}
+
 pub fn Groups.empty() -> Groups<K> { Groups {} }
 
 pub fn Groups.new(topology: Topology<K>) -> Groups<K> {
   claim result.describes(topology)
+  claim if topology.has_everyone() { result.has_everyone() }
 
   var groups = Groups<K>.empty()
   groups.add_new_nodes(topology)
@@ -81,8 +99,14 @@ pub fn Groups.open_to(self, node: Node) -> [Group] {
 
 // The groups of all kinds but these.
 pub fn Groups.all_except(self, kinds: [K]) -> List<Group> {
+  claim every group: Group {
+    result.has(group) == (group < @count() and not kinds.has(@kinds.key_at(group)))
+  }
+
   var is_kept = List.filled(@count(), true)
-  for kind in kinds {
+  for at, kind in kinds {
+    invariant every group, is_in in is_kept { is_in != kinds[..at].has(@kinds.key_at(group)) }
+
     if @kinds.position(kind) is some(group) { is_kept[group] = false }
   }
 
@@ -93,7 +117,7 @@ pub fn Groups.member_count(self, among: [Group]) -> Int { among.sum(group => @me
 
 // Given an amount for each node, returns the total of each group's members.
 pub fn Groups.totals(self, amounts: [Int]) -> List<Int> {
-  proved require amounts.size == @of_node.size
+  proved require amounts.size == @of_node.size and @has_everyone()
   claim result.size == @count()
     and every group, total in result { total == @total_of([group], amounts) }
 
@@ -108,7 +132,7 @@ pub fn Groups.totals(self, amounts: [Int]) -> List<Int> {
 
 // Does the same for all the nodes that are open to each group.
 pub fn Groups.open_totals(self, amounts: [Int]) -> List<Int> {
-  proved require amounts.size == @of_node.size
+  proved require amounts.size == @of_node.size and @has_everyone()
   claim result.size == @count()
     and every group, total in result { total == @total_of(@partners[group], amounts) }
 
@@ -142,6 +166,9 @@ pub fn Groups.random_candidate(self, node: Node, edit rng: Rng) -> Node? {
 
 // Picks a member of these groups, each equally likely.
 pub fn Groups.random_member(self, among: [Group], edit rng: Rng) -> Node? {
+  proved require every group in among { group < @count() }
+  claim if result is some(node) { @is_among(node, among) and @is_member(node) }
+
   group = try draws.weighted(among, each => @members[each].size, edit rng)
   rng.choice(@members[group])
 }
@@ -170,6 +197,8 @@ pub fn Groups.add_new_nodes(edit self, topology: Topology<K>) {
 
 // Notes that a node has left. One that hasn't been added yet will be left out when it is.
 pub fn Groups.remove_member(edit self, node: Node) {
+  proved require node >= @of_node.size or @is_member(node)
+
   group = @of_node.get(node) else return
   at = @positions[node] else panic("a node leaves only once")
   @positions[node] = none

@@ -82,6 +82,19 @@ pub fn Recipe.refusal(self) -> RecipeError? {
   none
 }
 
+// Whether each node that has left since the earlier topology is one that the recipe lets leave.
+pub spec fn allows_departures<K: Key + Copy + Owned>(
+  recipe: Recipe<K>,
+  earlier: Topology<K>,
+  later: Topology<K>,
+) -> Bool {
+  every node, kind in later.kinds {
+    if later.has_left(node) and not earlier.has_left(node) {
+      recipe.leaving > 0.0 and not recipe.never_leave.has(kind)
+    }
+  }
+}
+
 pub fn grow<K: Key + Copy + Owned>(
   edit network: Network<K>,
   count: Size,
@@ -92,6 +105,7 @@ pub fn grow<K: Key + Copy + Owned>(
   claim network.continues(old network)
   claim network.node_count() == (old network).node_count() + count
   claim network.step_count == old network.step_count + count
+  claim allows_departures(recipe, (old network).topology, network.topology)
 
   for _ in 0..count { add_newcomer(edit network, recipe, edit rng) }
 }
@@ -101,6 +115,8 @@ fn add_newcomer<K: Key + Copy + Owned>(edit network: Network<K>, recipe: Recipe<
   claim network.continues(old network)
   claim network.node_count() == (old network).node_count() + 1
   claim network.step_count == old network.step_count + 1
+  claim allows_departures(recipe, (old network).topology, network.topology)
+  claim network.is_present((old network).node_count())
 
   newcomer = draws.weighted(recipe.newcomers, each => each.share, edit rng)
     else panic("a recipe has a newcomer")
@@ -108,20 +124,44 @@ fn add_newcomer<K: Key + Copy + Owned>(edit network: Network<K>, recipe: Recipe<
   network.begin_step()
   node = network.record_node(newcomer.kind)
   network.update_lottery()
-  for _ in 0..newcomer.links {
+  link_newcomer(edit network, node, newcomer.links, recipe, edit rng)
+
+  // Drawing a number for a chance of 0 would change the network that a seed gives.
+  if recipe.leaving > 0.0 and rng.chance(recipe.leaving) {
+    remove_leaver(edit network, node, recipe, edit rng)
+  }
+}
+
+// Makes a newcomer's links, and then does the rewiring that they set off.
+fn link_newcomer<K: Key + Copy + Owned>(
+  edit network: Network<K>,
+  node: Node,
+  links: Size,
+  recipe: Recipe<K>,
+  edit rng: Rng,
+) {
+  proved require network.step_count > 0 and network.lottery.node_count() == network.node_count()
+  proved require node == network.node_count() - 1
+  claim network.adds_to_step_of(old network)
+    and network.topology.has_same_nodes((old network).topology)
+  claim network.lottery.node_count() == network.node_count()
+
+  for _ in 0..links {
+    invariant network.adds_to_step_of(old network)
+      and network.topology.has_same_nodes((old network).topology)
+    invariant network.lottery.node_count() == network.node_count()
+
     (partner, cause) = choose_partner(edit network, node, recipe.habits, edit rng) else break
     network.record_link(node, partner, cause)
   }
 
   links_made = network.degree(node)
   for _ in 0..links_made {
-    if rng.chance(recipe.rewiring) { rewire(edit network, edit rng) }
-  }
+    invariant network.adds_to_step_of(old network)
+      and network.topology.has_same_nodes((old network).topology)
+    invariant network.lottery.node_count() == network.node_count()
 
-  // A chance of 0 draws no number, so a seed gives the network that it did before nodes could
-  // leave.
-  if recipe.leaving > 0.0 and rng.chance(recipe.leaving) {
-    remove_leaver(edit network, node, recipe, edit rng)
+    if rng.chance(recipe.rewiring) { rewire(edit network, edit rng) }
   }
 }
 
@@ -134,6 +174,10 @@ fn remove_leaver<K: Key + Copy + Owned>(
   edit rng: Rng,
 ) {
   proved require network.step_count > 0 and network.lottery.node_count() == network.node_count()
+  proved require recipe.leaving > 0.0
+  claim network.adds_to_step_of(old network) and network.node_count() == (old network).node_count()
+  claim allows_departures(recipe, (old network).topology, network.topology)
+  claim network.is_present(newcomer) == (old network).is_present(newcomer)
 
   leaver = draw_leaver(
     network.topology,
@@ -144,7 +188,12 @@ fn remove_leaver<K: Key + Copy + Owned>(
     edit rng,
   ) else return
   former = network.record_departure(leaver)
+  spec after_departure = network.topology
   for at, node in former {
+    invariant network.adds_to_step_of(old network)
+      and network.topology.has_same_nodes(after_departure)
+    invariant network.lottery.node_count() == network.node_count()
+
     if not rng.chance(recipe.reconnecting) { continue }
     partner = fellow_neighbor(network.topology, former, at, edit rng)
       else network.draw_stranger(node, edit rng)
@@ -162,6 +211,9 @@ fn choose_partner<K: Key + Copy + Owned>(
 ) -> (Node, Cause)? {
   proved require network.lottery.node_count() == network.node_count()
   claim if result is some((partner, :copying(model))) { network.are_linked(model, partner) }
+  claim identical(network.topology, (old network).topology)
+    and identical(network.lottery, (old network).lottery)
+  claim network.history == (old network).history and network.step_count == old network.step_count
 
   habit = draws.weighted(Habit.all, each => habits.weight(each), edit rng)
     else panic("a recipe has a habit")
@@ -226,6 +278,9 @@ fn first_neighbor<K: Key + Copy + Owned>(topology: Topology<K>, newcomer: Node) 
 // Moves one end of a random link. The link stays as it is if no new partner is found.
 fn rewire<K: Key + Copy + Owned>(edit network: Network<K>, edit rng: Rng) {
   proved require network.step_count > 0
+  claim network.adds_to_step_of(old network)
+  claim network.topology.has_same_nodes((old network).topology)
+  claim network.lottery.node_count() == (old network).lottery.node_count()
 
   // This makes each end of each link equally likely.
   loser =

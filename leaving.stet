@@ -25,6 +25,11 @@ pub fn draw_leaver<K: Key + Copy + Owned>(
   never_leave: [K],
   edit rng: Rng,
 ) -> Node? {
+  proved require lottery.is_current(topology)
+  claim if result is some(node) {
+    topology.is_present(node) and node != newcomer and not never_leave.has(topology.kinds[node])
+  }
+
   groups = lottery.groups
   among = groups.all_except(never_leave)
   if groups.member_count(among) == Int(among.has(groups.of_node[newcomer])) { return none }

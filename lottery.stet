@@ -130,7 +130,11 @@ pub fn Lottery.cancel_link_ticket(edit self, node: Node) {
 }
 
 // Notes that a node has left, once it has lost its links. Any link tickets that it holds are spare.
-pub fn Lottery.remove_member(edit self, node: Node) { @groups.remove_member(node) }
+pub fn Lottery.remove_member(edit self, node: Node) {
+  proved require node >= @node_count() or @groups.is_member(node)
+
+  @groups.remove_member(node)
+}
 
 // Leaves out each holder's spare tickets, and takes those off its count.
 fn without_spares(holders: [Node], edit spares: [Size]) -> List<Node> {
@@ -251,6 +255,9 @@ fn Lottery.ticket_count(self, group: Group) -> Int {
 
 // Draws one of all these groups' tickets. Returns none if it's a spare one, or they have none.
 pub fn Lottery.draw_popular(self, topology: Topology<K>, among: [Group], edit rng: Rng) -> Node? {
+  proved require @is_current(topology)
+  claim if result is some(node) { @groups.is_among(node, among) and topology.is_present(node) }
+
   group = try draws.weighted(among, each => @ticket_count(each), edit rng)
   @draw_winner(topology, group, edit rng)
 }

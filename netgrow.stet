@@ -75,6 +75,20 @@ pub spec fn Network.added_step(self, earlier: Network<K>, change: Change) -> Boo
     and @history == earlier.history + [Event { step: @step_count, change }]
 }
 
+// Whether this is an earlier network with more changes in its last step, or with none.
+internal spec fn Network.adds_to_step_of(self, earlier: Network<K>) -> Bool {
+  @topology.extends(earlier.topology)
+    and @step_count == earlier.step_count
+    and timeline.adds_to_step(@history, earlier.history, @step_count)
+}
+
+// Whether this is an earlier network with just this change added to its last step.
+internal spec fn Network.recorded(self, earlier: Network<K>, change: Change) -> Bool {
+  @step_count == earlier.step_count
+    and @history == earlier.history + [Event { step: @step_count, change }]
+    and @lottery.node_count() == earlier.lottery.node_count()
+}
+
 // Returns a network that has no nodes yet.
 pub fn Network.new(take pairing: Pairing<K>) -> Network<K> {
   claim result.node_count() == 0
@@ -101,6 +115,7 @@ pub fn Network.from_degrees(
   require kinds.size == degrees.size
   claim if succeeds {
     result.node_count() == degrees.size
+      and result.topology.has_everyone()
       and result.step_count == 1
       and identical(result.pairing(), pairing)
       and every node, degree in degrees {
@@ -119,7 +134,14 @@ pub fn Network.from_degrees(
 
   var network = Network.new(pairing)
   network.begin_step()
-  for kind in kinds { _ = network.record_node(kind) }
+  for at, kind in kinds {
+    invariant identical(network.topology.kinds, kinds[..at])
+      and identical(network.pairing(), pairing)
+    invariant network.topology.has_everyone() and network.topology.has_no_links()
+    invariant network.step_count == 1
+
+    _ = network.record_node(kind)
+  }
 
   var built = copy network.topology
   building.build(edit built, degrees, patience, edit rng)
@@ -141,7 +163,11 @@ pub fn Network.is_present(self, node: Int) -> Bool { @topology.is_present(node) 
 pub fn Network.present_count(self) -> Size { @topology.roster.present_count }
 
 // Lists the nodes that haven't left, lowest first.
-pub fn Network.present_nodes(self) -> List<Node> { @topology.roster.present_nodes() }
+pub fn Network.present_nodes(self) -> List<Node> {
+  claim every node: Node { result.count_of(node) == Int(@is_present(node)) }
+
+  @topology.roster.present_nodes()
+}
 
 pub fn Network.kind(self, node: Node) -> read K {
   require node < @node_count()
@@ -207,7 +233,10 @@ pub fn Network.as_of(self, step: Size) -> Network<K> {
       :joined(node) => _ = past.record_node(@kind(node))
       :linked(link, cause) => past.record_link(link.low, link.high, cause)
       :unlinked(link, cause) => past.record_unlink(link.low, link.high, cause)
-      :left(node) => past.record_left(node)
+      :left(node) => {
+        proof timeline.a_leaver_has_no_links(past.history, past.topology, node)
+        past.record_left(node)
+      }
     }
   }
 
@@ -234,6 +263,8 @@ pub fn Network.grow(edit self, count: Size, recipe: Recipe<K>, edit rng: Rng) fa
     @node_count() == (old self).node_count() + count and @step_count == old @step_count + count
   }
 
+  claim growth.allows_departures(recipe, (old self).topology, @topology)
+
   if recipe.refusal() is some(reason) { fail reason }
   growth.grow(edit self, count, recipe, edit rng)
 }
@@ -248,6 +279,8 @@ pub fn Network.shuffle(edit self, edit rng: Rng, rounds: Size = shuffling.defaul
   claim every node in 0..@node_count() {
     @degree(node) == (old self).degree(node) and identical(@kind(node), (old self).kind(node))
   }
+
+  claim every node: Node { @is_present(node) == (old self).is_present(node) }
 
   var shuffled = copy @topology
   shuffling.shuffle(edit shuffled, rounds, edit rng)
@@ -298,6 +331,23 @@ pub fn Network.unlink(edit self, a: Int, b: Int) -> Bool {
 // Makes a node leave for good, as one step. It loses its links, and keeps its number and kind. If
 // it doesn't exist or has already left, this returns false and takes no step.
 pub fn Network.leave(edit self, node: Int) -> Bool {
+  claim result == (old self).is_present(node) and not @is_present(node)
+  claim if result {
+    @step_count == old @step_count + 1 and @topology.is_without(node, (old self).topology)
+  } else {
+    identical(self, old self)
+  }
+
+  // The step has one removal for each link, and then the departure.
+  claim if result {
+    last = @history.size - 1
+    last == (old @history).size + (old self).degree(node)
+      and @history[last].change == :left(node)
+      and every at in (old @history).size..last {
+        @history[at].change is :unlinked(_, cause) and cause == :leaving(node)
+      }
+  }
+
   if not @is_present(node) { return false }
   @begin_step()
   _ = @record_departure(node)
@@ -323,6 +373,7 @@ internal inline fn Network.begin_step(edit self) { @step_count += 1 }
 
 internal fn Network.record_node(edit self, take kind: K) -> Node {
   proved require @step_count > 0
+  claim @recorded(old self, :joined(result)) and result == (old self).node_count()
 
   node = @topology.add_node(kind)
   @history.push(Event { step: @step_count, change: :joined(node) })
@@ -333,6 +384,8 @@ internal fn Network.record_link(edit self, a: Node, b: Node, cause: Cause) {
   require @topology.can_link(a, b)
   proved require @step_count > 0
   proved require if cause is :copying(model) { @are_linked(model, min(a, b)) }
+  claim @recorded(old self, :linked(Link.between(a, b), cause))
+  claim @topology.has_same_nodes((old self).topology)
 
   @topology.link(a, b)
   @lottery.add_link_ticket(a)
@@ -344,6 +397,8 @@ internal fn Network.record_link(edit self, a: Node, b: Node, cause: Cause) {
 internal fn Network.record_unlink(edit self, a: Node, b: Node, cause: Cause) {
   require @are_linked(a, b)
   proved require @step_count > 0
+  claim @recorded(old self, :unlinked(Link.between(a, b), cause))
+  claim @topology.has_same_nodes((old self).topology)
 
   @topology.unlink(a, b)
   @lottery.cancel_link_ticket(a)
@@ -357,15 +412,40 @@ internal fn Network.record_unlink(edit self, a: Node, b: Node, cause: Cause) {
 internal fn Network.record_departure(edit self, node: Node) -> List<Node> {
   require @is_present(node)
   proved require @step_count > 0
+  claim @step_count == old @step_count
+    and timeline.adds_to_step(@history, old @history, @step_count)
+  claim @node_count() == (old self).node_count()
+    and @lottery.node_count() == (old self).lottery.node_count()
+  claim @topology.is_without(node, (old self).topology)
 
   former = @neighbors(node).keys().sorted()
-  for other in former { @record_unlink(node, other, :leaving(node)) }
+  for at, other in former {
+    invariant @topology.has_same_nodes((old self).topology)
+    invariant @step_count == old @step_count
+      and timeline.adds_to_step(@history, old @history, @step_count)
+    invariant @lottery.node_count() == (old self).lottery.node_count()
+    invariant @degree(node) == former.size - at and @history.size == (old @history).size + at
+    invariant every each in (old @history).size..@history.size {
+      @history[each].change is :unlinked(_, cause) and cause == :leaving(node)
+    }
+
+    invariant every a: Node, b: Node {
+      a == node or b == node or @are_linked(a, b) == (old self).are_linked(a, b)
+    }
+
+    @record_unlink(node, other, :leaving(node))
+  }
+
   @record_left(node)
   former
 }
 
 fn Network.record_left(edit self, node: Node) {
   proved require @is_present(node) and @degree(node) == 0 and @step_count > 0
+  claim @recorded(old self, :left(node))
+  claim identical(@pairing(), (old self).pairing())
+    and identical(@topology.kinds, (old self).topology.kinds)
+  claim @topology.is_without(node, (old self).topology)
 
   @topology.remove_node(node)
   @lottery.remove_member(node)

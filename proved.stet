@@ -34,10 +34,23 @@ pub proof fn the_past_is_kept(then: Network<Text>, now: Network<Text>, a: Node, 
   claim seen.node_count() == then.node_count() and identical(seen.pairing(), then.pairing())
   claim if a < then.node_count() { seen.kind(a) == then.kind(a) }
   claim seen.are_linked(a, b) == then.are_linked(a, b)
+  claim seen.is_present(a) == then.is_present(a)
 
   if a != b {
     prove seen.topology.has_link(Link.between(a, b)) == then.topology.has_link(Link.between(a, b))
   }
+}
+
+// Whatever calls come later, a node that has left stays gone, keeps its kind and has no links.
+pub proof fn a_departure_is_final(
+  then: Network<Text>,
+  now: Network<Text>,
+  node: Node,
+  other: Node,
+) {
+  require now.continues(then) and node < then.node_count() and not then.is_present(node)
+  claim not now.is_present(node) and now.kind(node) == then.kind(node)
+  claim now.degree(node) == 0 and not now.are_linked(other, node)
 }
 
 // Just before a link was copied, the node named in its cause was linked to the newcomer's partner.

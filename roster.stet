@@ -12,12 +12,17 @@ pub type Roster {
 }
   claim @present_count == @presence.count(is_present => is_present)
   claim every node in @listed { node < @presence.size }
+  claim every node, is_present in @presence { not is_present or @listed.count_of(node) == 1 }
 
 pub fn Roster.new() -> Roster { Roster {} }
 
 pub fn Roster.is_present(self, node: Int) -> Bool { 0 <= node < @presence.size and @presence[node] }
 
-pub fn Roster.present_nodes(self) -> List<Node> { @listed.filter(node => @presence[node]) }
+pub fn Roster.present_nodes(self) -> List<Node> {
+  claim every node: Node { result.count_of(node) == Int(@is_present(node)) }
+
+  @listed.filter(node => @presence[node])
+}
 
 // Adds the node that has the next number.
 pub fn Roster.add(edit self) {

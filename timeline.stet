@@ -76,6 +76,7 @@ pub fn record_differences<K: Key + Copy + Owned>(
 
   old_links = before.links()
   for at, link in old_links {
+    invariant every node: Node { has_left_after(history, node) == after.has_left(node) }
     invariant every each: Link {
       is_removed = old_links[..at].has(each) and not after.has_link(each)
       is_linked_after(history, each) == (before.has_link(each) and not is_removed)
@@ -87,6 +88,7 @@ pub fn record_differences<K: Key + Copy + Owned>(
 
   new_links = after.links()
   for at, link in new_links {
+    invariant every node: Node { has_left_after(history, node) == after.has_left(node) }
     invariant is_legal(history, after) and node_count_after(history) == after.node_count()
     invariant every each: Link {
       is_recorded = before.has_link(each) or new_links[..at].has(each)
@@ -149,6 +151,21 @@ spec fn can_follow<K: Key + Copy + Owned>(
   }
 }
 
+// A history only speaks of links, and a departure needs a degree of 0.
+pub proof fn a_leaver_has_no_links<K: Key + Copy + Owned>(
+  history: [Event],
+  topology: Topology<K>,
+  node: Node,
+) {
+  require accounts_for(history, topology) and can_follow(history, :left(node), topology)
+  claim topology.is_present(node) and topology.degree(node) == 0
+
+  if topology.degree(node) > 0 {
+    other = topology.neighbors[node].key_at(0)
+    prove is_linked_after(history, Link.between(node, other))
+  }
+}
+
 // A newcomer is its link's high end, so the model has to be linked to the low one.
 spec fn can_copy(history: [Event], model: Node, link: Link) -> Bool {
   model != link.low and is_linked_after(history, Link.between(model, link.low))
@@ -159,6 +176,8 @@ pub spec fn node_count_after(history: [Event]) -> Int {
 }
 
 pub spec fn has_left_after(history: [Event], node: Node) -> Bool {
+  claim every event in history { result or event.change != :left(node) }
+
   last = history.last() else return false
   last.change == :left(node) or has_left_after(history[..history.size - 1], node)
 }

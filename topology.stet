@@ -143,6 +143,8 @@ pub fn Topology.add_node(edit self, take kind: K) -> Node {
 
 pub fn Topology.remove_node(edit self, node: Node) {
   proved require @is_present(node) and @degree(node) == 0
+  claim identical(@pairing, old @pairing) and identical(@kinds, old @kinds)
+  claim @is_without(node, old self)
 
   @neighbors[node] = Set()  // This frees the memory that its links took.
   @roster.remove(node)
@@ -150,6 +152,14 @@ pub fn Topology.remove_node(edit self, node: Node) {
 
 pub fn Topology.link(edit self, a: Node, b: Node) {
   proved require @can_link(a, b)
+  claim @has_same_nodes(old self)
+  claim every node in 0..@node_count() {
+    @degree(node) == (old self).degree(node) + Int(node == a or node == b)
+  }
+
+  claim every c: Node, d: Node {
+    @are_linked(c, d) == ((old self).are_linked(c, d) or (c == a and d == b) or (c == b and d == a))
+  }
 
   @neighbors[a].add(b)
   @neighbors[b].add(a)
@@ -160,6 +170,11 @@ pub fn Topology.unlink(edit self, a: Node, b: Node) {
 
   @neighbors[a].swap_remove(b)
   @neighbors[b].swap_remove(a)
+}
+
+// Whether no node has left.
+pub spec fn Topology.has_everyone(self) -> Bool {
+  every is_present in @roster.presence { is_present }
 }
 
 pub spec fn Topology.has_no_links(self) -> Bool {
@@ -197,4 +212,14 @@ pub spec fn Topology.extends(self, earlier: Topology<K>) -> Bool {
     and @kinds.size >= earlier.kinds.size
     and every node, kind in earlier.kinds { identical(@kinds[node], kind) }
     and every node, was_present in earlier.roster.presence { was_present or not @is_present(node) }
+}
+
+// Whether this is an earlier topology from which just this node and its links have gone.
+pub spec fn Topology.is_without(self, node: Node, earlier: Topology<K>) -> Bool {
+  every each: Node {
+    @is_present(each) == (earlier.is_present(each) and each != node)
+  }
+    and every a: Node, b: Node {
+      @are_linked(a, b) == (earlier.are_linked(a, b) and a != node and b != node)
+    }
 }
