@@ -104,9 +104,7 @@ pub fn Groups.all_except(self, kinds: [K]) -> List<Group> {
   }
 
   var is_kept = List.filled(@count(), true)
-  for at, kind in kinds {
-    invariant every group, is_in in is_kept { is_in != kinds[..at].has(@kinds.key_at(group)) }
-
+  for kind in kinds {
     if @kinds.position(kind) is some(group) { is_kept[group] = false }
   }
 

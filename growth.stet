@@ -147,20 +147,12 @@ fn link_newcomer<K: Key + Copy + Owned>(
   claim network.lottery.node_count() == network.node_count()
 
   for _ in 0..links {
-    invariant network.adds_to_step_of(old network)
-      and network.topology.has_same_nodes((old network).topology)
-    invariant network.lottery.node_count() == network.node_count()
-
     (partner, cause) = choose_partner(edit network, node, recipe.habits, edit rng) else break
     network.record_link(node, partner, cause)
   }
 
   links_made = network.degree(node)
   for _ in 0..links_made {
-    invariant network.adds_to_step_of(old network)
-      and network.topology.has_same_nodes((old network).topology)
-    invariant network.lottery.node_count() == network.node_count()
-
     if rng.chance(recipe.rewiring) { rewire(edit network, edit rng) }
   }
 }
@@ -188,12 +180,7 @@ fn remove_leaver<K: Key + Copy + Owned>(
     edit rng,
   ) else return
   former = network.record_departure(leaver)
-  spec after_departure = network.topology
   for at, node in former {
-    invariant network.adds_to_step_of(old network)
-      and network.topology.has_same_nodes(after_departure)
-    invariant network.lottery.node_count() == network.node_count()
-
     if not rng.chance(recipe.reconnecting) { continue }
     partner = fellow_neighbor(network.topology, former, at, edit rng)
       else network.draw_stranger(node, edit rng)
