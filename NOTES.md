@@ -1,5 +1,10 @@
 # Notes
 
+## Open questions
+- Does "a step mustn't get slower as more nodes have left" cover a shuffle? It's taken to mean
+  newcomers and hand edits. A shuffle, and the first `grow` after it, pass over every node that ever
+  joined. Shuffling 1,000 present nodes takes about half a second once 3 million have left.
+
 ## Rules that must always hold
 1. No node is linked to itself, and no two nodes are linked twice.
 2. No link joins two kinds that my rules keep apart.

@@ -1,8 +1,8 @@
 # netgrow
 A Stet package that grows synthetic networks with hubs and cliques like real ones, for testing a
 social feature or a routing idea. Nodes have kinds, you say which kinds may be linked, and every
-network keeps the history of its links. It can also build or shuffle a network so that each node has
-an exact number of links, which is called its degree.
+network keeps the history of its nodes and links. It can also build or shuffle a network so that each
+node has an exact number of links, which is called its degree.
 
 Add it to your project with `stet add PATH/TO/netgrow local/netgrow`, and then:
 
@@ -57,6 +57,45 @@ rules just make two sides.
 `rewiring` is the chance, for each new link, that some link has one end moved to a random node. That
 makes shortcuts and loosens cliques, and it can cut a node off.
 
+## Leaving
+```stet
+import random
+import local/netgrow { Network, Newcomer, Pairing, Recipe }
+
+fn main() {
+  var rng = random.new(7), mesh = Network.new(Pairing<Text>.unrestricted())
+  gateway = mesh.add_node("gateway")
+  growing = Recipe<Text> { newcomers: [Newcomer { kind: "router", links: 3 }] }
+  mesh.grow(999, growing, edit rng)
+
+  // A busy router fails for each that joins, and about half of its neighbors make a new link.
+  failing =
+    Recipe { ..growing, leaving: 1.0, leavers: :hubs, never_leave: ["gateway"], reconnecting: 0.5 }
+  mesh.grow(5000, failing, edit rng)
+  Console.print("{mesh.present_count()} of {mesh.node_count()} are present")  // 1000 of 6000
+
+  if mesh.leave(gateway) { Console.print("the gateway left at step {mesh.step_count}") }
+}
+```
+
+A node that has left keeps its number and kind, has no links, and never gets another. The history
+has the removal of each link, with the cause `:leaving(node)`, and then `:left(node)`.
+
+`leaving` is the chance that one other node leaves after each newcomer's links and rewiring. It's
+drawn from the kinds that aren't in `never_leave`.
+
+| `leavers` | A node's chance is in proportion to | As when |
+|-|-|-|
+| `:anyone`, the default | 1 | Routers fail at random |
+| `:hubs` | Its degree plus one | A network is attacked |
+| `:loners` | 1 / (its degree plus one) | The friendless quit |
+
+`reconnecting` is the chance that each of that leaver's former neighbors makes one new link. It picks
+evenly among the other former neighbors, or by popularity if it finds none that it can be linked to.
+Either way, the cause is `:reconnecting(leaver)`. Nobody reconnects after `leave`. Both chances are 0
+by default. With `reconnecting` at 1 every lost link is replaced, so a steady population gets ever
+denser, and its steps take longer.
+
 ## Calls
 | Call | What it does |
 |-|-|
@@ -65,11 +104,13 @@ makes shortcuts and loosens cliques, and it can cut a node off.
 | `Network.from_degrees(pairing, kinds, degrees, edit rng)` | Builds a random network with exactly those degrees. |
 | `grow(count, recipe, edit rng)` | Adds newcomers to any network. |
 | `shuffle(edit rng, rounds = 10)` | Rearranges the links, and keeps every degree. |
-| `add_node(kind)`, `link(a, b)`, `unlink(a, b)` | Edits by hand. An illegal link fails with its reason. |
-| `node_count()`, `kind(node)`, `degree(node)`, `neighbors(node)`, `are_linked(a, b)`, `links()` | Reads the network. |
-| `average_clustering()` | Measures how cliquish it is, from 0 to 1. |
+| `add_node(kind)`, `link(a, b)`, `unlink(a, b)`, `leave(node)` | Edits by hand. An illegal link fails with its reason. The last two return false if nothing happened. |
+| `node_count()`, `kind(node)`, `degree(node)`, `neighbors(node)`, `are_linked(a, b)`, `links()` | Reads the network. The count includes nodes that have left. |
+| `is_present(node)`, `present_count()`, `present_nodes()` | Says who hasn't left. |
+| `average_clustering()` | Measures how cliquish the present nodes are, from 0 to 1. |
 | `history`, `step_count` | Lists every change, with its step and cause. Each newcomer, hand edit, shuffle or build is one step. |
 | `lifetimes()` | Says when and why each link was made, and when it was removed. |
+| `stays()` | Lists the steps at which each node joined and left. |
 | `as_of(step)` | Returns the network as it was then. |
 
 `from_degrees` fails with the first of these that applies. All but `:impossible` need pairing
@@ -98,24 +139,36 @@ take under a second. Only the first `grow` after a shuffle, a build or `as_of` r
 network. A link is slower if the newcomer is already linked to nodes that hold nearly all the
 popularity. A loop whose edits kept it that way took 0.5 seconds for 200,000 calls, and 5 for 800,000.
 
+Growing and hand edits get no slower as more nodes leave. Replacing 300,000 nodes, with 3 links each
+and `reconnecting` at 0.5, takes 1 or 2 seconds in a population of 1,000, and about 4 in one of
+300,000. Memory does grow, since the history keeps everything, and a kind still counts toward the few
+hundred once its nodes have all left. `links`, `shuffle` and the first `grow` after a shuffle pass
+over every node that ever joined, and `stays`, `lifetimes` and `as_of` read the history.
+
 ## What's proved
 - No network has a self-link, a duplicate link or a forbidden pairing, and no call changes its rules
   or a node's kind.
-- A shuffle leaves every node's degree as it was.
+- A node that has left has no links, and no later call gives it one or brings it back.
+- `leave` accepts just the present nodes, and removes that node and its links and no others. Its one
+  step has a removal for each link, which names the leaver, and then the departure.
+- `grow` makes nobody leave if the chance of leaving is 0. It never removes a node of a kind in
+  `never_leave`, or a newcomer in its own step.
+- A shuffle leaves every node's degree as it was, and the same nodes present.
 - A network from `from_degrees` has exactly the degrees and kinds that were asked for.
 - Without pairing restrictions, `from_degrees` builds every list that a simple network has, and
   refuses all others. With them, it says `:impossible` only if no simple network has the list,
   and `:barred` only if no network has it under your rules.
 - A copied link goes to a node that the one named in its cause was linked to at that moment.
-- Whatever calls came before, popularity draws from tables that hold every node, with its present
-  number of links. The odds of that draw are only tested.
-- Replaying the whole history leaves exactly the nodes and links that the network has. Its steps are
-  in order, and each change was legal when it was made.
+- Whatever calls came before, popularity draws from tables that hold just the present nodes, each
+  with its current number of links. The odds of that draw are only tested.
+- Replaying the whole history leaves exactly the present nodes and the links that the network has.
+  Its steps are in order, and each change was legal when it was made.
 - No call changes the history of a step that has ended, and nor does a later newcomer in one `grow`.
-  So `as_of(step)` has the nodes, kinds, links and history that the network had then.
+  So `as_of(step)` has the nodes, departures, kinds, links and history that the network had then.
 - `link` accepts just the legal links, and `grow` just the recipes that have a newcomer, a habit and
-  a chance of rewiring from 0 to 1. A refusal leaves the network alone.
-- A hand edit records its one change. Each hand edit, newcomer, shuffle or build is one step.
+  all three chances from 0 to 1. A refusal leaves the network alone.
+- `add_node`, `link` and `unlink` each record their one change. Each hand edit, newcomer, shuffle or
+  build is one step.
 
 **Where the proofs stop:**
 - The code is generic in the kind, and the proofs are checked for sample types of kind, such as the
@@ -140,11 +193,16 @@ with the list, and that's what decides whether its search succeeded.
 - That every list with one of the two reasons is barred, before any search.
 - That a newcomer makes as many of its links as it can.
 - The odds of each choice that the habits and rewiring make, and the hubs and cliques that result.
+- How often a node leaves while growing, and the odds of which one.
+- Who reconnects to whom, and that a node goes without only if it can be linked to nobody.
+- That a leaver's neighbors lose their links, and reconnect, lowest first.
 - When a peer is copied, and that the node named is the first neighbor or a peer.
 - How many rounds a shuffle or a build runs, and that they move links and mix them evenly. Evenness
   is counted on small networks, under every set of rules for three kinds.
-- That growth stays fast when a few hubs hold nearly all the links, or newcomers come one at a time.
+- That growth stays fast when a few hubs hold nearly all the links, newcomers come one at a time,
+  or many generations have left.
 - The causes that growing, shuffling and building record, and that a shuffle records just its net
   change.
-- `lifetimes`, `average_clustering`, and which reason, node and numbers a refusal gives.
-- That a seed always gives the same network and history.
+- `lifetimes`, `stays`, `average_clustering`, and which reason, node and numbers a refusal gives.
+- That a seed always gives the same network and history, and that where nobody leaves, those are the
+  ones that it gave before nodes could leave.
