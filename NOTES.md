@@ -32,7 +32,8 @@
   If 32 random candidates give no new partner, the link stays.
 - A recipe is refused, and the network left alone, if its shares or its habits' weights are all 0,
   or its chance of rewiring, leaving or reconnecting isn't from 0 to 1. I get the first such reason.
-- A departure records the removal of each link, lowest neighbor first, and then the departure itself.
+- A departure records the removal of each link, lowest neighbor first, and then the departure
+  itself.
 - Linking a node that has left fails with a reason that names it, or the first given if both have.
   That comes after "no such node", and before the other reasons.
 - No habit, rewiring or shuffle picks a node that has left, and it uses up none of a search's tries.

@@ -1,8 +1,8 @@
 # netgrow
 A Stet package that grows synthetic networks with hubs and cliques like real ones, for testing a
 social feature or a routing idea. Nodes have kinds, you say which kinds may be linked, and every
-network keeps the history of its nodes and links. It can also build or shuffle a network so that each
-node has an exact number of links, which is called its degree.
+network keeps the history of its nodes and links. It can also build or shuffle a network so that
+each node has an exact number of links, which is called its degree.
 
 Add it to your project with `stet add PATH/TO/netgrow local/netgrow`, and then:
 
@@ -90,11 +90,11 @@ drawn from the kinds that aren't in `never_leave`.
 | `:hubs` | Its degree plus one | A network is attacked |
 | `:loners` | 1 / (its degree plus one) | The friendless quit |
 
-`reconnecting` is the chance that each of that leaver's former neighbors makes one new link. It picks
-evenly among the other former neighbors, or by popularity if it finds none that it can be linked to.
-Either way, the cause is `:reconnecting(leaver)`. Nobody reconnects after `leave`. Both chances are 0
-by default. With `reconnecting` at 1 every lost link is replaced, so a steady population gets ever
-denser, and its steps take longer.
+`reconnecting` is the chance that each of that leaver's former neighbors makes one new link. It
+picks evenly among the other former neighbors, or by popularity if it finds none that it can be
+linked to. Either way, the cause is `:reconnecting(leaver)`. Nobody reconnects after `leave`. Both
+chances are 0 by default. With `reconnecting` at 1 every lost link is replaced, so a steady
+population gets ever denser, and its steps take longer.
 
 ## Calls
 | Call | What it does |
@@ -137,13 +137,14 @@ to build from degrees, in about 1 GB. Each draw looks at every kind, so keep to 
 You can call `grow(1, …)` in a loop, with `add_node`, `link` and `unlink` in between: 200,000 calls
 take under a second. Only the first `grow` after a shuffle, a build or `as_of` reads the whole
 network. A link is slower if the newcomer is already linked to nodes that hold nearly all the
-popularity. A loop whose edits kept it that way took 0.5 seconds for 200,000 calls, and 5 for 800,000.
+popularity. A loop whose edits kept it that way took 0.5 seconds for 200,000 calls, and 5 for
+800,000.
 
 Growing and hand edits get no slower as more nodes leave. Replacing 300,000 nodes, with 3 links each
 and `reconnecting` at 0.5, takes 1 or 2 seconds in a population of 1,000, and about 4 in one of
-300,000. Memory does grow, since the history keeps everything, and a kind still counts toward the few
-hundred once its nodes have all left. `links`, `shuffle` and the first `grow` after a shuffle pass
-over every node that ever joined, and `stays`, `lifetimes` and `as_of` read the history.
+300,000. Memory does grow, since the history keeps everything, and a kind still counts toward the
+few hundred once its nodes have all left. `links`, `shuffle` and the first `grow` after a shuffle
+pass over every node that ever joined, and `stays`, `lifetimes` and `as_of` read the history.
 
 ## What's proved
 - No network has a self-link, a duplicate link or a forbidden pairing, and no call changes its rules
@@ -160,7 +161,8 @@ over every node that ever joined, and `stays`, `lifetimes` and `as_of` read the 
   and `:barred` only if no network has it under your rules.
 - A copied link goes to a node that the one named in its cause was linked to at that moment.
 - Whatever calls came before, popularity draws from tables that hold just the present nodes, each
-  with its current number of links. The odds of that draw are only tested.
+  with its current number of links. The odds of that draw are only tested, and so is the list that a
+  reconnecting hub keeps of the few nodes that it isn't linked to.
 - Replaying the whole history leaves exactly the present nodes and the links that the network has.
   Its steps are in order, and each change was legal when it was made.
 - No call changes the history of a step that has ended, and nor does a later newcomer in one `grow`.
