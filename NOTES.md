@@ -1,9 +1,9 @@
 # Notes
 
 ## Open questions
-- Does "a step mustn't get slower as more nodes have left" cover a shuffle? It's taken to mean
-  newcomers and hand edits. A shuffle, and the first `grow` after it, pass over every node that ever
-  joined. Shuffling 1,000 present nodes takes about half a second once 3 million have left.
+- Should a merge be refused if the second node's kind may not be linked to one of the first's
+  neighbors? The ticket says that the second takes over the links, but rule 2 forbids that one, and
+  it isn't among the ticket's reasons to fail. So the merge goes ahead, and that link is lost.
 
 ## Rules that must always hold
 1. No node is linked to itself, and no two nodes are linked twice.
@@ -20,6 +20,8 @@
 11. A node that has left has no links, and no later call gives it one. It keeps its number and kind.
 12. Where nobody has left and the chance of leaving is 0, a seed gives the same network and history
     as it did before nodes could leave.
+13. A merge removes only the first node's links, and each link that it makes joins the second node
+    to a former neighbor of the first.
 
 ## Other rules
 - A link has no direction, and nor does a rule about a pair of kinds.
@@ -42,8 +44,14 @@
 - A leaver's former neighbors reconnect lowest first. Each looks at 32 random others among them
   before it gives way to popularity, and takes its turn even if another has just linked to it.
   These links set off no rewiring, and nobody reconnects after a departure by hand.
-- A newcomer or a hand edit gets no slower as more nodes have left, and a departure doesn't read the
-  whole network.
+- A merge is one step: the first node's departure, as by hand, and then the links that the second
+  gains, lowest neighbor first. It skips any link that rule 1 or 2 forbids, and I'm told how many it
+  made. Nobody reconnects, and nothing is rewired.
+- A merge fails, and takes no step, if either node doesn't exist, or else if either has left, or
+  else if they're the same. The first two reasons name the node, or the first given if both fit.
+- A newcomer or a hand edit gets no slower as more nodes have left. A departure or a merge doesn't
+  read the whole network or its history, or make the next newcomer do so. A shuffle, and the first
+  growth after it, may pass over everyone who ever joined.
 - A shuffle's history has only its net change: first the links that went, and then those that came.
   It takes a step even if nothing moved.
 - `from_degrees` shuffles what it has built for ten rounds, or its hubs would be linked to each
