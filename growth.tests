@@ -464,6 +464,13 @@ test "a newcomer's peers are a page's present followers, after edits or a shuffl
   expect models == followers
 }
 
+// This changes if the history does, or if a different count of random numbers was drawn.
+fn fingerprint(network: Network<Role>, edit rng: Rng) -> u64 {
+  var hash = rng.next()
+  for byte in "{network.history}".bytes { hash = hash *% 31 +% u64(byte) }
+  hash
+}
+
 // These numbers come from the package as it was before nodes could leave.
 test "where nobody leaves, a seed gives the history that it always has" {
   (pairing, expected) = each(
@@ -481,10 +488,37 @@ test "where nobody leaves, a seed gives the history that it always has" {
   network.grow(100, recipe, edit rng)
   network = network.as_of(network.step_count - 50)
   network.grow(100, recipe, edit rng)
+  expect fingerprint(network, edit rng) == expected
+}
 
-  var fingerprint = rng.next()
-  for byte in "{network.history}".bytes { fingerprint = fingerprint *% 31 +% u64(byte) }
-  expect fingerprint == expected
+// These numbers come from the package as it was before nodes could be merged.
+test "where nodes leave and nothing is merged, a seed gives the history that it always has" {
+  (pairing, leavers, expected) = each(
+    (Pairing<Role>.unrestricted(), Leavers.anyone, u64(17866667627887778857)),
+    (two_sides(), Leavers.hubs, u64(12228296459914477301)),
+    (
+      Pairing<Role>.except([(:page, :page), (:person, :bot)]),
+      Leavers.loners,
+      u64(3333909321115877775),
+    ),
+  )
+  newcomers = Role.all.map(kind => Newcomer { kind, links: 4 - Int(kind) })
+  recipe = Recipe {
+    newcomers,
+    habits: every_habit,
+    rewiring: 0.3,
+    leaving: 0.5,
+    leavers,
+    reconnecting: 0.5,
+  }
+
+  var network = Network.new(pairing), rng = random.new(1)
+  network.grow(200, recipe, edit rng)
+  for node in network.present_nodes()[..5] { expect network.leave(node) }
+  network.grow(100, recipe, edit rng)
+  network.shuffle(edit rng, 1)
+  network.grow(100, recipe, edit rng)
+  expect fingerprint(network, edit rng) == expected
 }
 
 // If the nodes that have left were drawn and passed over, about half of the searches would give up.
