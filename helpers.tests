@@ -1,6 +1,21 @@
-import ./netgrow { Link, Network, Node }
+import ./netgrow { Change, Link, Network, Node, Pairing }
 
 pub type Role = person | page | bot
+
+pub fn network_of(
+  kinds: [Role],
+  links: [(Int, Int)],
+  pairing: Pairing<Role> = Pairing<Role>.unrestricted(),
+) -> Network<Role> {
+  var network = Network.new(pairing)
+  for kind in kinds { _ = network.add_node(kind) }
+  for (a, b) in links { network.link(a, b) }
+  network
+}
+
+pub fn last_changes(network: Network<Role>) -> List<Change> {
+  network.history.filter(event => event.step == network.step_count).map(event => event.change)
+}
 
 pub fn degrees_of(network: Network<Role>) -> List<Int> {
   List.filled_by(network.node_count(), node => network.degree(node))

@@ -1,13 +1,6 @@
 import random
-import ./helpers { Role, expect_true_history, expect_well_formed }
+import ./helpers { Role, expect_true_history, expect_well_formed, last_changes, network_of }
 import ./netgrow { Change, Habits, Link, Network, Newcomer, Pairing, Recipe }
-
-fn network_of(kinds: [Role], links: [(Int, Int)]) -> Network<Role> {
-  var network = Network.new(Pairing<Role>.unrestricted())
-  for kind in kinds { _ = network.add_node(kind) }
-  for (a, b) in links { network.link(a, b) }
-  network
-}
 
 // Somebody leaves for each person who joins.
 fn turnover(links: Size) -> Recipe<Role> {
@@ -152,10 +145,6 @@ test "any calls leave a legal network, with a true history, and the same one for
 // People stay, so a page leaves, and all of its followers reconnect.
 fn page_closes() -> Recipe<Role> {
   Recipe { ..turnover(0), never_leave: [:person], reconnecting: 1.0 }
-}
-
-fn last_changes(network: Network<Role>) -> List<Change> {
-  network.history.filter(event => event.step == network.step_count).map(event => event.change)
 }
 
 test "a leaver's neighbors reconnect to each other, or else by popularity" {

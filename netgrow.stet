@@ -23,6 +23,7 @@ pub type Pairing<K: Key + Copy + Owned> = pairings.Pairing<K>
 pub type Node = topologies.Node
 pub type Link = topologies.Link
 pub type LinkError = topologies.LinkError
+pub type MergeError = topologies.MergeError
 pub type Event = timeline.Event
 pub type Change = timeline.Change
 pub type Cause = timeline.Cause
@@ -352,6 +353,21 @@ pub fn Network.leave(edit self, node: Int) -> Bool {
   @begin_step()
   _ = @record_departure(node)
   true
+}
+
+// Makes `node` leave and gives its links to `into`, as one step. Returns how many links `into`
+// gained. It gains none to itself, to a node that it's already linked to, or to one whose kind it
+// may not be linked to. Both nodes keep their numbers and kinds.
+pub fn Network.merge(edit self, node: Int, into: Int) -> Size fails MergeError uses nothing {
+  if @topology.merge_refusal(node, into) is some(reason) { fail reason }
+  @begin_step()
+  former = @record_departure(node)
+  degree_before = @degree(into)
+  for other in former {
+    if @topology.can_link(into, other) { @record_link(into, other, :merging(node)) }
+  }
+
+  @degree(into) - degree_before
 }
 
 // Lets the nodes that have joined since the last newcomer be drawn by popularity.

@@ -1,5 +1,5 @@
 import random
-import ./helpers { Role, expect_true_history, expect_well_formed }
+import ./helpers { Role, expect_true_history, expect_well_formed, last_changes, network_of }
 
 test "a link is refused with its reason" {
   var network = Network<Role>.new(Pairing<Role>.except([(:page, :page)]))
@@ -17,7 +17,24 @@ test "a link is refused with its reason" {
 
 // There are few of these, so that edits often name the same nodes. Some don't exist.
 type Pick = Int where -1 <= it <= 4
-type Edit = add(Role) | link(Pick, Pick) | unlink(Pick, Pick) | leave(Pick)
+type Edit = add(Role) | link(Pick, Pick) | unlink(Pick, Pick) | leave(Pick) | merge(Pick, Pick)
+
+// A plain model of a merge, which moves one end of each link and keeps those that are legal.
+fn links_gained(
+  links: [(Int, Int)],
+  kinds: [Role],
+  forbidden: [(Role, Role)],
+  node: Int,
+  into: Int,
+) -> List<(Int, Int)> {
+  others = links.filter(((a, b)) => a == node or b == node).map(((a, b)) => a + b - node)
+  others.map(other => (min(other, into), max(other, into))).filter(((a, b)) => {
+    a != b
+      and not links.has((a, b))
+      and not forbidden.has((kinds[a], kinds[b]))
+      and not forbidden.has((kinds[b], kinds[a]))
+  })
+}
 
 test "edits agree with a plain list of links" (forbidden: List<(Role, Role)>, edits: List<Edit>) {
   var network = Network<Role>.new(Pairing<Role>.except(forbidden))
@@ -55,6 +72,17 @@ test "edits agree with a plain list of links" (forbidden: List<(Role, Role)>, ed
         if was_present { gone.push(node) }
         links.retain(((a, b)) => a != node and b != node)
       }
+      :merge(node, into) => {
+        if node != into
+            and [node, into].all(each => 0 <= each < kinds.size and not gone.has(each)) {
+          gained = links_gained(links, kinds, forbidden, node, into)
+          expect network.merge(node, into) == gained.size
+          gone.push(node)
+          links = links.filter(((a, b)) => a != node and b != node) + gained
+        } else {
+          expect network.merge(node, into) fails _
+        }
+      }
     }
 
     expect network.links().map(link => (Int(link.low), Int(link.high))).sorted() == links.sorted()
@@ -86,6 +114,9 @@ test "a link that comes back has two lifetimes" {
 test "failures say what was wrong" {
   expect "{LinkError.no_such_node(7)}" == "the network has no node 7"
   expect "{LinkError.has_left(7)}" == "node 7 has left the network"
+  expect "{MergeError.no_such_node(-1)}" == "the network has no node -1"
+  expect "{MergeError.has_left(7)}" == "node 7 has left the network"
+  expect "{MergeError.same_node}" == "a node can't be merged into itself"
   expect "{RecipeError.no_habits}" == "the recipe needs a habit whose weight is above 0"
   expect "{BuildError.impossible(:too_few_partners(3))}"
     == "no network has these link counts: the nodes with 3 or more links have too few partners"
@@ -150,4 +181,111 @@ test "a newcomer passes over a node that has left, but not in the network as it 
   past.grow(1, recipe, edit rng)
   expect network.neighbors(4).keys().sorted() == [0, 2, 3]
   expect past.neighbors(4).keys().sorted() == [0, 1, 2, 3]
+}
+
+// Five nodes have four links by step 9, and node 1 is merged into node 2 at step 10.
+fn after_node_1_merges() -> Network<Role> {
+  var network = network_of(List.filled(5, Role.person), [(1, 4), (0, 1), (2, 3), (0, 4)])
+  expect network.merge(1, 2) == 2
+  network
+}
+
+test "a merge is one step, with the departure and then the new links, lowest neighbor first" {
+  network = after_node_1_merges()
+  expect network.step_count == 10
+    and last_changes(network) == [
+      :unlinked(Link.between(0, 1), :leaving(1)),
+      :unlinked(Link.between(1, 4), :leaving(1)),
+      :left(1),
+      :linked(Link.between(0, 2), :merging(1)),
+      :linked(Link.between(2, 4), :merging(1)),
+    ]
+
+  expect network.present_nodes() == [0, 2, 3, 4]
+  expect pairs_of(network) == [(0, 2), (0, 4), (2, 3), (2, 4)]
+  expect network.stays()[1] == Stay { joined_at: 2, left_at: 10 }
+  expect network.lifetimes()[0]
+    == Lifetime { link: Link.between(1, 4), cause: :by_hand, made_at: 6, removed_at: 10 }
+
+  past = network.as_of(9)
+  expect past.is_present(1) and past.degree(1) == 2 and past.degree(2) == 1
+}
+
+fn pairs_of(network: Network<Role>) -> List<(Node, Node)> {
+  network.links().map(link => (link.low, link.high)).sorted()
+}
+
+test "a merge is refused with the first reason that applies, and takes no step" {
+  var network = after_node_1_merges()
+  expect network.merge(1, 9) fails :no_such_node(9)
+  expect network.merge(-1, 9) fails :no_such_node(-1)
+  expect network.merge(1, 0) fails :has_left(1)
+  expect network.merge(0, 1) fails :has_left(1)
+  expect network.merge(1, 1) fails :has_left(1)
+  expect network.merge(3, 3) fails :same_node
+  expect network.step_count == 10 and network.history == after_node_1_merges().history
+
+  expect network.leave(3)
+  expect network.merge(1, 3) fails :has_left(1)
+  expect network.merge(3, 1) fails :has_left(3)
+}
+
+test "a node that took over links can be merged in turn, and so can one that has none" {
+  var network = after_node_1_merges()
+  expect network.add_node(:person) == 5
+  expect network.merge(2, 5) == 3 and network.step_count == 12
+  expect last_changes(network)[3..] == [
+    :left(2),
+    :linked(Link.between(0, 5), :merging(2)),
+    :linked(Link.between(3, 5), :merging(2)),
+    :linked(Link.between(4, 5), :merging(2)),
+  ]
+
+  expect network.add_node(:person) == 6
+  expect network.merge(6, 5) == 0 and network.step_count == 14
+  expect last_changes(network) == [:left(6)]
+}
+
+test "after a merge, a newcomer goes by the links that nodes have now" {
+  start = after_node_1_merges()
+  recipe = Recipe<Role> { newcomers: [Newcomer { kind: :person, links: 1 }] }
+  var rng = random.new(1), counts = [0; 5]
+  for _ in 0..6000 {
+    var network = copy start
+    network.grow(1, recipe, edit rng)
+    counts[network.neighbors(5).key_at(0)] += 1
+  }
+
+  expect counts[1] == 0
+  for node, expected in [1500, 0, 2000, 1000, 1500] { expect (counts[node] - expected).abs() < 130 }
+}
+
+test "nodes of different kinds can be merged, and each keeps its kind" {
+  var network = network_of(
+    [:page, :person, :person, :person, :page],
+    [(0, 1), (0, 2), (3, 4)],
+    Pairing<Role>.except([(:page, :page)]),
+  )
+  expect network.merge(0, 3) == 2
+  expect pairs_of(network) == [(1, 3), (2, 3), (3, 4)]
+  expect network.kind(3) == :person and network.kind(0) == :page
+}
+
+test "a merge drops the link between its two nodes, and leaves alone one that both had" {
+  var network = network_of(List.filled(4, Role.person), [(1, 2), (0, 1), (0, 2), (0, 3)])
+  expect network.merge(0, 1) == 1
+  expect network.lifetimes().filter(life => life.removed_at is none) == [
+    Lifetime { link: Link.between(1, 2), cause: :by_hand, made_at: 5, removed_at: none },
+    Lifetime { link: Link.between(1, 3), cause: :merging(0), made_at: 9, removed_at: none },
+  ]
+}
+
+test "a merge drops a link that the second node's kind may not have" {
+  var network = network_of(
+    [:person, :page, :page, :person],
+    [(0, 2), (0, 3)],
+    Pairing<Role>.except([(:page, :page)]),
+  )
+  expect network.merge(0, 1) == 1
+  expect pairs_of(network) == [(1, 3)]
 }

@@ -3,8 +3,8 @@
 import ./topology { Link, Node, Topology }
 
 // Why a link was made or removed. `copying` holds the neighbor or peer whose link was copied, and
-// `triangle_closing` holds the friend that the two nodes had in common. `leaving` and
-// `reconnecting` hold the node that left.
+// `triangle_closing` holds the friend that the two nodes had in common. `leaving`, `reconnecting`
+// and `merging` hold the node that left.
 pub type Cause =
   | by_hand
   | popularity
@@ -15,6 +15,7 @@ pub type Cause =
   | degree_list
   | leaving(Node)
   | reconnecting(Node)
+  | merging(Node)
 
 pub type Change = joined(Node) | linked(Link, Cause) | unlinked(Link, Cause) | left(Node)
 

@@ -32,6 +32,19 @@ LinkError is Shown {
   }
 }
 
+// Why one node can't be merged into another.
+pub type MergeError = no_such_node(Int) | has_left(Node) | same_node
+
+MergeError is Shown {
+  fn text(self) -> Text {
+    match self {
+      :no_such_node(node) => "the network has no node {node}"
+      :has_left(node) => "node {node} has left the network"
+      :same_node => "a node can't be merged into itself"
+    }
+  }
+}
+
 // A node's neighbors are a Set, so there's no way to hold a link twice.
 pub type Topology<K: Key + Copy + Owned> {
   pub readonly pairing: Pairing<K>,
@@ -128,6 +141,16 @@ pub fn Topology.link_refusal(self, a: Int, b: Int) -> LinkError? {
 }
 
 pub fn Topology.can_link(self, a: Int, b: Int) -> Bool { @link_refusal(a, b) is none }
+
+// Returns the reason that one of these nodes can't be merged into the other, or none if it can.
+pub fn Topology.merge_refusal(self, node: Int, into: Int) -> MergeError? {
+  if not @has_node(node) { return :no_such_node(node) }
+  if not @has_node(into) { return :no_such_node(into) }
+  if not @is_present(node) { return :has_left(node) }
+  if not @is_present(into) { return :has_left(into) }
+  if node == into { return :same_node }
+  none
+}
 
 // Whether these nodes can never be linked, whatever other links there are.
 pub fn Topology.keeps_apart(self, a: Node, b: Node) -> Bool {
