@@ -397,10 +397,17 @@ test "popularity follows the links that were made and removed by hand since the 
   for node, expected in [3000, 1000, 2000, 2000] { expect (counts[node] - expected).abs() < 150 }
 }
 
-fn make_random_call(edit network: Network<Role>, may_leave: Bool, edit rng: Rng) {
+// Each of these draws from more of the calls below.
+table Calls | choices: Size {
+  staying   | 20
+  leaving   | 22
+  merging   | 25
+}
+
+fn make_random_call(edit network: Network<Role>, calls: Calls, edit rng: Rng) {
   count = network.node_count()
   (a, b) = (rng.below(count), rng.below(count))
-  match rng.below(if may_leave { 22 } else { 20 }) {
+  match rng.below(calls.choices) {
     0 => network.shuffle(edit rng)
     1 => network = network.as_of(1 + rng.below(network.step_count))
     2 => {
@@ -413,14 +420,15 @@ fn make_random_call(edit network: Network<Role>, may_leave: Bool, edit rng: Rng)
       network.grow(rng.below(3), Recipe { newcomers, habits: every_habit, rewiring: 0.5 }, edit rng)
     }
     20..=21 => if network.present_count() > 1 { _ = network.leave(a) }
+    22..=24 => if network.topology.merge_refusal(a, b) is none { _ = network.merge(a, b) }
     else => if not network.unlink(a, b) and network.topology.can_link(a, b) { network.link(a, b) }
   }
 }
 
 test "popularity goes by each node's present links plus one, whatever calls came before" {
   var start = clique(4), rng = random.new(each(0..30))
-  may_leave = each(false, true)
-  for _ in 0..30 { make_random_call(edit start, may_leave, edit rng) }
+  calls = each(Calls.all)
+  for _ in 0..30 { make_random_call(edit start, calls, edit rng) }
 
   var counts = List.filled(start.node_count(), 0)
   weights =
@@ -440,7 +448,7 @@ test "popularity goes by each node's present links plus one, whatever calls came
   }
 }
 
-test "a newcomer's peers are a page's present followers, after edits or a shuffle" {
+test "a newcomer's peers are a page's present followers, after edits, a merge or a shuffle" {
   var start = four_pages([[0, 1], [2, 3]], Pairing.only([(Role.person, Role.page), (:bot, :page)]))
   for at in 0..200 { start.link(start.add_node(:bot), at % 2) }
 
@@ -448,6 +456,8 @@ test "a newcomer's peers are a page's present followers, after edits or a shuffl
   start.grow(6, people(2, copying_alone), edit rng)
   if each(false, true) {
     start.shuffle(edit rng)
+  } else if each(false, true) {
+    expect start.merge(4, 5) == 2
   } else {
     expect start.unlink(4, 0)
     start.link(0, 5)

@@ -96,7 +96,7 @@ data Growth {
   never_leave: List<Role>,
 }
 
-type Call = grow(Growth) | leave(Few) | add(Role) | shuffle | go_back(Few)
+type Call = grow(Growth) | leave(Few) | merge(Few, Few) | add(Role) | shuffle | go_back(Few)
 type Calls = List<Call> where it.size <= 20
 
 fn recipe_for(growth: Growth) -> Recipe<Role> {
@@ -122,6 +122,10 @@ fn after_calls(forbidden: [(Role, Role)], calls: [Call], seed: Int) -> Network<R
         expect staying.all(node => network.is_present(node))
       }
       :leave(age) => _ = network.leave(network.node_count() - 1 - age)
+      :merge(age, other_age) => {
+        (node, into) = (network.node_count() - 1 - age, network.node_count() - 1 - other_age)
+        if network.topology.merge_refusal(node, into) is none { _ = network.merge(node, into) }
+      }
       :add(kind) => _ = network.add_node(kind)
       :shuffle => network.shuffle(edit rng, 1)
       :go_back(steps) => network = network.as_of(max(0, network.step_count - steps))

@@ -3,7 +3,15 @@ import ./helpers { Role }
 import ./netgrow { Network, Newcomer, Pairing, Recipe }
 
 type Follower = Int where 2 <= it <= 7
-type Edit = toggle(Follower) | leave(Follower) | add(Role) | generations_pass | shuffle
+
+type Edit =
+  | toggle(Follower)
+  | leave(Follower)
+  | merge(Follower, Follower)
+  | add(Role)
+  | generations_pass
+  | shuffle
+
 type Edits = List<Edit> where it.size <= 10
 
 // Nodes 0 and 1 are pages. Of 400 people, the first two follow page 1, and the rest page 0.
@@ -44,6 +52,9 @@ test "a hub's few strangers are all found, and nobody else is, whatever edits co
         if not network.unlink(a, b) { network.link(a, b) }
       }
       :leave(node) => _ = network.leave(node)
+      :merge(node, into) => if network.topology.merge_refusal(node, into) is none {
+        _ = network.merge(node, into)
+      }
       :add(kind) => _ = network.add_node(kind)
       :generations_pass => {
         _ = network.add_node(:person)
