@@ -341,12 +341,8 @@ pub fn Network.leave(edit self, node: Int) -> Bool {
 
   // The step has one removal for each link, and then the departure.
   claim if result {
-    last = @history.size - 1
-    last == (old @history).size + (old self).degree(node)
-      and @history[last].change == :left(node)
-      and every at in (old @history).size..last {
-        @history[at].change is :unlinked(_, cause) and cause == :leaving(node)
-      }
+    @history.size == (old @history).size + (old self).degree(node) + 1
+      and timeline.has_departure(@history, (old @history).size, node, (old self).degree(node))
   }
 
   if not @is_present(node) { return false }
@@ -359,15 +355,40 @@ pub fn Network.leave(edit self, node: Int) -> Bool {
 // gained. It gains none to itself, to a node that it's already linked to, or to one whose kind it
 // may not be linked to. Both nodes keep their numbers and kinds.
 pub fn Network.merge(edit self, node: Int, into: Int) -> Size fails MergeError uses nothing {
+  claim succeeds == ((old self).is_present(node) and (old self).is_present(into) and node != into)
+  claim if fails {
+    identical(self, old self)
+  } else {
+    @step_count == old @step_count + 1
+      and @node_count() == (old self).node_count()
+      and @topology.has_merged(node, into, (old self).topology)
+      and @degree(into) == (old self).degree(into) - Int((old self).are_linked(node, into)) + result
+  }
+
+  // Only the first node's links are lost, and no link is made but to hand one of those over.
+  claim every a: Node, b: Node {
+    if (old self).are_linked(a, b) {
+      @are_linked(a, b) or a == node or b == node
+    } else if @are_linked(a, b) {
+      (a == into and (old self).are_linked(node, b))
+        or (b == into and (old self).are_linked(node, a))
+    }
+  }
+
+  // The step has the departure, as `leave` records it, and then each link that was gained.
+  claim if succeeds {
+    departure = (old @history).size + (old self).degree(node)
+    @history.size == departure + 1 + result
+      and timeline.has_departure(@history, (old @history).size, node, (old self).degree(node))
+      and every at in departure + 1..@history.size {
+        @history[at].change is :linked(_, cause) and cause == :merging(node)
+      }
+  }
+
   if @topology.merge_refusal(node, into) is some(reason) { fail reason }
   @begin_step()
   former = @record_departure(node)
-  degree_before = @degree(into)
-  for other in former {
-    if @topology.can_link(into, other) { @record_link(into, other, :merging(node)) }
-  }
-
-  @degree(into) - degree_before
+  @record_handover(node, former, into)
 }
 
 // Lets the nodes that have joined since the last newcomer be drawn by popularity.
@@ -415,6 +436,14 @@ internal fn Network.record_unlink(edit self, a: Node, b: Node, cause: Cause) {
   proved require @step_count > 0
   claim @recorded(old self, :unlinked(Link.between(a, b), cause))
   claim @topology.has_same_nodes((old self).topology)
+  claim every node in 0..@node_count() {
+    @degree(node) == (old self).degree(node) - Int(node == a or node == b)
+  }
+
+  claim every c: Node, d: Node {
+    is_removed = (c == a and d == b) or (c == b and d == a)
+    @are_linked(c, d) == ((old self).are_linked(c, d) and not is_removed)
+  }
 
   @topology.unlink(a, b)
   @lottery.cancel_link_ticket(a)
@@ -433,6 +462,14 @@ internal fn Network.record_departure(edit self, node: Node) -> List<Node> {
   claim @node_count() == (old self).node_count()
     and @lottery.node_count() == (old self).lottery.node_count()
   claim @topology.is_without(node, (old self).topology)
+  claim every other: Node { result.has(other) == (old self).are_linked(node, other) }
+  claim every other in 0..@node_count() {
+    other == node
+      or @degree(other) == (old self).degree(other) - Int((old self).are_linked(node, other))
+  }
+
+  claim @history.size == (old @history).size + (old self).degree(node) + 1
+    and timeline.has_departure(@history, (old @history).size, node, (old self).degree(node))
 
   former = @neighbors(node).keys().sorted()
   for at, other in former {
@@ -449,11 +486,42 @@ internal fn Network.record_departure(edit self, node: Node) -> List<Node> {
       a == node or b == node or @are_linked(a, b) == (old self).are_linked(a, b)
     }
 
+    invariant every each in 0..@node_count() {
+      is_unlinked = (old self).are_linked(node, each) and not @are_linked(node, each)
+      each == node or @degree(each) == (old self).degree(each) - Int(is_unlinked)
+    }
+
     @record_unlink(node, other, :leaving(node))
   }
 
   @record_left(node)
   former
+}
+
+// Links `into` to each of a leaver's former neighbors that it can be. Returns how many that was.
+fn Network.record_handover(edit self, leaver: Node, former: [Node], into: Node) -> Size {
+  proved require @is_present(into) and @step_count > 0
+  claim @adds_to_step_of(old self) and @topology.has_same_nodes((old self).topology)
+  claim @topology.adds_links(into, former, (old self).topology)
+  claim @degree(into) == (old self).degree(into) + result
+    and @history.size == (old @history).size + result
+  claim every at in (old @history).size..@history.size {
+    @history[at].change is :linked(_, cause) and cause == :merging(leaver)
+  }
+
+  degree_before = @degree(into)
+  for at, other in former {
+    invariant @adds_to_step_of(old self) and @topology.has_same_nodes((old self).topology)
+    invariant @topology.adds_links(into, former[..at], (old self).topology)
+    invariant @history.size == (old @history).size + @degree(into) - degree_before
+    invariant every each in (old @history).size..@history.size {
+      @history[each].change is :linked(_, cause) and cause == :merging(leaver)
+    }
+
+    if @topology.can_link(into, other) { @record_link(into, other, :merging(leaver)) }
+  }
+
+  @degree(into) - degree_before
 }
 
 fn Network.record_left(edit self, node: Node) {

@@ -109,6 +109,16 @@ pub spec fn adds_to_step(history: [Event], earlier: [Event], step: Int) -> Bool 
     and every at in earlier.size..history.size { history[at].step == step }
 }
 
+// Whether the events from `start` on remove this many links because the node is leaving, and then
+// say that it left.
+pub spec fn has_departure(history: [Event], start: Size, node: Node, links: Size) -> Bool {
+  start + links < history.size
+    and history[start + links].change == :left(node)
+    and every at in start..start + links {
+      history[at].change is :unlinked(_, cause) and cause == :leaving(node)
+    }
+}
+
 // Whether the events' steps are from 1 to `step_count`, and never go back.
 pub spec fn is_in_order(history: [Event], step_count: Int) -> Bool {
   every at, event in history {

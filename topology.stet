@@ -246,3 +246,25 @@ pub spec fn Topology.is_without(self, node: Node, earlier: Topology<K>) -> Bool 
       @are_linked(a, b) == (earlier.are_linked(a, b) and a != node and b != node)
     }
 }
+
+// Whether this is an earlier topology from which just this node has gone, and in which `into` has
+// taken over each of its links that the rules allow.
+pub spec fn Topology.has_merged(self, node: Node, into: Node, earlier: Topology<K>) -> Bool {
+  every each: Node {
+    @is_present(each) == (earlier.is_present(each) and each != node)
+  }
+    and every other: Node {
+      if earlier.are_linked(node, other) and earlier.can_link(into, other) {
+        @are_linked(into, other)
+      }
+    }
+}
+
+// Whether this has an earlier topology's links, and just the legal ones from this node to these
+// others besides.
+pub spec fn Topology.adds_links(self, node: Node, others: [Node], earlier: Topology<K>) -> Bool {
+  every a: Node, b: Node {
+    is_offered = (a == node and others.has(b)) or (b == node and others.has(a))
+    @are_linked(a, b) == (earlier.are_linked(a, b) or (is_offered and earlier.can_link(a, b)))
+  }
+}
