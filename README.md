@@ -96,6 +96,33 @@ linked to. Either way, the cause is `:reconnecting(leaver)`. Nobody reconnects a
 chances are 0 by default. With `reconnecting` at 1 every lost link is replaced, so a steady
 population gets ever denser, and its steps take longer.
 
+## Merging
+```stet
+import local/netgrow { Network, Pairing }
+
+fn main() {
+  var site = Network.new(Pairing<Text>.unrestricted())
+  for _ in 0..5 { _ = site.add_node("account") }
+  for (a, b) in [(1, 4), (0, 1), (2, 3), (0, 4)] { site.link(a, b) }
+
+  gained = site.merge(1, 2)  // Node 1 leaves, and node 2 takes over its links to 0 and 4.
+  Console.print("node 2 gained {gained} links at step {site.step_count}")  // 2 links at step 10
+}
+```
+
+`merge(node, into)` is one step. The history has the first node's departure, just as for `leave`,
+and then each link that the second gains, lowest neighbor first, with the cause `:merging(node)`.
+The two may be of different kinds, and each keeps its number and kind. Nobody reconnects, and
+nothing is rewired.
+
+The second node may gain fewer links than the first had. A link between the two is dropped, and so
+is one to a neighbor that they share. **So is one to a node that the second's kind may not be linked
+to,** and the merge still succeeds.
+
+A merge fails with a `MergeError`, which is the first of `:no_such_node(node)`, `:has_left(node)`
+and `:same_node` that applies. If a reason fits both nodes, it names the first. A merge that fails
+takes no step, and leaves the network alone.
+
 ## Calls
 | Call | What it does |
 |-|-|
@@ -105,10 +132,11 @@ population gets ever denser, and its steps take longer.
 | `grow(count, recipe, edit rng)` | Adds newcomers to any network. |
 | `shuffle(edit rng, rounds = 10)` | Rearranges the links, and keeps every degree. |
 | `add_node(kind)`, `link(a, b)`, `unlink(a, b)`, `leave(node)` | Edits by hand. An illegal link fails with its reason. The last two return false if nothing happened. |
+| `merge(node, into)` | Makes the first node leave, and gives its links to the second. Returns how many that gained. |
 | `node_count()`, `kind(node)`, `degree(node)`, `neighbors(node)`, `are_linked(a, b)`, `links()` | Reads the network. The count includes nodes that have left. |
 | `is_present(node)`, `present_count()`, `present_nodes()` | Says who hasn't left. |
 | `average_clustering()` | Measures how cliquish the present nodes are, from 0 to 1. |
-| `history`, `step_count` | Lists every change, with its step and cause. Each newcomer, hand edit, shuffle or build is one step. |
+| `history`, `step_count` | Lists every change, with its step and cause. Each newcomer, hand edit, merge, shuffle or build is one step. |
 | `lifetimes()` | Says when and why each link was made, and when it was removed. |
 | `stays()` | Lists the steps at which each node joined and left. |
 | `as_of(step)` | Returns the network as it was then. |
@@ -146,12 +174,20 @@ and `reconnecting` at 0.5, takes 1 or 2 seconds in a population of 1,000, and ab
 few hundred once its nodes have all left. `links`, `shuffle` and the first `grow` after a shuffle
 pass over every node that ever joined, and `stays`, `lifetimes` and `as_of` read the history.
 
+On average, a merge's time goes by the first node's number of links. Like any removal, it sweeps a
+table once about half of the links or nodes in it have gone. Replacing the 100,000 oldest of 300,000
+nodes, with a newcomer before each, takes about 3 seconds.
+
 ## What's proved
 - No network has a self-link, a duplicate link or a forbidden pairing, and no call changes its rules
   or a node's kind.
 - A node that has left has no links, and no later call gives it one or brings it back.
 - `leave` accepts just the present nodes, and removes that node and its links and no others. Its one
   step has a removal for each link, which names the leaver, and then the departure.
+- A merge removes only the first node and its links, and each link that it makes joins the second
+  node to a former neighbor of the first. It makes every such link that's legal, and returns how
+  many. Its one step has the departure, as for `leave`, and then those links, which name the leaver.
+- `merge` accepts just two different nodes that are present. A refusal leaves the network alone.
 - `grow` makes nobody leave if the chance of leaving is 0. It never removes a node of a kind in
   `never_leave`, or a newcomer in its own step.
 - A shuffle leaves every node's degree as it was, and the same nodes present.
@@ -185,7 +221,7 @@ pass over every node that ever joined, and `stays`, `lifetimes` and `as_of` read
 - No proof covers running out of memory, or how long a call takes.
 
 **Checked by the compiler:** `grow`, `shuffle` and `from_degrees` can't read the clock, or any
-random numbers but yours.
+random numbers but yours. `merge` can't read the clock, or any random numbers at all.
 
 **Checked on every call:** under pairing restrictions, `from_degrees` compares each node's degree
 with the list, and that's what decides whether its search succeeded.
@@ -198,6 +234,8 @@ with the list, and that's what decides whether its search succeeded.
 - How often a node leaves while growing, and the odds of which one.
 - Who reconnects to whom, and that a node goes without only if it can be linked to nobody.
 - That a leaver's neighbors lose their links, and reconnect, lowest first.
+- That a merge's links come lowest neighbor first, and that merges and the newcomers after them stay
+  fast in a large network.
 - When a peer is copied, and that the node named is the first neighbor or a peer.
 - How many rounds a shuffle or a build runs, and that they move links and mix them evenly. Evenness
   is counted on small networks, under every set of rules for three kinds.
@@ -206,5 +244,5 @@ with the list, and that's what decides whether its search succeeded.
 - The causes that growing, shuffling and building record, and that a shuffle records just its net
   change.
 - `lifetimes`, `stays`, `average_clustering`, and which reason, node and numbers a refusal gives.
-- That a seed always gives the same network and history, and that where nobody leaves, those are the
-  ones that it gave before nodes could leave.
+- That a seed always gives the same network and history, and that where nothing is merged, those are
+  the ones that it gave before nodes could be merged. The same goes for leaving.
