@@ -43,3 +43,45 @@ to every list under restrictions, and they don't bound time. Tests cover those, 
 - 30,000 random runs of 30 calls, with lists of texts as kinds and the largest weights. None
   panicked, or made a forbidden link.
 - README.md's times for growing and shuffling a million nodes.
+
+## 2027-01-08: review after leaving and merging
+
+No bug was found.
+
+### For the owner to decide
+1. **A merge across kinds can lose every link, and still succeed.** Allow only person-page links,
+   give a page 1,000 followers, and merge it into one of them. The call returns 0, and no links
+   remain. A harmless merge, of two nodes with the same neighbors, returns 0 too. README.md warns of
+   this, and NOTES.md asks whether such a merge should be refused.
+2. **Growing from `as_of` doesn't repeat the original run, even with the same random numbers.** Grow
+   1,000 nodes with 3 links from seed 7, and take `as_of(1000)`, whose history and links are the
+   same. Grow 100 more on each, from seed 1. Only 49 of the 300 new links agree, where a copy of the
+   network agrees in all. Someone who goes back to try one change would take that for its effect.
+   README.md doesn't say so. Should the runs agree, or is a warning enough?
+3. **A two-sided list that no network has can still take minutes to refuse.** Allow only person-page
+   links. Of 500,000 pages, one asks for 500,000 links, one for 1 and the rest for 2. Of 500,000
+   people, one asks for none and the rest for 3, so the first page is a follower short. That gets
+   `:not_found` after 120 seconds, or 5 at a tenth of the size. You asked that such lists be searched
+   as before, but between two sides no search or `patience` can help.
+
+### What the claims permit
+They fix which links `leave` and `merge` remove and make, but not their order. They'd still hold if
+`grow` made nobody leave or reconnect, gave newcomers the wrong kinds, or ignored the link counts
+that it keeps for popularity. Tests cover those.
+
+### Tried, with nothing found
+- README.md's three examples, from another project.
+- 6,000 random runs of 50 calls, against a separate model. They mixed growth, hand edits, 42,000
+  merges, shuffles and going back by `as_of`, under random rules for 1 to 4 kinds. They included
+  nodes that had left, the least and greatest Int as nodes, and newcomers that want a trillion links.
+  The histories, refusals, `stays`, `lifetimes` and clustering all agreed, and nothing panicked.
+- The odds in those runs of popularity, each way of leaving and both ways of reconnecting, over at
+  least 39,000 draws each.
+- 100 calls of `grow(1, …)` against one call for them all, which gave the same history.
+- Growing 50,000 and 200,000 nodes, replacing them, merging down to 500 and growing again, for 27
+  mixes of rules, leavers and kinds that never leave. Nothing took quadratic time.
+- A gateway whose million neighbors leave or merge into it until 1,000 remain. Later growth is about
+  as fast as if there had only ever been 1,000.
+- Rebuilding the degrees of 12 networks with three kinds, after turnover and merges.
+- README.md's warning about `reconnecting` at 1. Replacing 50,000 nodes in a population of 1,000
+  takes 5 seconds and leaves 153,000 links, against 0.06 seconds and 3,000 links at 0.5.
