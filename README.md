@@ -179,34 +179,46 @@ table once about half of the links or nodes in it have gone. Replacing the 100,0
 nodes, with a newcomer before each, takes about 3 seconds.
 
 ## What's proved
-- No network has a self-link, a duplicate link or a forbidden pairing, and no call changes its rules
-  or a node's kind.
+**Every network**
+- It has no self-link, duplicate link or forbidden pairing, and no call changes its rules or a
+  node's kind.
 - A node that has left has no links, and no later call gives it one or brings it back.
-- `leave` accepts just the present nodes, and removes that node and its links and no others. Its one
-  step has a removal for each link, which names the leaver, and then the departure.
-- A merge removes only the first node and its links, and each link that it makes joins the second
-  node to a former neighbor of the first. It makes every such link that's legal, and returns how
-  many. Its one step has the departure, as for `leave`, and then those links, which name the leaver.
-- `merge` accepts just two different nodes that are present. A refusal leaves the network alone.
-- `grow` makes nobody leave if the chance of leaving is 0. It never removes a node of a kind in
+- A call that's refused leaves the network alone.
+
+**Editing by hand**
+- `link` accepts every legal link, and no other.
+- `leave` accepts just the present nodes. It removes that node and its links, and nothing else.
+- `merge` accepts just two different nodes that are present. It removes the first node and its
+  links, and nothing else.
+- A merge links the second node to each of the first's former neighbors where that's legal. It makes
+  no other link, and returns how many it made.
+
+**Growing**
+- `grow` accepts just the recipes that have a share above 0, a habit whose weight is above 0, and
+  all three chances from 0 to 1.
+- It makes nobody leave if the chance of leaving is 0. It never removes a node of a kind in
   `never_leave`, or a newcomer in its own step.
+- A copied link goes to a node that the one named in its cause was linked to at that moment.
+- The link counts that are kept for popularity are right for every present node, whatever calls came
+  before. That partners are drawn in proportion to those counts plus one is only tested.
+
+**Shuffling and building**
 - A shuffle leaves every node's degree as it was, and the same nodes present.
 - A network from `from_degrees` has exactly the degrees and kinds that were asked for.
 - Without pairing restrictions, `from_degrees` builds every list that a simple network has, and
-  refuses all others. With them, it says `:impossible` only if no simple network has the list,
-  and `:barred` only if no network has it under your rules.
-- A copied link goes to a node that the one named in its cause was linked to at that moment.
-- Whatever calls came before, popularity draws from tables that hold just the present nodes, each
-  with its current number of links. The odds of that draw are only tested, and so is the list that a
-  reconnecting hub keeps of the few nodes that it isn't linked to.
-- Replaying the whole history leaves exactly the present nodes and the links that the network has.
-  Its steps are in order, and each change was legal when it was made.
-- No call changes the history of a step that has ended, and nor does a later newcomer in one `grow`.
-  So `as_of(step)` has the nodes, departures, kinds, links and history that the network had then.
-- `link` accepts just the legal links, and `grow` just the recipes that have a newcomer, a habit and
-  all three chances from 0 to 1. A refusal leaves the network alone.
-- `add_node`, `link` and `unlink` each record their one change. Each hand edit, newcomer, shuffle or
-  build is one step.
+  refuses all others.
+- With them, it says `:impossible` only if no simple network has the list, and `:barred` only if no
+  network has it under your rules. It may say `:not_found` though a network exists.
+
+**The history**
+- Replaying it gives exactly the network's present nodes and links. Its steps are in order, and each
+  change was legal when it was made.
+- Each hand edit, merge, newcomer, shuffle or build is one step.
+- `add_node`, `link` and `unlink` each record their one change. `leave` records the removal of each
+  link, and then the departure. A merge records the same, and then its new links. The cause of each
+  of those removals and new links names the node that left.
+- A step's history never changes once the step has ended. So `as_of(step)` has the nodes,
+  departures, kinds, links and history that the network had then.
 
 **Where the proofs stop:**
 - The code is generic in the kind, and the proofs are checked for sample types of kind, such as the
@@ -217,7 +229,8 @@ nodes, with a newcomer before each, takes about 3 seconds.
   overflows an Int. A test shows that huge counts are refused before they're added up, so that total
   would take billions of nodes.
 - `as_of` never panics for a step that has happened.
-- For the other calls, the proofs cover those that return or fail, and don't rule out a panic.
+- For the other calls, the proofs cover those that return or fail, and don't rule out a panic or
+  a call that never ends.
 - No proof covers running out of memory, or how long a call takes.
 
 **Checked by the compiler:** `grow`, `shuffle` and `from_degrees` can't read the clock, or any
@@ -227,12 +240,15 @@ random numbers but yours. `merge` can't read the clock, or any random numbers at
 with the list, and that's what decides whether its search succeeded.
 
 **Only tested:**
-- How often that search succeeds, and that rules which just make two sides need no search.
+- How often that search succeeds. If the rules just make two sides, a list that a network has needs
+  no search.
 - That every list with one of the two reasons is barred, before any search.
-- That a newcomer makes as many of its links as it can.
+- That newcomers' kinds follow the recipe's shares, and that each makes as many of its links as it
+  can.
 - The odds of each choice that the habits and rewiring make, and the hubs and cliques that result.
 - How often a node leaves while growing, and the odds of which one.
-- Who reconnects to whom, and that a node goes without only if it can be linked to nobody.
+- Who reconnects to whom, and that a node goes without only if it can be linked to nobody. That
+  includes a hub that's already linked to nearly everyone.
 - That a leaver's neighbors lose their links, and reconnect, lowest first.
 - That a merge's links come lowest neighbor first, and that merges and the newcomers after them stay
   fast in a large network.
