@@ -85,3 +85,48 @@ that it keeps for popularity. Tests cover those.
 - Rebuilding the degrees of 12 networks with three kinds, after turnover and merges.
 - README.md's warning about `reconnecting` at 1. Replacing 50,000 nodes in a population of 1,000
   takes 5 seconds and leaves 153,000 links, against 0.06 seconds and 3,000 links at 0.5.
+
+## 2027-01-08: second review, of releasing a caller, building and measuring
+
+### Bugs
+1. **A program that calls `from_degrees` can't be released.** Make a project by `stet new app tool`,
+   and add this package as README.md says. Empty src/ and test/, save README.md's first example as
+   src/main.stet, and run `stet release`. It should release, as the other two examples do, since
+   SPEC.md asks for a package that other programs import. It fails, as does `stet prove --thorough`:
+   "2 claims aren't proved (deps/local.netgrow/queues.stet:106, deps/local.netgrow/queues.stet:108)".
+   A second try fails too, and so does a program that just builds
+   `Network.from_degrees(Pairing<Int>.unrestricted(), [0, 0], [1, 1], edit rng)`. `stet run` and
+   `stet build` work, and the package proves in its own folder, so the gate doesn't notice.
+2. **`from_degrees` takes minutes or seconds on one list, by the order of its nodes.** Take people,
+   pages and groups, and forbid just the links within each kind. Add a page and then a group by hand.
+   From seed 1, grow 400,000 by popularity: people with a share of 2 and 2 links, then pages and
+   groups, each with a share of 1 and no links. With the same generator, ask for that network's own
+   kinds and degrees. It should take about 10 seconds, as it does to build them once nodes 0 and 5
+   are swapped, so that a person comes first. It takes 244 seconds, and says `:not_found`. The
+   refusal is allowed, but the time is quadratic: 4 seconds at 50,000 nodes, and 58 at 200,000. No
+   hub is short of partners, since the largest has 3,930 links.
+3. **`average_clustering` takes minutes where nodes have many links.** With no restrictions, grow
+   10,000 nodes with 500 links each from seed 1, which takes 2 seconds. The call takes 140. It should
+   take seconds: a caller's own count of triangles, from `neighbors`, gives the same answer in 7.
+   For 20,000 nodes with 150 links each, it's 23 seconds against 1. README.md doesn't warn of this.
+
+### For the owner to decide
+1. **Ten rounds don't mix a sparse network in which nearly everyone follows a few hubs.** With no
+   restrictions, link each of 100,000 people to the same 5 pages, and pair off 2,000 of them in 1,000
+   friendships. A shuffle keeps 950 of those friendships, where 100 rounds keep 671, and 2,000 keep 3.
+   Builds of its degrees from seeds 1 and 2 share 916 of 1,010. If each page has 90% of the people, a
+   shuffle still keeps 380. Someone who compares with the shuffle would put the friendships down to
+   chance. You chose to keep ten rounds, but README.md warns only of nearly complete networks and long
+   rows of kinds. Is one more warning enough?
+
+### Tried, with nothing found
+- Releasing README.md's examples of leaving and merging from another project.
+- Ints at their limits, empty and look-alike texts, tuples, records and variants as kinds, with
+  repeats in the rules, newcomers and `never_leave`. All gave the same histories for one seed.
+- Rebuilding 800 networks with 3 to 5 kinds of very different sizes, under random rules. All were
+  built, and 200 more rounds moved under 3% of the links to other pairs of kinds.
+- Growing and rebuilding 736 networks of 20,000 nodes, with rare kinds and newcomers that make no
+  links. None was slow to grow. Three got `:not_found`, one of which led to bug 2.
+- Builds of 18 grown networks' degrees, for each habit and three sets of rules. They were as mixed
+  as after 500 more rounds.
+- The times for 300 kinds against 3, and of `lifetimes` and `as_of` at three million links.
