@@ -1,7 +1,7 @@
 import random
 import ./helpers {
   Role, degrees_of, each_set_of_rules, every_degree_list, every_list, expect_true_history,
-  expect_well_formed,
+  expect_well_formed, fingerprint,
 }
 import ./netgrow { Network, Pairing, Shortage }
 import ./shuffling
@@ -75,6 +75,18 @@ test "different seeds build different networks" {
   other = built([], kinds, degrees, 2)
   expect built([], kinds, degrees, 1).links().count(link => other.are_linked(link.low, link.high))
     < 15
+}
+
+// These numbers come from the package as it was before a caller could release a build.
+test "without restrictions, a seed builds the network that it always has" {
+  kinds = List.filled_by(60, node => Role.all[node % 3])
+  var rng = random.new(1)
+  fingerprints = [List.filled(60, 3), possible_degrees([], kinds, 1)].map(degrees => {
+    network = Network.from_degrees(Pairing<Role>.unrestricted(), kinds, degrees, edit rng)
+    fingerprint(network, edit rng)
+  })
+
+  expect fingerprints == [12379764281826944560, 13891931539743743456]
 }
 
 test "under each set of rules for two kinds, four nodes are built exactly when they can be" {

@@ -1,5 +1,7 @@
 import random
-import ./helpers { Role, degrees_of, each_set_of_rules, expect_true_history, expect_well_formed }
+import ./helpers {
+  Role, degrees_of, each_set_of_rules, expect_true_history, expect_well_formed, fingerprint,
+}
 import ./netgrow { Lifetime, Link, Pairing }
 
 type Few = Int where 0 <= it <= 5
@@ -472,13 +474,6 @@ test "a newcomer's peers are a page's present followers, after edits, a merge or
   }
 
   expect models == followers
-}
-
-// This changes if the history does, or if a different count of random numbers was drawn.
-fn fingerprint(network: Network<Role>, edit rng: Rng) -> u64 {
-  var hash = rng.next()
-  for byte in "{network.history}".bytes { hash = hash *% 31 +% u64(byte) }
-  hash
 }
 
 // These numbers come from the package as it was before nodes could leave.

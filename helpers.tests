@@ -1,3 +1,4 @@
+import random { Rng }
 import ./netgrow { Change, Link, Network, Node, Pairing }
 
 pub type Role = person | page | bot
@@ -19,6 +20,13 @@ pub fn last_changes(network: Network<Role>) -> List<Change> {
 
 pub fn degrees_of(network: Network<Role>) -> List<Int> {
   List.filled_by(network.node_count(), node => network.degree(node))
+}
+
+// This changes if the history does, or if a different count of random numbers was drawn.
+pub fn fingerprint(network: Network<Role>, edit rng: Rng) -> u64 {
+  var hash = rng.next()
+  for byte in "{network.history}".bytes { hash = hash *% 31 +% u64(byte) }
+  hash
 }
 
 // Checks the spec's three prohibitions, against the pairs themselves and not the network's Pairing.
