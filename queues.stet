@@ -73,6 +73,27 @@ fn Queues.greatest_need(self, group: Group) -> Int {
   @heaps[group].peek()?.links else 0
 }
 
+// Returns the group whose greatest need is the largest, or the first of them in a tie. This doesn't
+// call `max_by`, since its claim would then be proved here, but not in a caller's release.
+fn Queues.neediest_group(self, among: [Group]) -> Group? {
+  proved require every group in among { group < @group_count() }
+  claim if result is some(group) {
+    among.has(group) and every other in among { @greatest_need(other) <= @greatest_need(group) }
+  } else {
+    among.is_empty()
+  }
+
+  var neediest = try among.first()
+  for at, group in among {
+    invariant among.has(neediest)
+    invariant every other in among[..at] { @greatest_need(other) <= @greatest_need(neediest) }
+
+    if @greatest_need(group) > @greatest_need(neediest) { neediest = group }
+  }
+
+  neediest
+}
+
 // Removes the neediest node of a group.
 pub fn Queues.pop(edit self, group: Group) -> Need? {
   proved require group < @group_count()
@@ -114,9 +135,7 @@ pub fn Queues.take_neediest(edit self, among: [Group], count: Int) -> List<Need>
     invariant taken.size <= count
     invariant @has_same_groups(old self) and @gave_neediest(taken, old self, among)
 
-    group = among.max_by(each => @greatest_need(each)) else break
-    prove every each in among { @greatest_need(each) <= @greatest_need(group) }
-
+    group = @neediest_group(among) else break
     taken.push(@pop(group) else break)
   }
 
