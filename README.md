@@ -153,8 +153,8 @@ restrictions. You can print a failure, or read it as data.
 
 `:barred` comes before any search, and means that no network has the degrees under your rules. Its
 `Shortage` holds the lowest such `node`, and the two numbers as `asked` and `available`. After
-`:not_found` a network may still exist, and a larger `patience` searches for longer. Even that can
-miss one whose hubs need nearly every partner that the rules allow.
+`:not_found` a network may still exist, and a larger `patience` searches for longer. A search that
+succeeds usually adds little to a build's time, whichever kind comes first.
 
 `from_degrees` shuffles for ten rounds, which is too few if nearly every pair is linked, or if the
 rules put more than about ten kinds in a row or a ring. For a fair sample of those, call `shuffle`
@@ -240,8 +240,8 @@ random numbers but yours. `merge` can't read the clock, or any random numbers at
 with the list, and that's what decides whether its search succeeded.
 
 **Only tested:**
-- How often that search succeeds. If the rules just make two sides, a list that a network has needs
-  no search.
+- How often that search succeeds, and how soon. If the rules just make two sides, a list that a
+  network has needs no search.
 - That every list with one of the two reasons is barred, before any search.
 - That newcomers' kinds follow the recipe's shares, and that each makes as many of its links as it
   can.

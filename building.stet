@@ -6,6 +6,7 @@ import ./degree_lists { Obstacle, find_obstacle, is_balanced, is_impossible, is_
 import ./groups { Group, Groups }
 import ./queues { Need, Queues }
 import ./repair { repair }
+import ./sweeps { sweep_while_it_helps }
 import ./topology { Node, Topology }
 
 pub type BuildError =
@@ -50,6 +51,7 @@ pub fn build<K: Key + Copy + Owned>(
   groups = Groups.new(topology)
   if find_bar(topology, groups, degrees) is some(bar) { fail :barred(bar) }
   link_greedily(edit topology, groups, degrees)
+  sweep_while_it_helps(edit topology, groups, degrees, patience, edit rng)
   repair(edit topology, groups, degrees, patience, edit rng)
   if not topology.has_degrees(degrees) { fail :not_found }
 }

@@ -165,6 +165,44 @@ test "a search goes on for as long as it makes progress" {
   degrees = kinds.map(kind => Int(kind != "c"))
   var rng = random.new(each(1..=3))
   expect Network.from_degrees(pairing, kinds, degrees, edit rng, patience: 1) succeeds
+
+  // So does the random search alone, with no sweeps before it.
+  var topology = Topology.new(pairing)
+  for kind in kinds { _ = topology.add_node(kind) }
+  groups = Groups.new(topology)
+  link_greedily(edit topology, groups, degrees)
+  repair(edit topology, groups, degrees, 1, edit rng)
+  expect topology.has_degrees(degrees)
+}
+
+// Hardly any other network has the same degrees as one of these.
+test "under each set of rules for three kinds, hubs get nearly every partner if they need to" {
+  forbidden = each_set_of_rules()
+  pairing = Pairing.except(forbidden)
+  nodes = List.filled_by(30, node => node)
+  kinds = nodes.map(node => Role.all[node % 3])
+  degrees = nodes.map(
+    a => Int(nodes.count(b => a != b and a + b >= 30 and pairing.allows(kinds[a], kinds[b])))
+  )
+  network = built(forbidden, kinds, degrees)
+  expect degrees_of(network) == degrees
+  expect_well_formed(network, forbidden)
+}
+
+// Each node has a kind of its own, and the greedy pass leaves 20 and 21 short. The way between them
+// is along the row from 0 to 7. Three triangles each seem to offer a shorter one, which would have
+// to go in and out by the same link.
+test "the random search finds a network that sweeps are lured away from" {
+  var pairs = List.filled_by(7, kind => (Int(kind), kind + 1)) + [(20, 0), (7, 21)]
+  for a in 8..20 by 4 {
+    (b, c, gate) = (a + 1, a + 2, a + 3)
+    pairs += [(a, b), (b, c), (c, a), (c, gate), (gate, 20), (gate, 21)]
+  }
+
+  kinds = List.filled_by(22, node => Int(node))
+  var rng = random.new(each(1..=3))
+  network = Network.from_degrees(Pairing.only(pairs), kinds, List.filled(22, 1), edit rng)
+  expect network.are_linked(20, 0) and network.are_linked(7, 21)
 }
 
 // No swap of two links can change how many links join people to pages here. Of all the networks

@@ -2,7 +2,7 @@
 //
 // Two nodes that are short can't always be linked to each other. So one of them takes over a link
 // from some other node, which is then short instead. This goes on at random until two that can be
-// linked are short together.
+// linked are short together. It's slower than a sweep, but can find a route that sweeps miss.
 
 import random { Rng }
 import ./draws
