@@ -130,12 +130,21 @@ fn take_turn<K: Key + Copy + Owned>(
 
   spec waiting = queues.needs
   spec before = waiting.with_item_at(taker.node, taker.links)
+
+  // Without this step, each caller's release would need a long search for the next one.
+  prove if topology.pairing.is_unrestricted() {
+    taker.links <= waiting.count(links => links > 0)
+  } by {
+    degree_lists.has_enough_partners(before, taker.node)
+    prove before.count(links => links > 0) == waiting.count(links => links > 0) + 1
+  }
+
   partners = queues.take_neediest(groups.open_to(taker.node), taker.links)
   spec passed_over = queues.needs
   prove if topology.pairing.is_unrestricted() { partners.size == taker.links } by {
-    degree_lists.has_enough_partners(before, taker.node)
-    prove before.count(links => links > 0) == waiting.count(links => links > 0) + 1
     prove every group in groups.of_node { groups.open_to(taker.node).has(group) }
+    prove partners.size == taker.links or every links in passed_over { links == 0 }
+    prove partners.size == taker.links or passed_over.count(links => links > 0) == 0
   }
 
   for at, partner in partners {

@@ -202,7 +202,11 @@ fn take_offers<K: Key + Copy + Owned>(
     if not topology.can_link(taker, partner) {
       at += 1
     } else if make_room(edit topology, partner, edit offers.value_at(at), degrees, edit rng) {
+      spec ends = topology.end_count()
+      prove topology.degree(taker) < goal
       topology.link(taker, partner)
+      prove topology.end_count() == ends + 2
+      prove topology.is_within(degrees)
     } else {
       offers.swap_remove(partner)
     }
@@ -219,10 +223,15 @@ fn make_room<K: Key + Copy + Owned>(
   edit rng: Rng,
 ) -> Bool {
   proved require topology.is_within(degrees) and partner < degrees.size
+  claim topology.has_same_nodes(old topology) and topology.is_within(degrees)
   claim topology.end_count() >= (old topology).end_count() - if result { 2 } else { 0 }
+  claim every node in 0..degrees.size { topology.degree(node) <= (old topology).degree(node) }
+  claim if result { topology.degree(partner) < degrees[partner] }
 
   if topology.degree(partner) < degrees[partner] { return true }
   while not losers.is_empty() {
+    invariant identical(topology, old topology)
+
     loser = losers.swap_remove(rng.below(losers.size))
     if not topology.are_linked(partner, loser) { continue }
     topology.unlink(partner, loser)
