@@ -1,3 +1,4 @@
+import random
 import ./netgrow { Network, Pairing }
 
 fn clustering(node_count: Size, links: [(Int, Int)], leavers: [Int] = []) -> F64 {
@@ -21,4 +22,39 @@ test "a node with fewer than two links counts as 0" {
 test "nodes that have left don't count, and clustering is 0 once they all have" {
   expect clustering(5, [(0, 1), (1, 2), (2, 0), (2, 3)], leavers: [3]) == 3.0 / 4.0
   expect clustering(3, [(0, 1), (1, 2), (2, 0)], leavers: [0, 1, 2]) == 0.0
+}
+
+test "a leaver's triangles go with it" {
+  links = [(0, 1), (0, 2), (1, 2), (2, 3), (0, 5), (1, 5)]
+  expect (clustering(6, links, leavers: [5]) - 7.0 / 15.0).abs() < 1e-12
+}
+
+type NodeCount = Int where 1 <= it <= 20
+
+test "clustering agrees with a look at each pair of each node's neighbors" (
+  count: NodeCount,
+  seed: Int,
+) {
+  var rng = random.new(seed), links = List<(Int, Int)>()
+  appeals = List.filled_by(count, _ => 1.5 * rng.float())
+  for b in 0..count {
+    for a in 0..b {
+      if rng.chance(appeals[a] * appeals[b]) { links.push((a, b)) }
+    }
+  }
+
+  var present = List.filled_by(count, node => Int(node))
+  rng.shuffle(edit present)
+  leavers = present.split_off(rng.between(1, count))
+
+  var total = 0.0
+  for node in present {
+    friends = present.filter(other => links.has((min(node, other), max(node, other))))
+    linked_pairs = friends.sum(a => friends.count(b => links.has((a, b))))
+    if friends.size >= 2 {
+      total += F64(linked_pairs) / F64(friends.size * (friends.size - 1) / 2)
+    }
+  }
+
+  expect (clustering(count, links, leavers) - total / F64(present.size)).abs() < 1e-12
 }
