@@ -29,23 +29,24 @@ test "a leaver's triangles go with it" {
   expect (clustering(6, links, leavers: [5]) - 7.0 / 15.0).abs() < 1e-12
 }
 
-type NodeCount = Int where 1 <= it <= 20
+// The larger networks have both busy and quiet nodes.
+type NodeCount = Int where 1 <= it <= 50
 
 test "clustering agrees with a look at each pair of each node's neighbors" (
   count: NodeCount,
   seed: Int,
 ) {
-  var rng = random.new(seed), links = List<(Int, Int)>()
+  var rng = random.new(seed), links = Set<(Int, Int)>()
   appeals = List.filled_by(count, _ => 1.5 * rng.float())
   for b in 0..count {
     for a in 0..b {
-      if rng.chance(appeals[a] * appeals[b]) { links.push((a, b)) }
+      if rng.chance(appeals[a] * appeals[b]) { links.add((a, b)) }
     }
   }
 
   var present = List.filled_by(count, node => Int(node))
   rng.shuffle(edit present)
-  leavers = present.split_off(rng.between(1, count))
+  leavers = present.split_off(each(count, rng.between(1, count)))
 
   var total = 0.0
   for node in present {
@@ -56,5 +57,5 @@ test "clustering agrees with a look at each pair of each node's neighbors" (
     }
   }
 
-  expect (clustering(count, links, leavers) - total / F64(present.size)).abs() < 1e-12
+  expect (clustering(count, links.keys(), leavers) - total / F64(present.size)).abs() < 1e-12
 }
