@@ -123,6 +123,53 @@ A merge fails with a `MergeError`, which is the first of `:no_such_node(node)`, 
 and `:same_node` that applies. If a reason fits both nodes, it names the first. A merge that fails
 takes no step, and leaves the network alone.
 
+## When ten rounds are too few
+`shuffle` runs ten rounds unless you ask for more, and `from_degrees` always ends with ten. **For
+both, that's too few if:**
+- Nearly everyone is linked to the same few hubs, however sparse the network is.
+- Nearly every pair is linked.
+- The rules put more than about ten kinds in a row or a ring. From about 16 in a row, even many more
+  rounds may leave two allowed kinds unlinked.
+
+Nothing fails, but the result is still much like what the shuffle started from, so you could put a
+real pattern down to chance. Where 100,000 people all follow the same 5 pages, ten rounds keep about
+950 of 1,000 friendships, 100 rounds keep about 670, and 2,000 keep a few.
+
+To tell whether your network needs more rounds, shuffle it again for ten and then a hundred times as
+many, and watch the figure that you care about:
+
+```stet
+import random
+import local/netgrow { Network, Pairing }
+
+fn main() {
+  var rng = random.new(1), site = Network.new(Pairing<Text>.unrestricted())
+  people = List.filled_by(2000, _ => site.add_node("person"))
+  for _ in 0..5 {
+    page = site.add_node("page")
+    for person in people { site.link(person, page) }
+  }
+
+  friendships = List.filled_by(40, at => (people[2 * at], people[2 * at + 1]))
+  for (a, b) in friendships { site.link(a, b) }
+
+  for rounds in [10, 100, 1000, 10_000] {
+    var shuffled = copy site
+    shuffled.shuffle(edit rng, rounds)
+    kept = friendships.count(((a, b)) => shuffled.are_linked(a, b))
+    Console.print("{rounds} rounds keep {kept} of the 40 friendships")  // 39, 10, 0 and 0
+  }
+}
+```
+
+If the figure drifts by more than it varies between seeds, go on until it settles, and use that many
+rounds. Also count, as above, how many of the links that matter to you are kept. A figure can look
+settled only because they've barely begun to move. Don't go by the share of all links that are kept,
+since a hub that's linked to everyone keeps its links in any shuffle.
+
+For a build, do the same with the network that `from_degrees` returns. If it needs more rounds, call
+`shuffle` with that many after each build.
+
 ## Calls
 | Call | What it does |
 |-|-|
@@ -155,10 +202,6 @@ restrictions. You can print a failure, or read it as data.
 `Shortage` holds the lowest such `node`, and the two numbers as `asked` and `available`. After
 `:not_found` a network may still exist, and a larger `patience` searches for longer. A search that
 succeeds usually adds little to a build's time, whichever kind comes first.
-
-`from_degrees` shuffles for ten rounds, which is too few if nearly every pair is linked, or if the
-rules put more than about ten kinds in a row or a ring. For a fair sample of those, call `shuffle`
-with many more rounds. From about 16 kinds in a row, even that may leave two allowed kinds unlinked.
 
 A million nodes with three million links take about 2 seconds to grow, and 45 seconds to shuffle or
 to build from degrees, in about 1 GB. Each draw looks at every kind, so keep to a few hundred kinds.

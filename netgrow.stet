@@ -106,6 +106,8 @@ pub fn Network.new(take pairing: Pairing<K>) -> Network<K> {
 // With restrictions it fails at once with :barred if a node or a kind asks for more links than its
 // partners can give. Otherwise it may have to search, and it gives up with :not_found once it has
 // made no progress in `patience` tries for each node and link.
+//
+// It ends with a shuffle of ten rounds, which is too few for some networks, as `shuffle` says.
 pub fn Network.from_degrees(
   pairing: Pairing<K>,
   kinds: [K],
@@ -271,8 +273,11 @@ pub fn Network.grow(edit self, count: Size, recipe: Recipe<K>, edit rng: Rng) fa
 }
 
 // Rearranges the links at random, as one step, and leaves each node with as many as it had. Each
-// round tries to swap the ends of as many pairs of links as there are links. Few swaps are possible
-// in a very dense network, so that needs more rounds. The history gets only the net change.
+// round tries to swap the ends of as many pairs of links as there are links. The history gets only
+// the net change.
+//
+// Few swaps are possible if nearly every pair is linked, or nearly everyone is linked to the same
+// few hubs. Such networks need many more rounds, and README.md says how to tell.
 pub fn Network.shuffle(edit self, edit rng: Rng, rounds: Size = shuffling.default_rounds)
     uses nothing {
   claim @step_count == old @step_count + 1

@@ -81,9 +81,31 @@ fn unequal_sides(edit rng: Rng) {
   panic("broken: unequal sides are refused")
 }
 
+// README.md warns that ten rounds don't mix this network, and says that more do.
+fn five_hubs(edit rng: Rng) {
+  var site = Network.new(Pairing<Role>.unrestricted())
+  for _ in 0..2000 { _ = site.add_node(:person) }
+  for person in 0..80 by 2 { site.link(person, person + 1) }
+  friendships = site.links()
+  for _ in 0..5 {
+    page = site.add_node(:page)
+    for person in 0..2000 { site.link(person, page) }
+  }
+
+  var mixed = copy site
+  site.shuffle(edit rng)
+  mixed.shuffle(edit rng, 2000)
+  check(
+    friendships.count(link => site.are_linked(link.low, link.high)) > 20,
+    "ten rounds keep most",
+  )
+  check(friendships.count(link => mixed.are_linked(link.low, link.high)) <= 5, "2,000 keep few")
+}
+
 fn main() {
   var rng = random.new(1)
   social_site(edit rng)
   one_page(edit rng)
   unequal_sides(edit rng)
+  five_hubs(edit rng)
 }
