@@ -22,6 +22,9 @@
     as it did before nodes could leave.
 13. A merge removes only the first node's links, and each link that it makes joins the second node
     to a former neighbor of the first.
+14. A network and its copy give the same results from the same calls and random numbers. So do two
+    that were both taken as of a step, and have the same rules, kinds and history. Those needn't
+    agree with the original.
 
 ## Other rules
 - A link has no direction, and nor does a rule about a pair of kinds.

@@ -123,6 +123,41 @@ A merge fails with a `MergeError`, which is the first of `:no_such_node(node)`, 
 and `:same_node` that applies. If a reason fits both nodes, it names the first. A merge that fails
 takes no step, and leaves the network alone.
 
+## Going back to try a change
+**Growing from `as_of(step)` doesn't repeat the original run, even with the same random numbers.** It
+has the same nodes, links and history, and the odds are the same, but a given number may draw another
+node. In one trial, only 49 of 300 new links agreed. A shuffle may differ too.
+
+These do give the same results from the same calls and random numbers:
+- A network and a copy of it.
+- Two networks that were both taken by `as_of`, and have the same rules, kinds and history.
+
+So to try one change fairly, go back for both runs, and don't compare with the original:
+
+```stet
+import random
+import local/netgrow { Network, Newcomer, Pairing, Recipe }
+
+fn main() {
+  recipe = Recipe<Text> { newcomers: [Newcomer { kind: "router", links: 3 }] }
+  var rng = random.new(7), mesh = Network.new(Pairing<Text>.unrestricted())
+  mesh.grow(1100, recipe, edit rng)
+
+  for seed in 1..=10 {
+    var baseline = mesh.as_of(1000), baseline_rng = random.new(seed)
+    var changed = mesh.as_of(1000), changed_rng = random.new(seed)
+    _ = changed.leave(0)  // Without this, the two runs would be the same.
+
+    baseline.grow(100, recipe, edit baseline_rng)
+    changed.grow(100, recipe, edit changed_rng)
+    Console.print("node 1 has {baseline.degree(1)} links, or {changed.degree(1)} if node 0 leaves")
+  }
+}
+```
+
+The change also shifts which nodes later numbers draw, so part of any difference is still chance.
+Compare over many seeds before you call it an effect.
+
 ## When ten rounds are too few
 `shuffle` runs ten rounds unless you ask for more, and `from_degrees` always ends with ten. **For
 both, that's too few if:**
@@ -303,5 +338,6 @@ with the list, and that's what decides whether its search succeeded.
 - The causes that growing, shuffling and building record, and that a shuffle records just its net
   change.
 - `lifetimes`, `stays`, `average_clustering`, and which reason, node and numbers a refusal gives.
+- That a copy goes on just as its original does, and so do two networks taken as of the same step.
 - That a seed always gives the same network and history, and that where nothing is merged, those are
   the ones that it gave before nodes could be merged. The same goes for leaving.

@@ -476,6 +476,74 @@ test "a newcomer's peers are a page's present followers, after edits, a merge or
   expect models == followers
 }
 
+fn expect_same_growth(
+  edit first: Network<Role>,
+  edit second: Network<Role>,
+  count: Size,
+  recipe: Recipe<Role>,
+) {
+  var first_rng = random.new(1), second_rng = random.new(1)
+  first.grow(count, recipe, edit first_rng)
+  second.grow(count, recipe, edit second_rng)
+  expect first.links() == second.links() and first.history == second.history
+}
+
+test "two networks taken as of one step grow alike, and so do a network and its copy" {
+  var original = Network.new(Pairing<Role>.unrestricted()), rng = random.new(7)
+  original.grow(1000, people(3), edit rng)
+  var taken = original.as_of(1000)
+  original.grow(50, people(3), edit rng)
+  var taken_later = original.as_of(1000), twin = copy original
+
+  expect_same_growth(edit taken, edit taken_later, 100, people(3))
+  expect taken.links().count(link => link.high >= 1000) == 300
+  expect_same_growth(edit original, edit twin, 100, people(3))
+}
+
+fn expect_same_future(
+  edit first: Network<Role>,
+  edit second: Network<Role>,
+  leavers: Leavers,
+  seed: Int,
+) {
+  recipe = Recipe {
+    ..people(3, every_habit),
+    rewiring: 0.3,
+    leaving: 0.5,
+    leavers,
+    reconnecting: 0.5,
+  }
+
+  expect_same_growth(edit first, edit second, 10, recipe)
+
+  var first_rng = random.new(seed), second_rng = random.new(seed)
+  for _ in 0..20 {
+    make_random_call(edit first, :merging, edit first_rng)
+    make_random_call(edit second, :merging, edit second_rng)
+    expect first.links() == second.links() and first.history == second.history
+  }
+}
+
+test "a copy, or a second network taken as of a step, agrees whatever calls come before and after" (
+  forbidden: List<(Role, Role)>,
+  leavers: Leavers,
+  seed: Int,
+) {
+  newcomers = Role.all.map(kind => Newcomer { kind, links: 2 })
+  recipe = Recipe { newcomers, habits: every_habit, rewiring: 0.3 }
+  var original = grown(Pairing.except(forbidden), 20, recipe, seed), rng = random.new(seed)
+  for _ in 0..20 { make_random_call(edit original, :merging, edit rng) }
+
+  step = rng.between(1, original.step_count)
+  var taken = original.as_of(step)
+  original.shuffle(edit rng)
+  original.grow(10, recipe, edit rng)
+  var taken_later = original.as_of(step), twin = copy original
+
+  expect_same_future(edit taken, edit taken_later, leavers, seed)
+  expect_same_future(edit original, edit twin, leavers, seed)
+}
+
 // These numbers come from the package as it was before nodes could leave.
 test "where nobody leaves, a seed gives the history that it always has" {
   (pairing, expected) = each(

@@ -217,6 +217,9 @@ pub fn Network.stays(self) -> List<Stay> { timeline.stays(@history) }
 
 // Returns the network as it was when this step ended, with its history up to there. Step 0 gives
 // the empty network.
+//
+// The same random numbers may grow or shuffle it differently from the original. So to try a change,
+// compare two networks that were both taken as of the step.
 pub fn Network.as_of(self, step: Size) -> Network<K> {
   require step <= @step_count
   claim result.step_count == step and @continues(result)
