@@ -1,9 +1,7 @@
 # Notes
 
 ## Open questions
-- Should a merge be refused if the second node's kind may not be linked to one of the first's
-  neighbors? The ticket says that the second takes over the links, but rule 2 forbids that one, and
-  it isn't among the ticket's reasons to fail. So the merge goes ahead, and that link is lost.
+None.
 
 ## Rules that must always hold
 1. No node is linked to itself, and no two nodes are linked twice.
@@ -19,12 +17,13 @@
 10. I'm told that my rules bar a list only if no network has it under those rules.
 11. A node that has left has no links, and no later call gives it one. It keeps its number and kind.
 12. Where nobody has left and the chance of leaving is 0, a seed gives the same network and history
-    as it did before nodes could leave.
+    as it did before nodes could leave. Only a build under pairing restrictions may give another.
 13. A merge removes only the first node's links, and each link that it makes joins the second node
     to a former neighbor of the first.
 14. A network and its copy give the same results from the same calls and random numbers. So do two
     that were both taken as of a step, and have the same rules, kinds and history. Those needn't
     agree with the original.
+15. A program that uses any of the package's calls can be released from its own project.
 
 ## Other rules
 - A link has no direction, and nor does a rule about a pair of kinds.
@@ -59,6 +58,8 @@
   It takes a step even if nothing moved.
 - `from_degrees` shuffles what it has built for ten rounds, or its hubs would be linked to each
   other far more often than by chance.
+- A list that no network has under my rules, but that isn't barred, gets the whole search, even
+  between two sides. For a million nodes, that refusal can take minutes.
 - A shuffle swaps the ends of two links at a time, or of up to 16 where the rules block that.
 - A refused `link`, an `unlink` of a link that isn't there, or a `leave` of a node that isn't
   present, takes no step.

@@ -246,6 +246,9 @@ network. A link is slower if the newcomer is already linked to nodes that hold n
 popularity. A loop whose edits kept it that way took 0.5 seconds for 200,000 calls, and 5 for
 800,000.
 
+`average_clustering` takes about 2 seconds for a million nodes with 3 links each, and 2 or 3 for
+10,000 nodes with 500 each.
+
 Growing and hand edits get no slower as more nodes leave. Replacing 300,000 nodes, with 3 links each
 and `reconnecting` at 0.5, takes 1 or 2 seconds in a population of 1,000, and about 4 in one of
 300,000. Memory does grow, since the history keeps everything, and a kind still counts toward the
@@ -340,4 +343,12 @@ with the list, and that's what decides whether its search succeeded.
 - `lifetimes`, `stays`, `average_clustering`, and which reason, node and numbers a refusal gives.
 - That a copy goes on just as its original does, and so do two networks taken as of the same step.
 - That a seed always gives the same network and history, and that where nothing is merged, those are
-  the ones that it gave before nodes could be merged. The same goes for leaving.
+  the ones that it gave before nodes could be merged. The same goes for leaving. A build under
+  pairing restrictions may differ from an earlier version's.
+- That a program that uses the package can be released from its own project, with numbers, texts,
+  records or variants as kinds. Its first release proves the package's claims again, which can take
+  a minute.
+
+The checks in slow/ take too long for `stet test --scripts`. Run `slow/releases.sh` after any change
+to the code or the examples above, and `stet run --release slow/three_kinds.stet` after one to the
+builder.
