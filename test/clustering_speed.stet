@@ -22,6 +22,14 @@ fn measure_within(limit: Duration, network: Network<Text>) -> F64 {
   clustering
 }
 
+// Growing and measuring each take 2 or 3 seconds, so growing is the yardstick, to suit any
+// machine.
+fn try_sparse_million() {
+  start = Clock.monotonic()
+  network = grown(1_000_000, 3)
+  _ = measure_within((Clock.monotonic() - start) * 3 / 2, network)
+}
+
 // What a caller would write, from `neighbors`.
 fn own_count(network: Network<Text>) -> F64 {
   lists = List.filled_by(network.node_count(), node => network.neighbors(node).keys())
@@ -78,7 +86,7 @@ fn try_wheel(hub: Size) {
 fn main() {
   check(measure_within(5s, grown(20_000, 150)).to_fixed(9) == "0.050093646", "the answer is right")
   check(measure_within(20s, grown(10_000, 500)).to_fixed(9) == "0.192743323", "the answer is right")
-  _ = measure_within(4s, grown(1_000_000, 3))
+  try_sparse_million()
   for links in [2, 8, 32, 128, 256, 512] { try_random_recipe(links) }
   for hub in [0, 100_000, 200_000] { try_wheel(hub) }
 }
