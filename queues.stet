@@ -85,8 +85,9 @@ fn Queues.neediest_group(self, among: [Group]) -> Group? {
 
   var neediest = try among.first()
   for at, group in among {
+    // No group so far is needier.
     invariant among.has(neediest)
-    invariant every other in among[..at] { @greatest_need(other) <= @greatest_need(neediest) }
+      and every other in among[..at] { @greatest_need(other) <= @greatest_need(neediest) }
 
     if @greatest_need(group) > @greatest_need(neediest) { neediest = group }
   }
@@ -132,8 +133,10 @@ pub fn Queues.take_neediest(edit self, among: [Group], count: Int) -> List<Need>
 
   var taken = List<Need>()
   while taken.size < count {
+    // Each node that's been taken needs at least as much as any that's left.
     invariant taken.size <= count
-    invariant @has_same_groups(old self) and @gave_neediest(taken, old self, among)
+      and @has_same_groups(old self)
+      and @gave_neediest(taken, old self, among)
 
     group = @neediest_group(among) else break
     taken.push(@pop(group) else break)

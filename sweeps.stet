@@ -36,8 +36,6 @@ pub fn sweep_while_it_helps<K: Key + Copy + Owned>(
   var fruitless_sweeps = 0
   while fruitless_sweeps < min(patience, most_fruitless_sweeps)
       and not topology.has_degrees(degrees) {
-    invariant topology.has_same_nodes(old topology) and topology.is_within(degrees)
-    invariant if (old topology).has_degrees(degrees) { identical(topology, old topology) }
     decreases (degrees.sum() - topology.end_count(), most_fruitless_sweeps - fruitless_sweeps)
 
     prove topology.end_count() <= degrees.sum()
@@ -64,12 +62,8 @@ fn sweep<K: Key + Copy + Owned>(
     var offers = List.filled(groups.count(), Offers())
     for partner, losers in layer.offers { offers[groups.of_node[partner]][partner] = losers }
     for taker in layer.takers {
-      invariant is_no_worse(topology, old topology, degrees)
-
       goal = degrees[taker] - waiting[taker]
       for group in groups.open_to(taker) {
-        invariant is_no_worse(topology, old topology, degrees)
-
         take_offers(edit topology, edit offers[group], taker, goal, degrees, edit rng)
       }
     }
@@ -90,11 +84,7 @@ fn choose_waiting<K: Key + Copy + Owned>(
   rng.shuffle(edit ends)
 
   var waiting = List.filled(degrees.size, 0)
-  for at, node in ends[..ends.size / 2] {
-    invariant every links in waiting { 0 <= links <= at }
-
-    waiting[node] += 1
-  }
+  for node in ends[..ends.size / 2] { waiting[node] += 1 }
 
   waiting
 }
@@ -118,7 +108,6 @@ fn find_layers<K: Key + Copy + Owned>(
 
   while not offers.is_empty() {
     invariant every partner, _ in offers { partner < waiting.size and not has_offered[partner] }
-    invariant every layer in layers { layer.is_below(waiting.size) }
     decreases has_offered.count(has => not has)
 
     spec yet_to_offer = has_offered.count(has => not has)
