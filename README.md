@@ -124,9 +124,9 @@ and `:same_node` that applies. If a reason fits both nodes, it names the first. 
 takes no step, and leaves the network alone.
 
 ## Going back to try a change
-**Growing from `as_of(step)` doesn't repeat the original run, even with the same random numbers.** It
-has the same nodes, links and history, and the odds are the same, but a given number may draw another
-node. In one trial, only 49 of 300 new links agreed. A shuffle may differ too.
+**Growing from `as_of(step)` doesn't repeat the original run, even with the same random numbers.**
+It has the same nodes, links and history, and the odds are the same, but a given number may draw
+another node. In one trial, only 49 of 300 new links agreed. A shuffle may differ too.
 
 These do give the same results from the same calls and random numbers:
 - A network and a copy of it.
