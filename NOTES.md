@@ -9,21 +9,18 @@ None.
 3. Shuffling leaves every node with exactly the number of links that it had.
 4. A network built from my link counts gives every node exactly its count.
 5. Without pairing restrictions, my link counts are refused only if no simple network has them.
+   With them, I'm told that my rules bar a list only if no network has it under those rules.
 6. The history is the whole story: replaying it gives who was present, and their links, at any step.
-7. The same inputs and random numbers give me the same network and history.
+7. The same calls and random numbers give me the same network and history. That holds from the
+   start, for a network and its copy, and for two that were both taken as of a step and have the
+   same rules, kinds and history. Those two needn't agree with the original.
 8. A copied link goes to a node that the one named in its cause was linked to at that moment.
 9. Popularity goes by each present node's current number of links plus one, whatever calls came
    before.
-10. I'm told that my rules bar a list only if no network has it under those rules.
-11. A node that has left has no links, and no later call gives it one. It keeps its number and kind.
-12. Where nobody has left and the chance of leaving is 0, a seed gives the same network and history
-    as it did before nodes could leave. Only a build under pairing restrictions may give another.
-13. A merge removes only the first node's links, and each link that it makes joins the second node
+10. A node that has left has no links, and no later call gives it one. It keeps its number and kind.
+11. A merge removes only the first node's links, and each link that it makes joins the second node
     to a former neighbor of the first.
-14. A network and its copy give the same results from the same calls and random numbers. So do two
-    that were both taken as of a step, and have the same rules, kinds and history. Those needn't
-    agree with the original.
-15. A program that uses any of the package's calls can be released from its own project.
+12. A program that uses any of the package's calls can be released from its own project.
 
 ## Other rules
 - A link has no direction, and nor does a rule about a pair of kinds.
@@ -34,36 +31,21 @@ None.
   more among its peers' neighbors. Its peers are always found, however rare they are.
 - Rewiring happens after a newcomer has made its links, in the same step, and may move one of those.
   If 32 random candidates give no new partner, the link stays.
-- A recipe is refused, and the network left alone, if its shares or its habits' weights are all 0,
-  or its chance of rewiring, leaving or reconnecting isn't from 0 to 1. I get the first such reason.
-- A departure records the removal of each link, lowest neighbor first, and then the departure
-  itself.
+- If a recipe has several faults, I'm told the first of these: its shares, its habits' weights, and
+  its chances of rewiring, leaving and reconnecting.
 - Linking a node that has left fails with a reason that names it, or the first given if both have.
   That comes after "no such node", and before the other reasons.
 - No habit, rewiring or shuffle picks a node that has left, and it uses up none of a search's tries.
-- In growth, a node leaves after the newcomer's links and rewiring, in the same step. It's never the
-  newcomer, and nobody leaves if no other node may.
-- A leaver's former neighbors reconnect lowest first. Each looks at 32 random others among them
-  before it gives way to popularity, and takes its turn even if another has just linked to it.
-  These links set off no rewiring, and nobody reconnects after a departure by hand.
-- A merge is one step: the first node's departure, as by hand, and then the links that the second
-  gains, lowest neighbor first. It skips any link that rule 1 or 2 forbids, and I'm told how many it
-  made. Nobody reconnects, and nothing is rewired.
-- A merge fails, and takes no step, if either node doesn't exist, or else if either has left, or
-  else if they're the same. The first two reasons name the node, or the first given if both fit.
-- A newcomer or a hand edit gets no slower as more nodes have left. A departure or a merge doesn't
-  read the whole network or its history, or make the next newcomer do so. A shuffle, and the first
-  growth after it, may pass over everyone who ever joined.
-- A shuffle's history has only its net change: first the links that went, and then those that came.
-  It takes a step even if nothing moved.
-- `from_degrees` shuffles what it has built for ten rounds, or its hubs would be linked to each
-  other far more often than by chance.
+- In growth, nobody leaves if no node but the newcomer may.
+- A leaver's former neighbor looks at 32 random others among them before it gives way to popularity,
+  and takes its turn even if another has just linked to it. These links set off no rewiring.
+- A departure or a merge doesn't read the whole network or its history, or make the next newcomer
+  do so.
+- A shuffle's history has first the links that went, and then those that came. It takes a step even
+  if nothing moved.
 - A list that no network has under my rules, but that isn't barred, gets the whole search, even
   between two sides. For a million nodes, that refusal can take minutes.
 - A shuffle swaps the ends of two links at a time, or of up to 16 where the rules block that.
-- A refused `link`, an `unlink` of a link that isn't there, or a `leave` of a node that isn't
-  present, takes no step.
 - A negative link count is refused as impossible, and an empty list builds an empty network.
 - It's the caller's mistake, and a panic, to ask for the kind, degree or neighbors of a node that
-  doesn't exist, to ask `as_of` for a step that hasn't happened, or to pass `from_degrees` lists of
-  different sizes.
+  doesn't exist, or to ask `as_of` for a step that hasn't happened.
