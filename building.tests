@@ -89,6 +89,35 @@ test "without restrictions, a seed builds the network that it always has" {
   expect fingerprints == [12379764281826944560, 13891931539743743456]
 }
 
+test "a build that needs sweeps gives the network that's pinned for its seed" {
+  pairing = Pairing<Text>.only([("a", "b"), ("b", "d"), ("d", "c"), ("c", "e"), ("e", "a")])
+  names: List<Text> = ["a", "b", "c", "d", "e"]
+  kinds = List.filled_by(15, node => names[node % 5])
+  degrees = kinds.map(kind => Int(kind != "c"))
+  var rng = random.new(1)
+  network = Network.from_degrees(pairing, kinds, degrees, edit rng)
+  expect network.links().map(link => (link.low, link.high)).sorted()
+    == [(0, 4), (1, 3), (5, 9), (6, 13), (8, 11), (10, 14)]
+  expect rng.below(1_000_000) == 330_980
+
+  rng = random.new(1)
+  expect Network.from_degrees(pairing, kinds, degrees, edit rng, patience: 0) fails :not_found
+}
+
+test "builds under random rules give the networks that are pinned for their seeds" {
+  var total = u64(0)
+  for seed in 0..60 {
+    var rng = random.new(seed)
+    forbidden = List.filled_by(3, _ => (Role.all[rng.below(3)], Role.all[rng.below(3)]))
+    kinds = List.filled_by(20, _ => Role.all[rng.below(3)])
+    degrees = possible_degrees(forbidden, kinds, seed)
+    network = Network.from_degrees(Pairing.except(forbidden), kinds, degrees, edit rng)
+    total = total +% fingerprint(network, edit rng)
+  }
+
+  expect total == 11987433453369525146
+}
+
 test "under each set of rules for two kinds, four nodes are built exactly when they can be" {
   var forbidden = List<(Role, Role)>()
   for pair in [(Role.person, Role.person), (:person, :page), (:page, :page)] {
@@ -200,9 +229,16 @@ test "the random search finds a network that sweeps are lured away from" {
   }
 
   kinds = List.filled_by(22, node => Int(node))
-  var rng = random.new(each(1..=3))
-  network = Network.from_degrees(Pairing.only(pairs), kinds, List.filled(22, 1), edit rng)
-  expect network.are_linked(20, 0) and network.are_linked(7, 21)
+  var next_numbers = List<Int>()
+  for seed in 1..=3 {
+    var rng = random.new(seed)
+    network = Network.from_degrees(Pairing.only(pairs), kinds, List.filled(22, 1), edit rng)
+    expect network.are_linked(20, 0) and network.are_linked(7, 21)
+    next_numbers.push(rng.below(1_000_000))
+  }
+
+  // This pins the search's draws.
+  expect next_numbers == [136_284, 880_853, 493_073]
 }
 
 // No swap of two links can change how many links join people to pages here. Of all the networks
@@ -235,6 +271,14 @@ fn failure(pairing: Pairing<Role>, kinds: [Role], degrees: [Int], patience: u32)
 fn outcome(forbidden: [(Role, Role)], kinds: [Role], degrees: [Int]) -> Text {
   _ = built(forbidden, kinds, degrees) catch e { return "{e}" }
   "built"
+}
+
+test "a list that no simple network has is refused with its reason" {
+  kinds = List.filled(3, Role.person)
+  expect outcome([], kinds, [1, 1, 1])
+    == "no network has these link counts: the counts add up to an odd number"
+  expect outcome([], kinds, [1, 3, -1])
+    == "no network has these link counts: node 1's count is negative, or more than there are other nodes"
 }
 
 test "a node that asks for more links than it has possible partners is named" {
@@ -298,4 +342,6 @@ test "under each set of rules for three kinds, a list is barred for its first re
 test "a list that no network has, but for neither plain reason, is still searched" {
   kinds = [Role.person, :person, :page, :page, :page, :person]
   expect built(two_sides, kinds, [2, 2, 3, 1, 0, 0]) fails :not_found
+  expect outcome(two_sides, kinds, [2, 2, 3, 1, 0, 0])
+    == "found no network with these link counts that keeps the pairing rules"
 }

@@ -171,6 +171,34 @@ test "a chance of rewiring that isn't from 0 to 1 is refused" {
   expect grown(Pairing.unrestricted(), 5, recipe, 1) fails :rewiring_out_of_range
 }
 
+// What a caller would print, after growing no newcomers.
+fn outcome(edit network: Network<Role>, recipe: Recipe<Role>, edit rng: Rng) -> Text {
+  network.grow(0, recipe, edit rng) catch e { return "{e}" }
+  "grown"
+}
+
+test "a recipe is refused for its first fault, even if there's nobody to add" {
+  var network = Network.new(Pairing<Role>.unrestricted()), rng = random.new(1)
+  var recipe = Recipe<Role> {
+    newcomers: [Newcomer { kind: :person, share: 0, links: 1 }],
+    habits: Habits {},
+    rewiring: 2.0,
+  }
+
+  expect outcome(edit network, recipe, edit rng)
+    == "the recipe needs a kind of newcomer whose share is above 0"
+  recipe.newcomers[0].share = 1
+  expect outcome(edit network, recipe, edit rng)
+    == "the recipe needs a habit whose weight is above 0"
+  recipe.habits.popularity = 1
+  expect outcome(edit network, recipe, edit rng) == "the chance of rewiring has to be from 0 to 1"
+  recipe.rewiring = 0.0
+  expect outcome(edit network, recipe, edit rng) == "grown" and network.step_count == 0
+
+  network.shuffle(edit rng)
+  expect network.step_count == 1 and network.history.is_empty()
+}
+
 fn clique(size: Size) -> Network<Role> {
   var network = Network.new(Pairing<Role>.unrestricted())
   for node in 0..size {

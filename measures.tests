@@ -29,6 +29,17 @@ test "a leaver's triangles go with it" {
   expect (clustering(6, links, leavers: [5]) - 7.0 / 15.0).abs() < 1e-12
 }
 
+test "triangles are counted once where busy and quiet nodes meet" {
+  var links = List<(Int, Int)>()
+  for b in 2..18 {
+    for a in 0..b { links.push((a, b)) }
+  }
+
+  // Nodes 0 and 1 have 16 links and the rest have 17, until one leaves.
+  expect (clustering(18, links) - 152.0 / 153.0).abs() < 1e-12
+  expect (clustering(18, links, leavers: [2]) - 135.0 / 136.0).abs() < 1e-12
+}
+
 // The larger networks have both busy and quiet nodes.
 type NodeCount = Int where 1 <= it <= 50
 

@@ -15,6 +15,13 @@ test "a link is refused with its reason" {
   expect network.links() == [Link { low: ann, high: news }]
 }
 
+test "a self-link is refused before a forbidden pairing, and the first missing node is named" {
+  var network = network_of([:page], [], Pairing<Role>.except([(:page, :page)]))
+  expect network.link(0, 0) fails :self_link
+  expect network.link(7, -1) fails :no_such_node(7)
+  expect network.step_count == 1
+}
+
 // There are few of these, so that edits often name the same nodes. Some don't exist.
 type Pick = Int where -1 <= it <= 4
 type Edit = add(Role) | link(Pick, Pick) | unlink(Pick, Pick) | leave(Pick) | merge(Pick, Pick)
@@ -288,4 +295,22 @@ test "a merge drops a link that the second node's kind may not have" {
   )
   expect network.merge(0, 1) == 1
   expect pairs_of(network) == [(1, 3)]
+}
+
+test "a build, a merge and a newcomer are one step each, and the past has them all" (seed: Int) {
+  var rng = random.new(seed)
+  var network = Network.from_degrees(
+    Pairing<Role>.unrestricted(),
+    List.filled(4, Role.person),
+    [3, 1, 1, 1],
+    edit rng,
+  )
+  expect network.merge(0, 1) == 2
+  network.grow(1, Recipe<Role> { newcomers: [Newcomer { kind: :person, links: 5 }] }, edit rng)
+
+  expect network.step_count == 3 and pairs_of(network) == [(1, 2), (1, 3), (1, 4), (2, 4), (3, 4)]
+  expect pairs_of(network.as_of(1)) == [(0, 1), (0, 2), (0, 3)]
+  expect pairs_of(network.as_of(2)) == [(1, 2), (1, 3)]
+  expect network.stays()[0] == Stay { joined_at: 1, left_at: 2 }
+  expect network.stays()[4] == Stay { joined_at: 3, left_at: none }
 }
