@@ -3,6 +3,7 @@
 
 import netgrow { Network, Newcomer, Pairing, Recipe }
 import random { Rng }
+import ../test/support { check }
 
 data Request { kind: Text, links: Int }
 
@@ -14,10 +15,6 @@ const orders: List<List<Text>> = [
   ["group", "person", "page"],
   ["group", "page", "person"],
 ]
-
-fn check(holds: Bool, rule: Str) {
-  if not holds { panic("broken: {rule}") }
-}
 
 fn rules() -> Pairing<Text> {
   Pairing<Text>.except([("person", "person"), ("page", "page"), ("group", "group")])

@@ -3,6 +3,7 @@
 
 import netgrow { Network, Pairing }
 import random { Rng }
+import ./support { check }
 
 const node_count = 20_000
 const link_count = 40_000
@@ -55,7 +56,7 @@ fn try_random_rules(seed: Int) {
   network.shuffle(edit rng)
   (building, shuffling) = (built_at - start, Clock.monotonic() - built_at)
   Console.print("seed {seed}, with {kind_count} kinds: {building}, against {shuffling}")
-  if building > shuffling * 4 + 500ms { panic("broken: a search makes a build many times slower") }
+  check(building <= shuffling * 4 + 500ms, "a search doesn't make a build many times slower")
 }
 
 fn main() {

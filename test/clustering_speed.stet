@@ -2,12 +2,9 @@
 
 import netgrow { Habits, Network, Newcomer, Pairing, Recipe }
 import random
+import ./support { check }
 
-fn check(holds: Bool, rule: Str) {
-  if not holds { panic("broken: {rule}") }
-}
-
-fn grown(count: Size, links: Size) -> Network<Text> {
+fn by_popularity(count: Size, links: Size) -> Network<Text> {
   var network = Network.new(Pairing<Text>.unrestricted()), rng = random.new(1)
   network.grow(count, Recipe { newcomers: [Newcomer { kind: "person", links }] }, edit rng)
   network
@@ -26,7 +23,7 @@ fn measure_within(limit: Duration, network: Network<Text>) -> F64 {
 // machine.
 fn try_sparse_million() {
   start = Clock.monotonic()
-  network = grown(1_000_000, 3)
+  network = by_popularity(1_000_000, 3)
   _ = measure_within((Clock.monotonic() - start) * 3 / 2, network)
 }
 
@@ -70,7 +67,7 @@ fn try_random_recipe(links: Size) {
 
 // A wheel's hub has too many pairs of neighbors to look at, wherever it comes among the nodes.
 fn try_wheel(hub: Size) {
-  var wheel = grown(200_001, 0)
+  var wheel = by_popularity(200_001, 0)
   rim = wheel.present_nodes().filter(node => node != hub)
   for at, node in rim {
     wheel.link(node, hub)
@@ -84,8 +81,14 @@ fn try_wheel(hub: Size) {
 }
 
 fn main() {
-  check(measure_within(5s, grown(20_000, 150)).to_fixed(9) == "0.050093646", "the answer is right")
-  check(measure_within(20s, grown(10_000, 500)).to_fixed(9) == "0.192743323", "the answer is right")
+  check(
+    measure_within(5s, by_popularity(20_000, 150)).to_fixed(9) == "0.050093646",
+    "the answer is right",
+  )
+  check(
+    measure_within(20s, by_popularity(10_000, 500)).to_fixed(9) == "0.192743323",
+    "the answer is right",
+  )
   try_sparse_million()
   for links in [2, 8, 32, 128, 256, 512] { try_random_recipe(links) }
   for hub in [0, 100_000, 200_000] { try_wheel(hub) }

@@ -1,21 +1,8 @@
 // Runs steady populations through many generations, and times them.
 
-import netgrow { Habits, Leavers, Network, Newcomer, Node, Pairing, Recipe }
+import netgrow { Leavers, Network, Newcomer, Node, Pairing, Recipe }
 import random { Rng }
-
-type Role = person | page
-
-fn check(holds: Bool, rule: Str) {
-  if not holds { panic("broken: {rule}") }
-}
-
-fn people() -> Recipe<Role> {
-  Recipe {
-    newcomers: [Newcomer { kind: :person, links: 3 }],
-    habits: Habits { popularity: 1, copying: 1, triangle_closing: 1 },
-    rewiring: 0.1,
-  }
-}
+import ./support { Role, check, people }
 
 fn population(size: Size, edit rng: Rng) -> Network<Role> {
   var site = Network.new(Pairing<Role>.unrestricted())

@@ -2,8 +2,7 @@
 
 import netgrow { Network, Newcomer, Pairing, Recipe }
 import random { Rng }
-
-type Role = person | page
+import ./support { Role, check }
 
 const early_links = 2_000_000
 const late_links = 100_000
@@ -30,7 +29,7 @@ fn late_pages(first_pages: Size, more_pages: Size, links: Size, edit rng: Rng) {
   for _ in 0..more_pages { _ = site.add_node(:page) }
   late = time_to_add(edit site, late_links / links, Newcomer { kind: :person, links }, edit rng)
   Console.print("{first_pages} pages, {more_pages} more, {links} links each: {early}, then {late}")
-  if late > early * 4 { panic("broken: growth slows down once the hubs are taken") }
+  check(late <= early * 4, "growth doesn't slow down once the hubs are taken")
 }
 
 fn main() {

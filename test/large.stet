@@ -1,24 +1,14 @@
 // Runs each operation on networks that are too large for the other tests, including the lopsided
 // ones in which a careless search would take quadratic time.
 
-import netgrow { Habits, Network, Newcomer, Pairing, Recipe, Shortage }
+import netgrow { Network, Newcomer, Pairing, Recipe, Shortage }
 import random { Rng }
-
-type Role = person | page
+import ./support { Role, check, degrees_of, every_habit, kinds_of }
 
 const node_count = 100_000
-const every_habit = Habits { popularity: 1, copying: 1, triangle_closing: 1 }
-
-fn check(holds: Bool, rule: Str) {
-  if not holds { panic("broken: {rule}") }
-}
-
-fn degrees_of(network: Network<Role>) -> List<Int> {
-  List.filled_by(network.node_count(), node => network.degree(node))
-}
 
 fn shuffle_and_rebuild(take network: Network<Role>, edit rng: Rng) {
-  kinds = List.filled_by(network.node_count(), node => network.kind(node))
+  kinds = kinds_of(network)
   degrees = degrees_of(network)
   grown_at = network.step_count
   links = Set.of(network.links())

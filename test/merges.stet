@@ -1,17 +1,11 @@
 // Times merges in a large network, with a newcomer before each one.
 
-import netgrow { Habits, Network, Newcomer, Pairing, Recipe }
+import netgrow { Network, Newcomer, Pairing, Recipe }
 import random { Rng }
-
-fn check(holds: Bool, rule: Str) {
-  if not holds { panic("broken: {rule}") }
-}
+import ./support { check, every_habit }
 
 fn routers() -> Recipe<Text> {
-  Recipe {
-    newcomers: [Newcomer { kind: "router", links: 3 }],
-    habits: Habits { popularity: 1, copying: 1, triangle_closing: 1 },
-  }
+  Recipe { newcomers: [Newcomer { kind: "router", links: 3 }], habits: every_habit }
 }
 
 fn large_mesh(edit rng: Rng) -> Network<Text> {

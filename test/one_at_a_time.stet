@@ -1,17 +1,8 @@
 // Times loops that grow one newcomer at a time, with edits between the calls.
 
-import netgrow { Habits, Network, Newcomer, Pairing, Recipe }
+import netgrow { Network, Newcomer, Pairing, Recipe }
 import random { Rng }
-
-type Role = person | page | bot
-
-fn people() -> Recipe<Role> {
-  Recipe {
-    newcomers: [Newcomer { kind: :person, links: 3 }],
-    habits: Habits { popularity: 1, copying: 1, triangle_closing: 1 },
-    rewiring: 0.1,
-  }
-}
+import ./support { Role, check, degrees_of, kinds_of, people }
 
 fn relink_node_0(edit site: Network<Role>) {
   if site.degree(0) == 0 { return }
@@ -27,7 +18,7 @@ fn grow_from_empty(edit rng: Rng) {
   for _ in 0..200_000 {
     site.grow(1, recipe, edit rng)
     relink_node_0(edit site)
-    if Clock.monotonic() - start >= 10s { panic("broken: 200,000 calls take under 10 seconds") }
+    check(Clock.monotonic() - start < 10s, "200,000 calls take under 10 seconds")
   }
 
   Console.print("200,000 calls: {Clock.monotonic() - start}")
@@ -45,11 +36,7 @@ fn crowded_site(pairing: Pairing<Role>, origin: Origin, edit rng: Rng) -> Networ
   match origin {
     :grown => {}
     :shuffled => site.shuffle(edit rng, 1)
-    :built => {
-      kinds = List.filled_by(site.node_count(), node => site.kind(node))
-      degrees: List<Int> = List.filled_by(site.node_count(), node => site.degree(node))
-      site = Network.from_degrees(pairing, kinds, degrees, edit rng)
-    }
+    :built => site = Network.from_degrees(pairing, kinds_of(site), degrees_of(site), edit rng)
     :recalled => site = site.as_of(site.step_count - 1)
   }
 
@@ -87,7 +74,7 @@ fn grow_within(take site: Network<Role>, feature: Feature, limit: Duration, edit
   for _ in 0..10_000 {
     site.grow(1, recipe, edit rng)
     try_feature(edit site, feature, edit rng)
-    if Clock.monotonic() - start > limit { panic("broken: a call's time suits what it changes") }
+    check(Clock.monotonic() - start <= limit, "a call's time suits what it changes")
   }
 
   Console.print("  {feature}: {Clock.monotonic() - start}")
