@@ -1,7 +1,7 @@
 import random
 import ./helpers {
   Role, degrees_of, each_set_of_rules, every_degree_list, every_list, expect_true_history,
-  expect_well_formed, fingerprint,
+  expect_well_formed, fingerprint, is_forbidden, pairs_of, topology_of,
 }
 import ./netgrow { Network, Pairing, Shortage }
 import ./shuffling
@@ -17,7 +17,7 @@ fn possible_degrees(forbidden: [(Role, Role)], kinds: [Role], seed: Int) -> List
   appeals = List.filled_by(kinds.size, _ => 1.5 * rng.float())
   for b in 0..kinds.size {
     for a in 0..b {
-      if forbidden.has((kinds[a], kinds[b])) or forbidden.has((kinds[b], kinds[a])) { continue }
+      if is_forbidden(forbidden, kinds[a], kinds[b]) { continue }
       if not rng.chance(appeals[a] * appeals[b]) { continue }
       degrees[a] += 1
       degrees[b] += 1
@@ -25,6 +25,16 @@ fn possible_degrees(forbidden: [(Role, Role)], kinds: [Role], seed: Int) -> List
   }
 
   degrees
+}
+
+// The ring of kinds gives none of them less choice than the others. The greedy pass links a to b,
+// which leaves d and e with no allowed partner.
+fn ring_of_kinds(copies: Size) -> (Pairing<Text>, List<Text>, List<Int>) {
+  pairing = Pairing<Text>.only([("a", "b"), ("b", "d"), ("d", "c"), ("c", "e"), ("e", "a")])
+  names: List<Text> = ["a", "b", "c", "d", "e"]
+  kinds = List.filled_by(5 * copies, node => names[node % 5])
+  degrees = kinds.map(kind => Int(kind != "c"))
+  (pairing, kinds, degrees)
 }
 
 test "without restrictions, a small list is built exactly when some network has it" {
@@ -39,7 +49,8 @@ test "without restrictions, a small list is built exactly when some network has 
   }
 }
 
-const two_sides: List<(Role, Role)> = [
+// Forbidding these leaves people on one side, and pages and bots on the other.
+const within_sides: List<(Role, Role)> = [
   (:person, :person),
   (:page, :page),
   (:bot, :bot),
@@ -50,7 +61,7 @@ test "the degrees of any network are built, if it has no rules or two sides" (
   kinds: List<Role>,
   seed: Int,
 ) {
-  forbidden = each(List<(Role, Role)>(), two_sides)
+  forbidden = each(List<(Role, Role)>(), within_sides)
   degrees = possible_degrees(forbidden, kinds, seed)
   network = built(forbidden, kinds, degrees, seed)
   expect degrees_of(network) == degrees and network.step_count == 1
@@ -90,14 +101,10 @@ test "without restrictions, a seed builds the network that it always has" {
 }
 
 test "a build that needs sweeps gives the network that's pinned for its seed" {
-  pairing = Pairing<Text>.only([("a", "b"), ("b", "d"), ("d", "c"), ("c", "e"), ("e", "a")])
-  names: List<Text> = ["a", "b", "c", "d", "e"]
-  kinds = List.filled_by(15, node => names[node % 5])
-  degrees = kinds.map(kind => Int(kind != "c"))
+  (pairing, kinds, degrees) = ring_of_kinds(3)
   var rng = random.new(1)
   network = Network.from_degrees(pairing, kinds, degrees, edit rng)
-  expect network.links().map(link => (link.low, link.high)).sorted()
-    == [(0, 4), (1, 3), (5, 9), (6, 13), (8, 11), (10, 14)]
+  expect pairs_of(network.links()) == [(0, 4), (1, 3), (5, 9), (6, 13), (8, 11), (10, 14)]
   expect rng.below(1_000_000) == 330_980
 
   rng = random.new(1)
@@ -154,12 +161,8 @@ test "the degrees of networks with random rules are built" {
   expect_well_formed(network, forbidden)
 }
 
-// The ring of kinds gives none of them less choice than the others. The greedy pass links a to b,
-// which leaves d and e with no allowed partner.
 test "a search mends a greedy choice, unless it has no patience" {
-  pairing = Pairing<Text>.only([("a", "b"), ("b", "d"), ("d", "c"), ("c", "e"), ("e", "a")])
-  kinds: List<Text> = ["a", "b", "c", "d", "e"]
-  degrees = [1, 1, 0, 1, 1]
+  (pairing, kinds, degrees) = ring_of_kinds(1)
   var rng = random.new(1)
   expect Network.from_degrees(pairing, kinds, degrees, edit rng, patience: 0) fails :not_found
   network = Network.from_degrees(pairing, kinds, degrees, edit rng)
@@ -178,20 +181,15 @@ test "a built network's hubs are linked to each other no more often than chance 
 test "a built network is shuffled for ten rounds" (seed: Int) {
   kinds = List.filled_by(20, node => Role.all[node % 3])
   degrees = possible_degrees([], kinds, seed)
-  var expected = Topology.new(Pairing<Role>.unrestricted()), rng = random.new(seed)
-  for kind in kinds { _ = expected.add_node(kind) }
+  var expected = topology_of(kinds, []), rng = random.new(seed)
   build(edit expected, degrees, 0, edit rng)
   shuffling.shuffle(edit expected, 10, edit rng)
   expect built([], kinds, degrees, seed).links() == expected.links()
 }
 
-// These are 100 copies of the nodes in the ring of kinds above, so the search has 100 choices to
-// mend. That takes more tries than a patience of 1 allows in a row.
+// The search has 100 choices to mend, which takes more tries than a patience of 1 allows in a row.
 test "a search goes on for as long as it makes progress" {
-  pairing = Pairing<Text>.only([("a", "b"), ("b", "d"), ("d", "c"), ("c", "e"), ("e", "a")])
-  names: List<Text> = ["a", "b", "c", "d", "e"]
-  kinds = List.filled_by(500, node => names[node % 5])
-  degrees = kinds.map(kind => Int(kind != "c"))
+  (pairing, kinds, degrees) = ring_of_kinds(100)
   var rng = random.new(each(1..=3))
   expect Network.from_degrees(pairing, kinds, degrees, edit rng, patience: 1) succeeds
 
@@ -282,7 +280,7 @@ test "a list that no simple network has is refused with its reason" {
 }
 
 test "a node that asks for more links than it has possible partners is named" {
-  expect outcome(two_sides, [:person, :person, :person, :page, :page], [1, 3, 2, 2, 2])
+  expect outcome(within_sides, [:person, :person, :person, :page, :page], [1, 3, 2, 2, 2])
     == "the pairing rules bar these link counts: node 1 asks for 3 links, and has 2 possible partners"
 }
 
@@ -341,7 +339,7 @@ test "under each set of rules for three kinds, a list is barred for its first re
 // The two people need both of the pages that have links, and one of those only has one.
 test "a list that no network has, but for neither plain reason, is still searched" {
   kinds = [Role.person, :person, :page, :page, :page, :person]
-  expect built(two_sides, kinds, [2, 2, 3, 1, 0, 0]) fails :not_found
-  expect outcome(two_sides, kinds, [2, 2, 3, 1, 0, 0])
+  expect built(within_sides, kinds, [2, 2, 3, 1, 0, 0]) fails :not_found
+  expect outcome(within_sides, kinds, [2, 2, 3, 1, 0, 0])
     == "found no network with these link counts that keeps the pairing rules"
 }

@@ -1,4 +1,5 @@
 import random
+import ./helpers { expect_counts }
 
 test "items are drawn in proportion to their weights" {
   var rng = random.new(1), counts = [0, 0, 0, 0]
@@ -7,7 +8,7 @@ test "items are drawn in proportion to their weights" {
   }
 
   expect counts[0] == 0
-  for item in 1..=3 { expect (counts[item] - item * 1000).abs() < 150 }
+  expect_counts(counts, [0, 1000, 2000, 3000], margin: 150)
 }
 
 test "nothing is drawn when there's no weight" {

@@ -1,24 +1,13 @@
 import random
 import ./helpers {
-  Role, degrees_of, each_set_of_rules, expect_true_history, expect_well_formed, fingerprint,
+  Few, Role, clique, degrees_of, each_set_of_rules, every_habit, every_kind, expect_counts,
+  expect_even_counts, expect_true_history, expect_well_formed, fingerprint, grown, is_forbidden,
+  next_links, people, tally, two_sides,
 }
-import ./netgrow { Lifetime, Link, Pairing }
+import ./netgrow { Link, Pairing }
 
-type Few = Int where 0 <= it <= 5
 type NodeCount = Int where 0 <= it <= 30
 data Arrival { kind: Role, share: Few, links: Few }
-
-const every_habit = Habits { popularity: 1, copying: 1, triangle_closing: 1 }
-
-fn grown(pairing: Pairing<Role>, count: Size, recipe: Recipe<Role>, seed: Int) -> Network<Role> {
-  var network = Network.new(pairing), rng = random.new(seed)
-  network.grow(count, recipe, edit rng)
-  network
-}
-
-fn people(links: Size, habits: Habits = Habits { popularity: 1 }) -> Recipe<Role> {
-  Recipe { newcomers: [Newcomer { kind: :person, links }], habits }
-}
 
 test "any recipe grows a legal network, with a true history, and the same one for a seed" (
   forbidden: List<(Role, Role)>,
@@ -59,8 +48,7 @@ test "a newcomer makes all its links, unless it runs out of allowed partners" (
     kind = network.kind(node)
     var allowed = 0
     for earlier in 0..node {
-      other = network.kind(earlier)
-      allowed += Int(not forbidden.has((kind, other)) and not forbidden.has((other, kind)))
+      allowed += Int(not is_forbidden(forbidden, kind, network.kind(earlier)))
     }
 
     expect network.as_of(node + 1).degree(node) == min(links[Int(kind)], allowed)
@@ -199,22 +187,6 @@ test "a recipe is refused for its first fault, even if there's nobody to add" {
   expect network.step_count == 1 and network.history.is_empty()
 }
 
-fn clique(size: Size) -> Network<Role> {
-  var network = Network.new(Pairing<Role>.unrestricted())
-  for node in 0..size {
-    _ = network.add_node(:person)
-    for earlier in 0..node { network.link(earlier, node) }
-  }
-
-  network
-}
-
-// The links that one more newcomer would make, in order.
-fn next_links(take network: Network<Role>, recipe: Recipe<Role>, edit rng: Rng) -> List<Lifetime> {
-  network.grow(1, recipe, edit rng)
-  network.lifetimes().filter(life => life.made_at == network.step_count)
-}
-
 // In a clique, each friend has as many others to offer.
 test "triangle closing goes through each of a newcomer's friends equally often" {
   start = clique(5)
@@ -224,7 +196,7 @@ test "triangle closing goes through each of a newcomer's friends equally often" 
     counts[try made.find_where(life => made[3].cause == :triangle_closing(life.link.low))] += 1
   }
 
-  expect counts.all(count => 430 < count < 570)
+  expect_even_counts(counts, 500, margin: 70)
 }
 
 test "copying and triangle closing choose evenly among a friend's friends, even if one is a hub" {
@@ -242,7 +214,7 @@ test "copying and triangle closing choose evenly among a friend's friends, even 
     if made[0].link.low == page { counts[made[1].link.low - 1] += 1 }
   }
 
-  expect counts.all(count => 155 < count < 245)
+  expect_even_counts(counts, 200, margin: 45)
 }
 
 // Node 2 links to node 0 or 1, which then has 3 of the 7 tickets. The other two have 2 each.
@@ -254,7 +226,7 @@ test "a link counts toward the popularity of both its ends, from the next step o
     counts[if chosen == hub { 0 } else if chosen == 2 { 2 } else { 1 }] += 1
   }
 
-  for at, expected in [1200, 800, 800] { expect (counts[at] - expected).abs() < 90 }
+  expect_counts(counts, [1200, 800, 800], margin: 90)
 }
 
 // Older nodes have more links, so a choice by popularity would lean toward the first quarter.
@@ -275,14 +247,12 @@ test "rewiring chooses its link, the end that stays and the new partner evenly" 
     links.remove(position)
   }
 
-  expect by_link_age.all(count => 890 < count < 1110)
-  expect by_end.all(count => 1870 < count < 2130)
-  expect by_partner_age.all(count => 890 < count < 1110)
+  expect_even_counts(by_link_age, 1000, margin: 110)
+  expect_even_counts(by_end, 2000, margin: 130)
+  expect_even_counts(by_partner_age, 1000, margin: 110)
 }
 
 const copying_alone = Habits { copying: 1 }
-
-fn two_sides() -> Pairing<Role> { Pairing<Role>.only([(:person, :page)]) }
 
 // Nodes 0 to 3 are pages. Then comes a person for each list, who follows the pages in it.
 fn four_pages(follows: [List<Node>], pairing: Pairing<Role> = two_sides()) -> Network<Role> {
@@ -319,7 +289,7 @@ test "a newcomer that can't link to a peer's page draws both the peer and the pa
     if made[0].link.low == 0 { counts[made[1].link.low] += 1 }
   }
 
-  for page, expected in [0, 1500, 1000, 1000] { expect (counts[page] - expected).abs() < 100 }
+  expect_counts(counts, [0, 1500, 1000, 1000], margin: 100)
 }
 
 test "two sides that grow by copying alone have nearly all their later links copied" {
@@ -371,7 +341,7 @@ fn copying_chances(network: Network<Role>, newcomer: Node, first: Node) -> Map<(
 
 test "under each set of rules for three kinds, links are copied with the odds of a plain model" {
   forbidden = each_set_of_rules()
-  newcomers = Role.all.map(kind => Newcomer { kind, links: 3 })
+  newcomers = every_kind(3)
   start = grown(Pairing.except(forbidden), 14, Recipe { newcomers, rewiring: 0.5 }, 1)
   recipe = Recipe { newcomers, habits: copying_alone }
   var rng = random.new(1), expected = Map<(Node, Node), F64>(), seen = Map<(Node, Node), Int>()
@@ -412,7 +382,7 @@ test "peers are drawn evenly, however many nodes of another kind share their pag
 }
 
 test "popularity follows the links that were made and removed by hand since the last newcomer" {
-  var start = Network.new(Pairing<Role>.unrestricted()), rng = random.new(1), counts = [0; 4]
+  var start = Network.new(Pairing<Role>.unrestricted()), rng = random.new(1)
   for _ in 0..3 { _ = start.add_node(:person) }
   start.link(0, 1)
   start.grow(1, people(0), edit rng)
@@ -420,11 +390,8 @@ test "popularity follows the links that were made and removed by hand since the 
   start.link(0, 3)
   expect start.unlink(0, 1)
 
-  for _ in 0..8000 {
-    counts[next_links(start, people(1), edit rng)[0].link.low] += 1
-  }
-
-  for node, expected in [3000, 1000, 2000, 2000] { expect (counts[node] - expected).abs() < 150 }
+  counts = tally(4, 8000, () => next_links(start, people(1), edit rng)[0].link.low)
+  expect_counts(counts, [3000, 1000, 2000, 2000], margin: 150)
 }
 
 // Each of these draws from more of the calls below.
@@ -446,7 +413,7 @@ fn make_random_call(edit network: Network<Role>, calls: Calls, edit rng: Rng) {
     }
     3..=4 => _ = network.add_node(Role.all[rng.below(3)])
     5..=7 => {
-      newcomers = Role.all.map(kind => Newcomer { kind, links: 2 })
+      newcomers = every_kind(2)
       network.grow(rng.below(3), Recipe { newcomers, habits: every_habit, rewiring: 0.5 }, edit rng)
     }
     20..=21 => if network.present_count() > 1 { _ = network.leave(a) }
@@ -557,7 +524,7 @@ test "a copy, or a second network taken as of a step, agrees whatever calls come
   leavers: Leavers,
   seed: Int,
 ) {
-  newcomers = Role.all.map(kind => Newcomer { kind, links: 2 })
+  newcomers = every_kind(2)
   recipe = Recipe { newcomers, habits: every_habit, rewiring: 0.3 }
   var original = grown(Pairing.except(forbidden), 20, recipe, seed), rng = random.new(seed)
   for _ in 0..20 { make_random_call(edit original, :merging, edit rng) }

@@ -1,7 +1,40 @@
+// What the tests have in common: small networks and recipes, and checks that many of them make.
+
 import random { Rng }
-import ./netgrow { Change, Link, Network, Node, Pairing }
+import ./netgrow { Change, Habits, Lifetime, Link, Network, Newcomer, Node, Pairing, Recipe }
+import ./topology { Topology }
 
 pub type Role = person | page | bot
+
+pub type Few = Int where 0 <= it <= 5
+
+pub const every_habit = Habits { popularity: 1, copying: 1, triangle_closing: 1 }
+
+pub fn two_sides() -> Pairing<Role> { Pairing<Role>.only([(:person, :page)]) }
+
+// This reads the pairs themselves, so that a test needn't trust Pairing.
+pub fn is_forbidden(forbidden: [(Role, Role)], a: Role, b: Role) -> Bool {
+  forbidden.has((a, b)) or forbidden.has((b, a))
+}
+
+pub fn people(links: Size, habits: Habits = Habits { popularity: 1 }) -> Recipe<Role> {
+  Recipe { newcomers: [Newcomer { kind: :person, links }], habits }
+}
+
+pub fn every_kind(links: Size) -> List<Newcomer<Role>> {
+  Role.all.map(kind => Newcomer { kind, links })
+}
+
+pub fn grown(
+  pairing: Pairing<Role>,
+  count: Size,
+  recipe: Recipe<Role>,
+  seed: Int,
+) -> Network<Role> {
+  var network = Network.new(pairing), rng = random.new(seed)
+  network.grow(count, recipe, edit rng)
+  network
+}
 
 pub fn network_of(
   kinds: [Role],
@@ -14,12 +47,61 @@ pub fn network_of(
   network
 }
 
+pub fn topology_of(
+  kinds: [Role],
+  links: [(Int, Int)],
+  pairing: Pairing<Role> = Pairing<Role>.unrestricted(),
+) -> Topology<Role> {
+  network_of(kinds, links, pairing).topology
+}
+
+pub fn clique(size: Size) -> Network<Role> {
+  var network = network_of([], [])
+  for node in 0..size {
+    _ = network.add_node(:person)
+    for earlier in 0..node { network.link(earlier, node) }
+  }
+
+  network
+}
+
+// The links that one more newcomer would make, in order.
+pub fn next_links(
+  take network: Network<Role>,
+  recipe: Recipe<Role>,
+  edit rng: Rng,
+) -> List<Lifetime> {
+  network.grow(1, recipe, edit rng)
+  network.lifetimes().filter(life => life.made_at == network.step_count)
+}
+
 pub fn last_changes(network: Network<Role>) -> List<Change> {
   network.history.filter(event => event.step == network.step_count).map(event => event.change)
 }
 
 pub fn degrees_of(network: Network<Role>) -> List<Int> {
   List.filled_by(network.node_count(), node => network.degree(node))
+}
+
+pub fn pairs_of(links: [Link]) -> List<(Int, Int)> {
+  links.map(link => (Int(link.low), Int(link.high))).sorted()
+}
+
+// Draws this many times, and counts how often each number in 0..size came up.
+pub fn tally(size: Size, draws: Size, draw: fn() -> Int) -> List<Int> {
+  var counts = List.filled(size, 0)
+  for _ in 0..draws { counts[draw()] += 1 }
+  counts
+}
+
+// Each count has to differ from the one that the odds give by less than the margin.
+pub fn expect_counts(counts: [Int], expected: [Int], margin: Int) {
+  expect counts.size == expected.size
+  for at, count in counts { expect expected[at] - margin < count < expected[at] + margin }
+}
+
+pub fn expect_even_counts(counts: [Int], expected: Int, margin: Int) {
+  expect_counts(counts, List.filled(counts.size, expected), margin)
 }
 
 // This changes if the history does, or if a different count of random numbers was drawn.
@@ -36,8 +118,7 @@ pub fn expect_well_formed(network: Network<Role>, forbidden: [(Role, Role)]) {
 
   var degrees = List.filled(network.node_count(), 0)
   for link in links {
-    (a, b) = (network.kind(link.low), network.kind(link.high))
-    expect not forbidden.has((a, b)) and not forbidden.has((b, a))
+    expect not is_forbidden(forbidden, network.kind(link.low), network.kind(link.high))
     expect network.are_linked(link.low, link.high) and network.are_linked(link.high, link.low)
     degrees[link.low] += 1
     degrees[link.high] += 1
@@ -107,7 +188,7 @@ pub fn every_degree_list(kinds: [Role], forbidden: [(Role, Role)]) -> Set<List<I
   var found = Set.of([List.filled(kinds.size, 0)])
   for b in 0..kinds.size {
     for a in 0..b {
-      if forbidden.has((kinds[a], kinds[b])) or forbidden.has((kinds[b], kinds[a])) { continue }
+      if is_forbidden(forbidden, kinds[a], kinds[b]) { continue }
 
       // Each network so far may have this link too.
       for without in found.keys() {

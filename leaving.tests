@@ -1,11 +1,12 @@
 import random
-import ./helpers { Role, expect_true_history, expect_well_formed, last_changes, network_of }
-import ./netgrow { Change, Habits, Link, Network, Newcomer, Pairing, Recipe }
+import ./helpers {
+  Few, Role, every_habit, every_kind, expect_counts, expect_even_counts, expect_true_history,
+  expect_well_formed, last_changes, network_of, next_links, pairs_of, people, tally, two_sides,
+}
+import ./netgrow { Change, Link, Network, Newcomer, Pairing, Recipe }
 
 // Somebody leaves for each person who joins.
-fn turnover(links: Size) -> Recipe<Role> {
-  Recipe { newcomers: [Newcomer { kind: :person, links }], leaving: 1.0 }
-}
+fn turnover(links: Size) -> Recipe<Role> { Recipe { ..people(links), leaving: 1.0 } }
 
 // Adds one newcomer to many copies of a network, and compares who left with the weights.
 fn expect_odds_of_leaving(start: Network<Role>, recipe: Recipe<Role>, weights: [F64]) {
@@ -85,8 +86,6 @@ test "a chance of leaving that isn't from 0 to 1 is refused, after a chance of r
   expect network.step_count == 1 and network.present_nodes() == [0]
 }
 
-type Few = Int where 0 <= it <= 5
-
 data Growth {
   count: Few,
   links: Few,
@@ -101,8 +100,8 @@ type Calls = List<Call> where it.size <= 20
 
 fn recipe_for(growth: Growth) -> Recipe<Role> {
   Recipe {
-    newcomers: Role.all.map(kind => Newcomer { kind, links: growth.links }),
-    habits: Habits { popularity: 1, copying: 1, triangle_closing: 1 },
+    newcomers: every_kind(growth.links),
+    habits: every_habit,
     rewiring: 0.3,
     leaving: F64(growth.leaving) / 5.0,
     leavers: growth.leavers,
@@ -113,7 +112,7 @@ fn recipe_for(growth: Growth) -> Recipe<Role> {
 
 fn after_calls(forbidden: [(Role, Role)], calls: [Call], seed: Int) -> Network<Role> {
   var network = Network.new(Pairing.except(forbidden)), rng = random.new(seed)
-  network.grow(8, Recipe { newcomers: Role.all.map(kind => Newcomer { kind, links: 2 }) }, edit rng)
+  network.grow(8, Recipe { newcomers: every_kind(2) }, edit rng)
   for call in calls {
     match call {
       :grow(growth) => {
@@ -153,23 +152,23 @@ fn page_closes() -> Recipe<Role> {
 
 test "a leaver's neighbors reconnect to each other, or else by popularity" {
   start = network_of([:page, :person, :person, :person], [(0, 1), (0, 2), (0, 3)])
-  var counts = Map<List<(Node, Node)>, Int>()
+  var counts = Map<List<(Int, Int)>, Int>()
   for seed in 0..2000 {
     var network = copy start, rng = random.new(seed)
     network.grow(1, page_closes(), edit rng)
-    counts.increment(network.links().map(link => (link.low, link.high)).sorted())
+    counts.increment(pairs_of(network.links()))
     expect network.lifetimes()[3..].all(life => life.cause == :reconnecting(0))
   }
 
-  triangle: List<(Node, Node)> = [(1, 2), (1, 3), (2, 3)]
-  star: List<(Node, Node)> = [(1, 3), (2, 3), (3, 4)]
+  triangle: List<(Int, Int)> = [(1, 2), (1, 3), (2, 3)]
+  star: List<(Int, Int)> = [(1, 3), (2, 3), (3, 4)]
   expect counts.keys().sorted() == [triangle, star] and 430 < counts[star] < 570
 }
 
 test "between two sides, followers move to another page, or go without if there's none" (
   seed: Int,
 ) {
-  var network = Network.new(Pairing<Role>.only([(:person, :page)])), rng = random.new(seed)
+  var network = Network.new(two_sides()), rng = random.new(seed)
   page = network.add_node(:page)
   for _ in 0..2 { network.link(page, network.add_node(:person)) }
 
@@ -191,32 +190,25 @@ test "between two sides, followers move to another page, or go without if there'
 }
 
 test "a former neighbor picks evenly among the others that are free, even if one is a hub" {
-  var start = network_of([:page], []), rng = random.new(1), counts = [0; 6]
+  var start = network_of([:page], []), rng = random.new(1)
   for _ in 1..=5 { start.link(0, start.add_node(:person)) }
   start.link(1, 3)
   for _ in 0..6 { start.link(2, start.add_node(:person)) }
 
-  for _ in 0..1500 {
-    var network = copy start
-    network.grow(1, page_closes(), edit rng)
-    counts[network.lifetimes()[12].link.high] += 1
-  }
-
-  expect [2, 4, 5].all(node => 430 < counts[node] < 570)
+  counts = tally(6, 1500, () => next_links(start, page_closes(), edit rng)[0].link.high)
+  expect_even_counts([counts[2], counts[4], counts[5]], 500, margin: 70)
 }
 
 test "a leaver's only neighbor picks by links plus one" {
   start = network_of([:page, :person, :person, :person, :person], [(0, 1), (2, 3), (2, 4)])
-  var rng = random.new(1), counts = [0; 6]
-  for _ in 0..4000 {
+  var rng = random.new(1)
+  counts = tally(6, 4000, () => {
     var network = copy start
     network.grow(1, page_closes(), edit rng)
-    counts[network.neighbors(1).key_at(0)] += 1
-  }
+    network.neighbors(1).key_at(0)
+  })
 
-  for node, expected in [0, 0, 1500, 1000, 1000, 500] {
-    expect (counts[node] - expected).abs() < 110
-  }
+  expect_counts(counts, [0, 0, 1500, 1000, 1000, 500], margin: 110)
 }
 
 test "neighbors reconnect as often as the recipe says, and that sets off no rewiring" {

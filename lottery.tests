@@ -1,12 +1,11 @@
 import random
-import ./helpers { Role }
+import ./helpers { Few, Role, expect_counts, expect_even_counts, tally, topology_of, two_sides }
 import ./pairing { Pairing }
 
 // Node 0 is a page with `fans` people linked to it. Then come a page with one fan, and one with
 // none.
 fn three_pages(fans: Size) -> Topology<Role> {
-  var topology = Topology.new(Pairing<Role>.only([(:person, :page)]))
-  for _ in 0..3 { _ = topology.add_node(:page) }
+  var topology = topology_of([:page, :page, :page], [], two_sides())
   for _ in 0..fans { topology.link(topology.add_node(:person), 0) }
   topology.link(topology.add_node(:person), 1)
   topology
@@ -14,19 +13,18 @@ fn three_pages(fans: Size) -> Topology<Role> {
 
 fn wins(topology: Topology<Role>, node: Node, rounds: Size) -> List<Int> {
   lottery = Lottery.new(topology)
-  var rng = random.new(1), counts = List.filled(3, 0)
-  for _ in 0..rounds {
-    counts[lottery.popular_partner(topology, node, edit rng) else panic("a page is free")] += 1
-  }
-
-  counts
+  var rng = random.new(1)
+  tally(
+    3,
+    rounds,
+    () => lottery.popular_partner(topology, node, edit rng) else panic("a page is free"),
+  )
 }
 
 test "a node's chance is its number of links plus one" {
   var topology = three_pages(2)
   newcomer = topology.add_node(:person)
-  counts = wins(topology, newcomer, 6000)
-  for page, expected in [3000, 2000, 1000] { expect (counts[page] - expected).abs() < 150 }
+  expect_counts(wins(topology, newcomer, 6000), [3000, 2000, 1000], margin: 150)
 }
 
 test "the chances are the same when a hub that's already linked wins nearly every draw" {
@@ -44,10 +42,8 @@ test "there's no partner once every allowed node is linked" {
   expect lottery.popular_partner(topology, bot, edit rng) is none
 }
 
-type OneOfSix = Int where 0 <= it <= 5
-
 test "tickets follow the links as they come and go, and at most half of a group's are spare" (
-  toggled: List<(OneOfSix, OneOfSix)>,
+  toggled: List<(Few, Few)>,
 ) {
   var topology = three_pages(2), lottery = Lottery.new(topology)
   for (a, b) in toggled {
@@ -85,8 +81,8 @@ test "spare tickets change no odds" {
     ends[try lottery.draw_link_end(topology, edit rng)] += 1
   }
 
-  for page, expected in [4000, 1000, 1000] { expect (partners[page] - expected).abs() < 150 }
-  for node, count in ends { expect (count - 1000 * topology.degree(node)).abs() < 150 }
+  expect_counts(partners, [4000, 1000, 1000], margin: 150)
+  expect_counts(ends, List.filled_by(10, node => 1000 * topology.degree(node)), margin: 150)
 }
 
 test "a partner for rewiring is chosen evenly" {
@@ -97,7 +93,7 @@ test "a partner for rewiring is chosen evenly" {
     counts[try lottery.any_partner(topology, newcomer, edit rng)] += 1
   }
 
-  expect counts.all(count => 900 < count < 1100)
+  expect_even_counts(counts, 1000, margin: 100)
 }
 
 test "a partner for rewiring is chosen evenly, however many nodes each kind has" {
@@ -109,5 +105,5 @@ test "a partner for rewiring is chosen evenly, however many nodes each kind has"
     counts[try lottery.any_partner(topology, newcomer, edit rng)] += 1
   }
 
-  expect counts.all(count => 900 < count < 1100)
+  expect_even_counts(counts, 1000, margin: 100)
 }

@@ -1,5 +1,8 @@
 import random
-import ./helpers { Role, expect_true_history, expect_well_formed, last_changes, network_of }
+import ./helpers {
+  Role, expect_counts, expect_true_history, expect_well_formed, is_forbidden, last_changes,
+  network_of, next_links, pairs_of, people, tally,
+}
 
 test "a link is refused with its reason" {
   var network = Network<Role>.new(Pairing<Role>.except([(:page, :page)]))
@@ -36,10 +39,7 @@ fn links_gained(
 ) -> List<(Int, Int)> {
   others = links.filter(((a, b)) => a == node or b == node).map(((a, b)) => a + b - node)
   others.map(other => (min(other, into), max(other, into))).filter(((a, b)) => {
-    a != b
-      and not links.has((a, b))
-      and not forbidden.has((kinds[a], kinds[b]))
-      and not forbidden.has((kinds[b], kinds[a]))
+    a != b and not links.has((a, b)) and not is_forbidden(forbidden, kinds[a], kinds[b])
   })
 }
 
@@ -58,8 +58,7 @@ test "edits agree with a plain list of links" (forbidden: List<(Role, Role)>, ed
           and not links.has(pair)
           and not gone.has(a)
           and not gone.has(b)
-          and not forbidden.has((kinds[a], kinds[b]))
-          and not forbidden.has((kinds[b], kinds[a]))
+          and not is_forbidden(forbidden, kinds[a], kinds[b])
 
         if is_allowed {
           network.link(a, b)
@@ -92,7 +91,7 @@ test "edits agree with a plain list of links" (forbidden: List<(Role, Role)>, ed
       }
     }
 
-    expect network.links().map(link => (Int(link.low), Int(link.high))).sorted() == links.sorted()
+    expect pairs_of(network.links()) == links.sorted()
     expect_well_formed(network, forbidden)
   }
 
@@ -183,9 +182,8 @@ test "a newcomer passes over a node that has left, but not in the network as it 
   if each(false, true) { network.shuffle(edit rng) }
   expect network.present_nodes() == [0, 2, 3] and network.degree(1) == 0
 
-  recipe = Recipe<Role> { newcomers: [Newcomer { kind: :person, links: 5 }] }
-  network.grow(1, recipe, edit rng)
-  past.grow(1, recipe, edit rng)
+  network.grow(1, people(5), edit rng)
+  past.grow(1, people(5), edit rng)
   expect network.neighbors(4).keys().sorted() == [0, 2, 3]
   expect past.neighbors(4).keys().sorted() == [0, 1, 2, 3]
 }
@@ -209,17 +207,13 @@ test "a merge is one step, with the departure and then the new links, lowest nei
     ]
 
   expect network.present_nodes() == [0, 2, 3, 4]
-  expect pairs_of(network) == [(0, 2), (0, 4), (2, 3), (2, 4)]
+  expect pairs_of(network.links()) == [(0, 2), (0, 4), (2, 3), (2, 4)]
   expect network.stays()[1] == Stay { joined_at: 2, left_at: 10 }
   expect network.lifetimes()[0]
     == Lifetime { link: Link.between(1, 4), cause: :by_hand, made_at: 6, removed_at: 10 }
 
   past = network.as_of(9)
   expect past.is_present(1) and past.degree(1) == 2 and past.degree(2) == 1
-}
-
-fn pairs_of(network: Network<Role>) -> List<(Node, Node)> {
-  network.links().map(link => (link.low, link.high)).sorted()
 }
 
 test "a merge is refused with the first reason that applies, and takes no step" {
@@ -255,16 +249,10 @@ test "a node that took over links can be merged in turn, and so can one that has
 
 test "after a merge, a newcomer goes by the links that nodes have now" {
   start = after_node_1_merges()
-  recipe = Recipe<Role> { newcomers: [Newcomer { kind: :person, links: 1 }] }
-  var rng = random.new(1), counts = [0; 5]
-  for _ in 0..6000 {
-    var network = copy start
-    network.grow(1, recipe, edit rng)
-    counts[network.neighbors(5).key_at(0)] += 1
-  }
-
+  var rng = random.new(1)
+  counts = tally(5, 6000, () => next_links(start, people(1), edit rng)[0].link.low)
   expect counts[1] == 0
-  for node, expected in [1500, 0, 2000, 1000, 1500] { expect (counts[node] - expected).abs() < 130 }
+  expect_counts(counts, [1500, 0, 2000, 1000, 1500], margin: 130)
 }
 
 test "nodes of different kinds can be merged, and each keeps its kind" {
@@ -274,7 +262,7 @@ test "nodes of different kinds can be merged, and each keeps its kind" {
     Pairing<Role>.except([(:page, :page)]),
   )
   expect network.merge(0, 3) == 2
-  expect pairs_of(network) == [(1, 3), (2, 3), (3, 4)]
+  expect pairs_of(network.links()) == [(1, 3), (2, 3), (3, 4)]
   expect network.kind(3) == :person and network.kind(0) == :page
 }
 
@@ -294,7 +282,7 @@ test "a merge drops a link that the second node's kind may not have" {
     Pairing<Role>.except([(:page, :page)]),
   )
   expect network.merge(0, 1) == 1
-  expect pairs_of(network) == [(1, 3)]
+  expect pairs_of(network.links()) == [(1, 3)]
 }
 
 test "a build, a merge and a newcomer are one step each, and the past has them all" (seed: Int) {
@@ -306,11 +294,12 @@ test "a build, a merge and a newcomer are one step each, and the past has them a
     edit rng,
   )
   expect network.merge(0, 1) == 2
-  network.grow(1, Recipe<Role> { newcomers: [Newcomer { kind: :person, links: 5 }] }, edit rng)
+  network.grow(1, people(5), edit rng)
 
-  expect network.step_count == 3 and pairs_of(network) == [(1, 2), (1, 3), (1, 4), (2, 4), (3, 4)]
-  expect pairs_of(network.as_of(1)) == [(0, 1), (0, 2), (0, 3)]
-  expect pairs_of(network.as_of(2)) == [(1, 2), (1, 3)]
+  expect network.step_count == 3
+    and pairs_of(network.links()) == [(1, 2), (1, 3), (1, 4), (2, 4), (3, 4)]
+  expect pairs_of(network.as_of(1).links()) == [(0, 1), (0, 2), (0, 3)]
+  expect pairs_of(network.as_of(2).links()) == [(1, 2), (1, 3)]
   expect network.stays()[0] == Stay { joined_at: 1, left_at: 2 }
   expect network.stays()[4] == Stay { joined_at: 3, left_at: none }
 }

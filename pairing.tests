@@ -1,4 +1,4 @@
-type Role = person | page | bot
+import ./helpers { Role }
 
 test "a pair is allowed or forbidden in both orders" (pairs: List<(Role, Role)>, a: Role, b: Role) {
   is_listed = pairs.has((a, b)) or pairs.has((b, a))

@@ -1,13 +1,19 @@
 import random
-import ./helpers { Role, degrees_of, each_set_of_rules, expect_true_history, expect_well_formed }
-import ./netgrow { Event, Habits, Link, Network, Newcomer, Pairing, Recipe }
+import ./helpers {
+  Few, Role, degrees_of, each_set_of_rules, every_kind, expect_counts, expect_even_counts,
+  expect_true_history, expect_well_formed, is_forbidden, pairs_of, topology_of,
+}
+import ./netgrow { Event, Habits, Network, Pairing, Recipe }
 
-type Few = Int where 0 <= it <= 5
-
-fn grown(forbidden: [(Role, Role)], count: Size, links: Size, edit rng: Rng) -> Network<Role> {
-  newcomers = Role.all.map(kind => Newcomer { kind, links })
+fn with_cliques(
+  forbidden: [(Role, Role)],
+  count: Size,
+  links: Size,
+  edit rng: Rng,
+) -> Network<Role> {
+  recipe = Recipe { newcomers: every_kind(links), habits: Habits { triangle_closing: 1 } }
   var network = Network.new(Pairing.except(forbidden))
-  network.grow(count, Recipe { newcomers, habits: Habits { triangle_closing: 1 } }, edit rng)
+  network.grow(count, recipe, edit rng)
   network
 }
 
@@ -19,7 +25,7 @@ test "a shuffle keeps the degrees, the rules and the past" (
   seed: Int,
 ) {
   var rng = random.new(seed)
-  before = grown(forbidden, 4 * size, links, edit rng)
+  before = with_cliques(forbidden, 4 * size, links, edit rng)
   var network = copy before, twin = copy before, twin_rng = copy rng
   network.shuffle(edit rng, rounds)
   expect degrees_of(network) == degrees_of(before)
@@ -34,7 +40,7 @@ test "a shuffle keeps the degrees, the rules and the past" (
 
 test "a shuffle moves nearly every link, and breaks up cliques" {
   var rng = random.new(1)
-  var network = grown([(:page, :page), (:bot, :bot), (:bot, :page)], 1000, 3, edit rng)
+  var network = with_cliques([(:page, :page), (:bot, :bot), (:bot, :page)], 1000, 3, edit rng)
   link_count = network.links().size
   expect network.average_clustering() > 0.6
 
@@ -52,15 +58,15 @@ test "every arrangement is about equally likely, even where kinds have different
   for kind in [Role.person, :person, :person, :person, :page, :page] { _ = start.add_node(kind) }
   for (a, b) in [(0, 1), (2, 4), (3, 5)] { start.link(a, b) }
 
-  var counts = Map<List<(Node, Node)>, Int>()
+  var counts = Map<List<(Int, Int)>, Int>()
   for _ in 0..2400 {
     var network = copy start
     network.shuffle(edit rng)
-    counts.increment(network.links().map(link => (link.low, link.high)).sorted())
+    counts.increment(pairs_of(network.links()))
   }
 
   // Six nodes can be paired off in 15 ways, and 3 of those put the pages together.
-  expect counts.size == 12 and counts.all((_, count) => 150 < count < 250)
+  expect_counts(counts.values(), List.filled(12, 200), margin: 50)
 }
 
 // Every network in which these nodes have these degrees, each as a sorted list of its links.
@@ -68,11 +74,11 @@ fn every_arrangement(
   kinds: [Role],
   degrees: [Int],
   forbidden: [(Role, Role)],
-) -> List<List<(Node, Node)>> {
-  var found: List<List<(Node, Node)>> = [[]]
+) -> List<List<(Int, Int)>> {
+  var found: List<List<(Int, Int)>> = [[]]
   for a in 0..kinds.size {
     for b in a + 1..kinds.size {
-      if forbidden.has((kinds[a], kinds[b])) or forbidden.has((kinds[b], kinds[a])) { continue }
+      if is_forbidden(forbidden, kinds[a], kinds[b]) { continue }
       found += found.map(links => links + [(a, b)])
     }
 
@@ -92,18 +98,15 @@ test "under each set of rules for three kinds, shuffles reach every arrangement 
   arrangements = every_arrangement(kinds, degrees, forbidden)
   start = arrangements.first() else return
 
-  var topology = Topology.new(Pairing.except(forbidden)), rng = random.new(1)
-  for kind in kinds { _ = topology.add_node(kind) }
-  for (a, b) in start { topology.link(a, b) }
-
-  var counts = Map<List<(Node, Node)>, Int>()
+  var topology = topology_of(kinds, start, Pairing.except(forbidden)), rng = random.new(1)
+  var counts = Map<List<(Int, Int)>, Int>()
   for _ in 0..100 * arrangements.size {
     shuffle(edit topology, 20, edit rng)
-    counts.increment(topology.links().map(link => (link.low, link.high)).sorted())
+    counts.increment(pairs_of(topology.links()))
   }
 
   expect counts.keys().sorted() == arrangements.sorted()
-  expect counts.all((_, count) => 55 < count < 145)
+  expect_even_counts(counts.values(), 100, margin: 45)
 }
 
 fn shared_link_count(a: Network<Role>, b: Network<Role>) -> Int {
@@ -126,7 +129,7 @@ test "each round moves its share of the links, and no round moves none" {
 
 test "a shuffle runs just the rounds that it's asked for, or else ten" {
   var rng = random.new(1)
-  start = grown([(:page, :page)], 30, 2, edit rng)
+  start = with_cliques([(:page, :page)], 30, 2, edit rng)
   rounds = each(0..=12)
 
   var stepwise = copy start, stepwise_rng = copy rng
@@ -147,7 +150,7 @@ test "a shuffle's history has the links that went, and then those that came" (
   seed: Int,
 ) {
   var rng = random.new(seed)
-  before = grown(forbidden, 12, 2, edit rng)
+  before = with_cliques(forbidden, 12, 2, edit rng)
   var after = copy before
   after.shuffle(edit rng, rounds)
 

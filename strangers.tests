@@ -1,5 +1,5 @@
 import random
-import ./helpers { Role }
+import ./helpers { Role, expect_counts, two_sides }
 import ./netgrow { Network, Newcomer, Pairing, Recipe }
 
 type Follower = Int where 2 <= it <= 7
@@ -38,12 +38,7 @@ test "a hub's few strangers are all found, and nobody else is, whatever edits co
   has_two_sides: Bool,
   seed: Int,
 ) {
-  pairing = if has_two_sides {
-    Pairing<Role>.only([(:person, :page)])
-  } else {
-    Pairing<Role>.unrestricted()
-  }
-
+  pairing = if has_two_sides { two_sides() } else { Pairing<Role>.unrestricted() }
   var network = crowded_page(pairing), rng = random.new(seed)
   for change in [Edit.add(:bot)] + edits {
     match change {
@@ -74,19 +69,15 @@ test "a hub's few strangers are all found, and nobody else is, whatever edits co
 test "a hub's few strangers are drawn by their present links plus one" {
   var network = crowded_page(Pairing.unrestricted()), rng = random.new(1)
   before = wins(edit network, 7000, edit rng)
-  for (node, expected) in [(1, 3000), (2, 2000), (3, 2000)] {
-    expect (before[node] - expected).abs() < 150
-  }
+  expect_counts([before[1], before[2], before[3]], [3000, 2000, 2000], margin: 150)
 
   expect network.unlink(1, 3)
   after = wins(edit network, 5000, edit rng)
-  for (node, expected) in [(1, 2000), (2, 2000), (3, 1000)] {
-    expect (after[node] - expected).abs() < 150
-  }
+  expect_counts([after[1], after[2], after[3]], [2000, 2000, 1000], margin: 150)
 }
 
 test "a page that everyone follows replaces each leaver with the newcomer" {
-  var network = Network.new(Pairing<Role>.only([(:person, :page)])), rng = random.new(1)
+  var network = Network.new(two_sides()), rng = random.new(1)
   page = network.add_node(:page)
   for _ in 0..400 { network.link(page, network.add_node(:person)) }
 
