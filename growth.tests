@@ -1,8 +1,9 @@
 import random
+import ./calls { Departures, make_random_call }
 import ./helpers {
   Few, Role, clique, degrees_of, each_set_of_rules, every_habit, every_kind, expect_counts,
   expect_even_counts, expect_true_history, expect_well_formed, fingerprint, grown, is_forbidden,
-  next_links, people, tally, two_sides,
+  kinds_of, next_links, people, tally, two_sides,
 }
 import ./netgrow { Link, Pairing }
 
@@ -69,7 +70,7 @@ test "kinds arrive in proportion to their shares" {
   }
 
   network = grown(Pairing.unrestricted(), 4000, recipe, 1)
-  kinds = List.filled_by(4000, node => network.kind(node))
+  kinds = kinds_of(network)
   expect not kinds.has(:bot) and 900 < kinds.count(kind => kind == :page) < 1100
 }
 
@@ -394,38 +395,10 @@ test "popularity follows the links that were made and removed by hand since the 
   expect_counts(counts, [3000, 1000, 2000, 2000], margin: 150)
 }
 
-// Each of these draws from more of the calls below.
-table Calls | choices: Size {
-  staying   | 20
-  leaving   | 22
-  merging   | 25
-}
-
-fn make_random_call(edit network: Network<Role>, calls: Calls, edit rng: Rng) {
-  count = network.node_count()
-  (a, b) = (rng.below(count), rng.below(count))
-  match rng.below(calls.choices) {
-    0 => network.shuffle(edit rng)
-    1 => network = network.as_of(1 + rng.below(network.step_count))
-    2 => {
-      kinds = List.filled_by(count, node => network.kind(node))
-      network = Network.from_degrees(network.pairing(), kinds, degrees_of(network), edit rng)
-    }
-    3..=4 => _ = network.add_node(Role.all[rng.below(3)])
-    5..=7 => {
-      newcomers = every_kind(2)
-      network.grow(rng.below(3), Recipe { newcomers, habits: every_habit, rewiring: 0.5 }, edit rng)
-    }
-    20..=21 => if network.present_count() > 1 { _ = network.leave(a) }
-    22..=24 => if network.topology.merge_refusal(a, b) is none { _ = network.merge(a, b) }
-    else => if not network.unlink(a, b) and network.topology.can_link(a, b) { network.link(a, b) }
-  }
-}
-
 test "popularity goes by each node's present links plus one, whatever calls came before" {
   var start = clique(4), rng = random.new(each(0..30))
-  calls = each(Calls.all)
-  for _ in 0..30 { make_random_call(edit start, calls, edit rng) }
+  departures = each(Departures.all)
+  for _ in 0..30 { make_random_call(edit start, departures, edit rng) }
 
   var counts = List.filled(start.node_count(), 0)
   weights =
@@ -513,8 +486,8 @@ fn expect_same_future(
 
   var first_rng = random.new(seed), second_rng = random.new(seed)
   for _ in 0..20 {
-    make_random_call(edit first, :merging, edit first_rng)
-    make_random_call(edit second, :merging, edit second_rng)
+    make_random_call(edit first, :by_hand_or_merging, edit first_rng)
+    make_random_call(edit second, :by_hand_or_merging, edit second_rng)
     expect first.links() == second.links() and first.history == second.history
   }
 }
@@ -527,7 +500,9 @@ test "a copy, or a second network taken as of a step, agrees whatever calls come
   newcomers = every_kind(2)
   recipe = Recipe { newcomers, habits: every_habit, rewiring: 0.3 }
   var original = grown(Pairing.except(forbidden), 20, recipe, seed), rng = random.new(seed)
-  for _ in 0..20 { make_random_call(edit original, :merging, edit rng) }
+  for _ in 0..20 {
+    make_random_call(edit original, :by_hand_or_merging, edit rng)
+  }
 
   step = rng.between(1, original.step_count)
   var taken = original.as_of(step)

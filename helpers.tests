@@ -79,6 +79,10 @@ pub fn last_changes(network: Network<Role>) -> List<Change> {
   network.history.filter(event => event.step == network.step_count).map(event => event.change)
 }
 
+pub fn kinds_of(network: Network<Role>) -> List<Role> {
+  List.filled_by(network.node_count(), node => network.kind(node))
+}
+
 pub fn degrees_of(network: Network<Role>) -> List<Int> {
   List.filled_by(network.node_count(), node => network.degree(node))
 }

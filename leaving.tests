@@ -1,9 +1,9 @@
 import random
 import ./helpers {
-  Few, Role, every_habit, every_kind, expect_counts, expect_even_counts, expect_true_history,
-  expect_well_formed, last_changes, network_of, next_links, pairs_of, people, tally, two_sides,
+  Role, expect_counts, expect_even_counts, last_changes, network_of, next_links, pairs_of, people,
+  tally, two_sides,
 }
-import ./netgrow { Change, Link, Network, Newcomer, Pairing, Recipe }
+import ./netgrow { Change, Link, Network, Newcomer, Recipe }
 
 // Somebody leaves for each person who joins.
 fn turnover(links: Size) -> Recipe<Role> { Recipe { ..people(links), leaving: 1.0 } }
@@ -84,65 +84,6 @@ test "a chance of leaving that isn't from 0 to 1 is refused, after a chance of r
   expect network.grow(10, recipe, edit rng) fails :leaving_out_of_range
   expect network.grow(10, Recipe { ..recipe, rewiring: 2.0 }, edit rng) fails :rewiring_out_of_range
   expect network.step_count == 1 and network.present_nodes() == [0]
-}
-
-data Growth {
-  count: Few,
-  links: Few,
-  leaving: Few,
-  reconnecting: Few,
-  leavers: Leavers,
-  never_leave: List<Role>,
-}
-
-type Call = grow(Growth) | leave(Few) | merge(Few, Few) | add(Role) | shuffle | go_back(Few)
-type Calls = List<Call> where it.size <= 20
-
-fn recipe_for(growth: Growth) -> Recipe<Role> {
-  Recipe {
-    newcomers: every_kind(growth.links),
-    habits: every_habit,
-    rewiring: 0.3,
-    leaving: F64(growth.leaving) / 5.0,
-    leavers: growth.leavers,
-    never_leave: growth.never_leave,
-    reconnecting: F64(growth.reconnecting) / 5.0,
-  }
-}
-
-fn after_calls(forbidden: [(Role, Role)], calls: [Call], seed: Int) -> Network<Role> {
-  var network = Network.new(Pairing.except(forbidden)), rng = random.new(seed)
-  network.grow(8, Recipe { newcomers: every_kind(2) }, edit rng)
-  for call in calls {
-    match call {
-      :grow(growth) => {
-        staying = network.present_nodes().filter(node => growth.never_leave.has(network.kind(node)))
-        network.grow(growth.count, recipe_for(growth), edit rng)
-        expect staying.all(node => network.is_present(node))
-      }
-      :leave(age) => _ = network.leave(network.node_count() - 1 - age)
-      :merge(age, other_age) => {
-        (node, into) = (network.node_count() - 1 - age, network.node_count() - 1 - other_age)
-        if network.topology.merge_refusal(node, into) is none { _ = network.merge(node, into) }
-      }
-      :add(kind) => _ = network.add_node(kind)
-      :shuffle => network.shuffle(edit rng, 1)
-      :go_back(steps) => network = network.as_of(max(0, network.step_count - steps))
-    }
-  }
-
-  network
-}
-
-test "any calls leave a legal network, with a true history, and the same one for a seed" (
-  forbidden: List<(Role, Role)>,
-  calls: Calls,
-  seed: Int,
-) {
-  network = after_calls(forbidden, calls, seed)
-  expect_well_formed(network, forbidden)
-  expect_true_history(network)
-  expect after_calls(forbidden, calls, seed).history == network.history
 }
 
 // People stay, so a page leaves, and all of its followers reconnect.

@@ -1,4 +1,5 @@
 import random
+import ./calls { Call }
 import ./helpers {
   Role, expect_counts, expect_true_history, expect_well_formed, is_forbidden, last_changes,
   network_of, next_links, pairs_of, people, tally,
@@ -25,9 +26,7 @@ test "a self-link is refused before a forbidden pairing, and the first missing n
   expect network.step_count == 1
 }
 
-// There are few of these, so that edits often name the same nodes. Some don't exist.
-type Pick = Int where -1 <= it <= 4
-type Edit = add(Role) | link(Pick, Pick) | unlink(Pick, Pick) | leave(Pick) | merge(Pick, Pick)
+type Edit = Call where it is :add(_) | :toggle(_, _) | :leave(_) | :merge(_, _)
 
 // A plain model of a merge, which moves one end of each link and keeps those that are legal.
 fn links_gained(
@@ -46,39 +45,43 @@ fn links_gained(
 test "edits agree with a plain list of links" (forbidden: List<(Role, Role)>, edits: List<Edit>) {
   var network = Network<Role>.new(Pairing<Role>.except(forbidden))
   var kinds = List<Role>(), links = List<(Int, Int)>(), gone = List<Int>()
-  for change in [Edit.add(:person), :add(:page), :add(:person)] + edits {
+  nodes = [-1, 0, 1, 2, 3, 4]  // Some of these don't exist.
+  first_edits: List<Edit> = [:add(:person), :add(:page), :add(:person)]
+  for change in first_edits + edits {
     match change {
       :add(kind) => {
         expect network.add_node(kind) == kinds.size
         kinds.push(kind)
       }
-      :link(a, b) => {
-        pair: (Int, Int) = (min(a, b), max(a, b))
+      :toggle(first, second) => {
+        (a, b) = (nodes[first], nodes[second])
+        pair = (min(a, b), max(a, b))
         is_allowed = 0 <= pair.0 < pair.1 < kinds.size
           and not links.has(pair)
           and not gone.has(a)
           and not gone.has(b)
           and not is_forbidden(forbidden, kinds[a], kinds[b])
 
+        // Each toggle tries both calls, and at most one of them does anything.
         if is_allowed {
+          expect not network.unlink(a, b)
           network.link(a, b)
           links.push(pair)
         } else {
           expect network.link(a, b) fails _
+          expect network.unlink(a, b) == links.has(pair)
+          links.retain(other => other != pair)
         }
       }
-      :unlink(a, b) => {
-        pair: (Int, Int) = (min(a, b), max(a, b))
-        expect network.unlink(a, b) == links.has(pair)
-        links.retain(other => other != pair)
-      }
-      :leave(node) => {
+      :leave(at) => {
+        node = nodes[at]
         was_present = 0 <= node < kinds.size and not gone.has(node)
         expect network.leave(node) == was_present
         if was_present { gone.push(node) }
         links.retain(((a, b)) => a != node and b != node)
       }
-      :merge(node, into) => {
+      :merge(first, second) => {
+        (node, into) = (nodes[first], nodes[second])
         if node != into
             and [node, into].all(each => 0 <= each < kinds.size and not gone.has(each)) {
           gained = links_gained(links, kinds, forbidden, node, into)
@@ -89,6 +92,7 @@ test "edits agree with a plain list of links" (forbidden: List<(Role, Role)>, ed
           expect network.merge(node, into) fails _
         }
       }
+      else => panic("an Edit is made by hand")
     }
 
     expect pairs_of(network.links()) == links.sorted()

@@ -1,18 +1,10 @@
 import random
+import ./calls { Call, make_call }
 import ./helpers { Role, expect_counts, two_sides }
 import ./netgrow { Network, Newcomer, Pairing, Recipe }
 
-type Follower = Int where 2 <= it <= 7
-
-type Edit =
-  | toggle(Follower)
-  | leave(Follower)
-  | merge(Follower, Follower)
-  | add(Role)
-  | generations_pass
-  | shuffle
-
-type Edits = List<Edit> where it.size <= 10
+type CallThatKeepsTheHub = Call where it is not :go_back(_) | :go_back_anywhere | :rebuild
+type Calls = List<CallThatKeepsTheHub> where it.size <= 10
 
 // Nodes 0 and 1 are pages. Of 400 people, the first two follow page 1, and the rest page 0.
 fn crowded_page(pairing: Pairing<Role>) -> Network<Role> {
@@ -34,28 +26,28 @@ fn wins(edit network: Network<Role>, rounds: Size, edit rng: Rng) -> Map<Node, I
 }
 
 test "a hub's few strangers are all found, and nobody else is, whatever edits come between" (
-  edits: Edits,
+  calls: Calls,
   has_two_sides: Bool,
   seed: Int,
 ) {
   pairing = if has_two_sides { two_sides() } else { Pairing<Role>.unrestricted() }
   var network = crowded_page(pairing), rng = random.new(seed)
-  for change in [Edit.add(:bot)] + edits {
-    match change {
-      :toggle(node) => if network.is_present(node) {
-        (a, b) = if node % 2 == 0 { (0, Int(node)) } else { (Int(node), 0) }
+  followers = [2, 3, 4, 5, 6, 7]
+  first_calls: Calls = [:add(:bot)]
+  for call in first_calls + calls {
+    match call {
+      // Only the hub's own links change who its strangers are.
+      :toggle(at, _) => if network.is_present(followers[at]) {
+        (a, b) = if at % 2 == 0 { (0, followers[at]) } else { (followers[at], 0) }
         if not network.unlink(a, b) { network.link(a, b) }
       }
-      :leave(node) => _ = network.leave(node)
-      :merge(node, into) => if network.topology.merge_refusal(node, into) is none {
-        _ = network.merge(node, into)
-      }
-      :add(kind) => _ = network.add_node(kind)
-      :generations_pass => {
+
+      // More nodes come and go than are present, and the hub stays.
+      :grow(_) => {
         _ = network.add_node(:person)
         for _ in 0..500 { expect network.leave(network.add_node(:person)) }
       }
-      :shuffle => network.shuffle(edit rng, 1)
+      else => make_call(edit network, call, followers, edit rng)
     }
 
     free = network.present_nodes().filter(node => {
