@@ -88,7 +88,6 @@ test "different seeds build different networks" {
     < 15
 }
 
-// These numbers come from the package as it was before a caller could release a build.
 test "without restrictions, a seed builds the network that it always has" {
   kinds = List.filled_by(60, node => Role.all[node % 3])
   var rng = random.new(1)

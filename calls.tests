@@ -1,11 +1,11 @@
 // Makes arbitrary calls on a network, for the tests of what has to hold whatever calls came before.
 
 import random { Rng }
+import ./draws
 import ./helpers {
   Few, Role, degrees_of, every_habit, every_kind, expect_true_history, expect_well_formed, kinds_of,
 }
 import ./netgrow { Leavers, Network, Pairing, Recipe }
-import ./draws
 
 // Each chance is in fifths.
 pub data Growth {

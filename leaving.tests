@@ -1,9 +1,79 @@
 import random
 import ./helpers {
-  Role, expect_counts, expect_even_counts, last_changes, network_of, next_links, pairs_of, people,
-  tally, two_sides,
+  Role, expect_counts, expect_even_counts, grown, last_changes, network_of, next_links, pairs_of,
+  people, tally, two_sides,
 }
-import ./netgrow { Change, Link, Network, Newcomer, Recipe }
+import ./netgrow { Change, Event, Lifetime, Link, Network, Newcomer, Pairing, Recipe, Stay }
+
+// Four nodes are all linked to each other by step 10, and node 1 leaves at step 11.
+fn after_node_1_leaves() -> Network<Role> {
+  var network = Network.new(Pairing<Role>.unrestricted())
+  for kind in [Role.person, :bot, :person, :person] { _ = network.add_node(kind) }
+  for (a, b) in [(1, 3), (0, 1), (1, 2), (0, 2), (0, 3), (2, 3)] { network.link(a, b) }
+  expect network.leave(1)
+  network
+}
+
+test "a node leaves in one step, which first removes its links, lowest neighbor first" {
+  network = after_node_1_leaves()
+  expect network.step_count == 11
+    and network.history[10..] == [
+      Event { step: 11, change: :unlinked(Link.between(0, 1), :leaving(1)) },
+      Event { step: 11, change: :unlinked(Link.between(1, 2), :leaving(1)) },
+      Event { step: 11, change: :unlinked(Link.between(1, 3), :leaving(1)) },
+      Event { step: 11, change: :left(1) },
+    ]
+
+  expect network.node_count() == 4 and network.kind(1) == :bot and network.degree(1) == 0
+  expect network.present_count() == 3 and network.present_nodes() == [0, 2, 3]
+  expect network.average_clustering() == 1.0
+  expect network.stays()[..2]
+    == [Stay { joined_at: 1, left_at: none }, Stay { joined_at: 2, left_at: 11 }]
+  expect network.lifetimes()[0]
+    == Lifetime { link: Link.between(1, 3), cause: :by_hand, made_at: 5, removed_at: 11 }
+  expect network.as_of(10).is_present(1) and network.as_of(10).degree(1) == 3
+}
+
+test "a node that isn't present can't leave" {
+  var network = after_node_1_leaves()
+  node = each(1, 9, -1)
+  expect not network.is_present(node) and not network.leave(node)
+  expect network.step_count == 11 and network.history == after_node_1_leaves().history
+}
+
+test "a link to a node that has left is refused, unless the other doesn't exist, for that reason" {
+  var network = after_node_1_leaves()
+  expect network.link(0, 1) fails :has_left(1)
+  expect network.link(1, 1) fails :has_left(1)
+  expect network.link(1, 9) fails :no_such_node(9)
+
+  expect network.leave(3)
+  expect network.link(1, 3) fails :has_left(1)
+  expect network.link(3, 1) fails :has_left(3)
+}
+
+test "a newcomer passes over a node that has left, but not in the network as it was before" (
+  seed: Int,
+) {
+  var network = after_node_1_leaves(), past = network.as_of(10), rng = random.new(seed)
+  if each(false, true) { network.shuffle(edit rng) }
+  expect network.present_nodes() == [0, 2, 3] and network.degree(1) == 0
+
+  network.grow(1, people(5), edit rng)
+  past.grow(1, people(5), edit rng)
+  expect network.neighbors(4).keys().sorted() == [0, 2, 3]
+  expect past.neighbors(4).keys().sorted() == [0, 1, 2, 3]
+}
+
+// If the nodes that have left were drawn and passed over, about half of the searches would give up.
+test "nodes that have left use up none of rewiring's tries" {
+  var network = grown(Pairing.unrestricted(), 5000, people(0), 1), rng = random.new(1)
+  for node in 50..5000 { expect network.leave(node) }
+  if each(false, true) { network = network.as_of(network.step_count) }
+
+  network.grow(100, Recipe { ..people(1), rewiring: 1.0 }, edit rng)
+  expect network.lifetimes().count(life => life.cause == :rewiring) == 100
+}
 
 // Somebody leaves for each person who joins.
 fn turnover(links: Size) -> Recipe<Role> { Recipe { ..people(links), leaving: 1.0 } }
