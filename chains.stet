@@ -5,7 +5,7 @@
 // page-bot into person-page, person-page and bot-bot.
 
 import random { Rng }
-import ./lottery { Lottery }
+import ./link_ends { LinkEnds }
 import ./topology { Node, Topology }
 
 // This bounds the work of a try. A draw would hardly ever find a longer chain that was needed.
@@ -18,30 +18,30 @@ pub data Move { keeper: Node, from: Node, to: Node }
 // and gives up the one to `neighbor`, which can never be linked to the node that's left short.
 pub fn try_chain<K: Key + Copy + Owned>(
   edit topology: Topology<K>,
-  lottery: Lottery<K>,
+  ends: LinkEnds<K>,
   first: Move,
   neighbor: Node,
   edit rng: Rng,
 ) {
-  proved require lottery.describes(topology)
+  proved require ends.lists_linked_nodes(topology)
   proved require topology.are_linked(first.keeper, first.from)
   proved require topology.are_linked(first.to, neighbor)
   claim topology.has_same_nodes_and_degrees(old topology)
   claim never panics except [prelude.Slice.sum]
 
-  chain = draw_chain(topology, lottery, first, neighbor, edit rng) else return
+  chain = draw_chain(topology, ends, first, neighbor, edit rng) else return
   if can_make(topology, chain) { make_moves(edit topology, chain) }
 }
 
 // Each node that loses a link takes over another, until one may be linked to the node that's short.
 fn draw_chain<K: Key + Copy + Owned>(
   topology: Topology<K>,
-  lottery: Lottery<K>,
+  ends: LinkEnds<K>,
   first: Move,
   neighbor: Node,
   edit rng: Rng,
 ) -> List<Move>? {
-  proved require lottery.describes(topology)
+  proved require ends.lists_linked_nodes(topology)
   proved require topology.are_linked(first.keeper, first.from)
   proved require topology.are_linked(first.to, neighbor)
   claim if result is some(moves) { is_closed(moves) }
@@ -60,9 +60,9 @@ fn draw_chain<K: Key + Copy + Owned>(
 
     if chain.size + 1 == longest_chain { return none }
     prove topology.are_linked(keeper, from)
-    to = lottery.draw_link_ticket_open_to(keeper, edit rng) else panic("a keeper has a link")
+    to = ends.pick_open_to(keeper, edit rng) else panic("a keeper has a link")
     chain.push(Move { keeper, from, to })
-    keeper = topology.random_neighbor(to, edit rng) else panic("a link ticket's holder has a link")
+    keeper = topology.random_neighbor(to, edit rng) else panic("a listed node has a link")
     from = to
   }
 
@@ -70,8 +70,8 @@ fn draw_chain<K: Key + Copy + Owned>(
 
   // The chain that undoes this one has the same draws, but one for the last keeper in place of the
   // first. Dropping some of the likelier of the two makes them equally likely (Metropolis's rule).
-  first_choices = lottery.link_ticket_count_open_to(first.keeper)
-  last_choices = lottery.link_ticket_count_open_to(keeper)
+  first_choices = ends.count_open_to(first.keeper)
+  last_choices = ends.count_open_to(keeper)
   if rng.chance(F64(first_choices) / F64(last_choices)) { chain } else { none }
 }
 

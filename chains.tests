@@ -13,22 +13,22 @@ fn with_links(links: [(Node, Node)]) -> Topology<Role> {
 
 // How many of 32,000 chains that begin by moving the keeper's link to the page end at the goal.
 fn arrivals(start: Topology<Role>, keeper: Node, goal: Topology<Role>) -> Int {
-  lottery = Lottery.new(start)
+  ends = LinkEnds.new(start)
   var rng = random.new(1), count = 0
   for _ in 0..32_000 {
-    to = lottery.draw_link_ticket_open_to(keeper, edit rng) else panic("there are links")
+    to = ends.pick_open_to(keeper, edit rng) else panic("there are links")
     neighbor = start.random_neighbor(to, edit rng) else panic("each node has a link")
     if not start.can_link(keeper, to) { continue }
 
     var topology = copy start
-    try_chain(edit topology, lottery, Move { keeper, from: 0, to }, neighbor, edit rng)
+    try_chain(edit topology, ends, Move { keeper, from: 0, to }, neighbor, edit rng)
     count += Int(topology.neighbors == goal.neighbors)
   }
 
   count
 }
 
-// A bot draws from twice as many tickets as a person does. It has to draw 1 of its 8, and then the
+// A bot draws from twice as many ends as a person does. It has to draw 1 of its 8, and then the
 // page 2 of its 10, which happens 800 times.
 test "a chain is as likely as the one that undoes it, though one starts with more choice" {
   by_people = with_links([(0, 1), (0, 2), (3, 4), (5, 6), (7, 8)])

@@ -24,3 +24,18 @@ pub fn weighted<T: Copy>(items: [T], weight: fn(T) -> Size, edit rng: Rng) -> T?
 
   panic("the weights add up to the total")
 }
+
+// Picks a number from the lists at these positions. Each item of each list is equally likely.
+pub fn from_lists(lists: [List<Size>], among: [Size], edit rng: Rng) -> Size? {
+  proved require every at in among { at < lists.size }
+  claim if result is some(item) {
+    any list in lists { list.has(item) }
+  } else {
+    every at in among { lists[at].is_empty() }
+  }
+
+  claim never panics except [prelude.Slice.sum]
+
+  at = try weighted(among, each => lists[each].size, edit rng)
+  lists[at][rng.below(lists[at].size)]
+}

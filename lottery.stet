@@ -33,29 +33,6 @@ pub type Lottery<K: Key + Copy + Owned> {
 
 pub fn Lottery.empty() -> Lottery<K> { Lottery {} }
 
-pub fn Lottery.new(topology: Topology<K>) -> Lottery<K> {
-  claim result.describes(topology)
-
-  var lottery = Lottery<K>.empty()
-  lottery.add_new_nodes(topology)
-  lottery
-}
-
-// Whether only nodes that have links hold link tickets, and each such node's group has one.
-pub spec fn Lottery.describes(self, topology: Topology<K>) -> Bool {
-  @groups.describes(topology)
-    and every holders in @link_tickets {
-      every holder in holders { topology.has_node(holder) and topology.degree(holder) > 0 }
-    }
-    and every node, group in @groups.of_node {
-      topology.degree(node) == 0 or @link_tickets[group].size > 0
-    }
-}
-
-pub spec fn Lottery.has_link_ticket(self, node: Node) -> Bool {
-  any holders in @link_tickets { holders.has(node) }
-}
-
 pub spec fn Lottery.node_count(self) -> Int { @groups.of_node.size }
 
 // How many of a node's link tickets aren't spare.
@@ -161,50 +138,9 @@ fn Lottery.is_spare(self, topology: Topology<K>, holder: Node, edit rng: Rng) ->
 // Picks a node, each as likely as its number of links. Returns none if there are no links.
 pub fn Lottery.draw_link_end(self, topology: Topology<K>, edit rng: Rng) -> Node? {
   loop {
-    holder = try @draw_link_ticket(edit rng)
+    holder = try draws.from_lists(@link_tickets, @groups.all, edit rng)
     if not @is_spare(topology, holder, edit rng) { return holder }
   }
-}
-
-// Picks a link ticket, spare or not, and returns its holder. Each ticket is equally likely.
-pub fn Lottery.draw_link_ticket(self, edit rng: Rng) -> Node? {
-  claim if result is some(holder) {
-    @has_link_ticket(holder)
-  } else {
-    every holders in @link_tickets { holders.is_empty() }
-  }
-
-  @draw_link_ticket_from(@groups.all, edit rng)
-}
-
-// Does the same among just the groups that this node may be linked to.
-pub fn Lottery.draw_link_ticket_open_to(self, node: Node, edit rng: Rng) -> Node? {
-  claim if result is some(holder) {
-    @has_link_ticket(holder)
-  } else {
-    every group in @groups.open_to(node) { @link_tickets[group].is_empty() }
-  }
-
-  @draw_link_ticket_from(@groups.open_to(node), edit rng)
-}
-
-fn Lottery.draw_link_ticket_from(self, among: [Group], edit rng: Rng) -> Node? {
-  proved require every group in among { group < @link_tickets.size }
-  claim if result is some(holder) {
-    @has_link_ticket(holder)
-  } else {
-    every group in among { @link_tickets[group].is_empty() }
-  }
-
-  claim never panics except [prelude.Slice.sum]
-
-  group = try draws.weighted(among, each => @link_tickets[each].size, edit rng)
-  @link_tickets[group][rng.below(@link_tickets[group].size)]
-}
-
-// How many tickets `draw_link_ticket_open_to` picks from.
-pub fn Lottery.link_ticket_count_open_to(self, node: Node) -> Int {
-  @groups.open_to(node).sum(group => @link_tickets[group].size)
 }
 
 // Picks one of the nodes that this one can be linked to, each equally likely. It gives up if

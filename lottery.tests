@@ -11,8 +11,14 @@ fn three_pages(fans: Size) -> Topology<Role> {
   topology
 }
 
+fn lottery_of(topology: Topology<Role>) -> Lottery<Role> {
+  var lottery = Lottery<Role>.empty()
+  lottery.add_new_nodes(topology)
+  lottery
+}
+
 fn wins(topology: Topology<Role>, node: Node, rounds: Size) -> List<Int> {
-  lottery = Lottery.new(topology)
+  lottery = lottery_of(topology)
   var rng = random.new(1)
   tally(
     3,
@@ -37,7 +43,7 @@ test "there's no partner once every allowed node is linked" {
   topology.link(3, 1)
   topology.link(3, 2)
   bot = topology.add_node(:bot)
-  lottery = Lottery.new(topology)
+  lottery = lottery_of(topology)
   expect lottery.popular_partner(topology, 3, edit rng) is none
   expect lottery.popular_partner(topology, bot, edit rng) is none
 }
@@ -45,7 +51,7 @@ test "there's no partner once every allowed node is linked" {
 test "tickets follow the links as they come and go, and at most half of a group's are spare" (
   toggled: List<(Few, Few)>,
 ) {
-  var topology = three_pages(2), lottery = Lottery.new(topology)
+  var topology = three_pages(2), lottery = lottery_of(topology)
   for (a, b) in toggled {
     if topology.are_linked(a, b) {
       topology.unlink(a, b)
@@ -68,7 +74,7 @@ test "tickets follow the links as they come and go, and at most half of a group'
 test "spare tickets change no odds" {
   var topology = three_pages(5), rng = random.new(1)
   newcomer = topology.add_node(:person)
-  var lottery = Lottery.new(topology)
+  var lottery = lottery_of(topology)
   for (person, page) in [(3, 0), (4, 0), (8, 1)] {
     topology.unlink(person, page)
     for node in [person, page] { lottery.cancel_link_ticket(node) }
@@ -88,7 +94,7 @@ test "spare tickets change no odds" {
 test "a partner for rewiring is chosen evenly" {
   var topology = three_pages(50), rng = random.new(1), counts = List.filled(3, 0)
   newcomer = topology.add_node(:person)
-  lottery = Lottery.new(topology)
+  lottery = lottery_of(topology)
   for _ in 0..3000 {
     counts[try lottery.any_partner(topology, newcomer, edit rng)] += 1
   }
@@ -100,7 +106,7 @@ test "a partner for rewiring is chosen evenly, however many nodes each kind has"
   var topology = Topology.new(Pairing<Role>.unrestricted()), rng = random.new(1), counts = [0; 5]
   for kind in [Role.page, :person, :person, :person, :person] { _ = topology.add_node(kind) }
   newcomer = topology.add_node(:bot)
-  lottery = Lottery.new(topology)
+  lottery = lottery_of(topology)
   for _ in 0..5000 {
     counts[try lottery.any_partner(topology, newcomer, edit rng)] += 1
   }

@@ -2,7 +2,7 @@
 
 import random { Rng }
 import ./chains { Move, try_chain }
-import ./lottery { Lottery }
+import ./link_ends { LinkEnds }
 import ./topology { Node, Topology }
 
 pub const default_rounds = 10
@@ -14,25 +14,25 @@ pub fn shuffle<K: Key + Copy + Owned>(edit topology: Topology<K>, rounds: Size, 
   claim topology.has_same_nodes_and_degrees(old topology)
   claim never panics except [prelude.Slice.sum]
 
-  // No degree changes, so the tickets stay right.
-  lottery = Lottery.new(topology)
+  // No degree changes, so this stays right.
+  ends = LinkEnds.new(topology)
   link_count = topology.link_count()
   for _ in 0..rounds {
     invariant topology.has_same_nodes_and_degrees(old topology)
 
     for _ in 0..link_count {
-      a = lottery.draw_link_ticket(edit rng) else panic("there's a link")
+      a = ends.pick(edit rng) else panic("there's a link")
 
-      // A neighbor of a holds a ticket too, and its group is open to a.
+      // A neighbor of a is listed too, and its group is open to a.
       prove topology.are_linked(a, topology.neighbors[a].key_at(0))
-      c = lottery.draw_link_ticket_open_to(a, edit rng) else panic("a has a link")
-      b = topology.random_neighbor(a, edit rng) else panic("a link ticket's holder has a link")
-      d = topology.random_neighbor(c, edit rng) else panic("a link ticket's holder has a link")
+      c = ends.pick_open_to(a, edit rng) else panic("a has a link")
+      b = topology.random_neighbor(a, edit rng) else panic("a listed node has a link")
+      d = topology.random_neighbor(c, edit rng) else panic("a listed node has a link")
       if not topology.can_link(a, c) { continue }
       if topology.can_link(b, d) {
         swap_ends(edit topology, a, b, c, d)
       } else if topology.keeps_apart(b, d) and not topology.pairing.is_unrestricted() {
-        try_chain(edit topology, lottery, Move { keeper: a, from: b, to: c }, d, edit rng)
+        try_chain(edit topology, ends, Move { keeper: a, from: b, to: c }, d, edit rng)
       }
     }
   }
