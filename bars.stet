@@ -41,7 +41,7 @@ pub fn find_bar<K: Key + Copy + Owned>(
   groups: Groups<K>,
   degrees: [Int],
 ) -> Bar? {
-  proved require groups.describes(topology) and degrees.size == topology.node_count()
+  proved require groups.opens_allowed_pairs(topology) and degrees.size == topology.node_count()
   proved require groups.has_everyone()
   claim if result is not none { is_barred(topology.pairing, topology.kinds, degrees) }
   claim never panics except [prelude.Slice.sum]

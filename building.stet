@@ -64,7 +64,9 @@ fn link_greedily<K: Key + Copy + Owned>(
   groups: Groups<K>,
   degrees: [Int],
 ) {
-  proved require groups.describes(topology) and topology.has_no_links() and topology.has_everyone()
+  proved require groups.opens_allowed_pairs(topology)
+    and topology.has_no_links()
+    and topology.has_everyone()
   proved require degrees.size == topology.node_count() and is_balanced(degrees)
   claim topology.has_same_nodes(old topology) and topology.is_within(degrees)
   claim if topology.pairing.is_unrestricted() { topology.has_degrees(degrees) }
@@ -117,7 +119,7 @@ fn take_turn<K: Key + Copy + Owned>(
   taker: Need,
   degrees: [Int],
 ) {
-  proved require groups.describes(topology) and topology.has_everyone()
+  proved require groups.opens_allowed_pairs(topology) and topology.has_everyone()
   proved require queues.group_of == groups.of_node and queues.group_count() == groups.count()
   proved require taker.node < queues.needs.size
     and queues.needs[taker.node] == 0

@@ -1,7 +1,11 @@
-// Weighted random choices. The weights are whole numbers, so a seed gives the same choice on every
+// Random choices. Their weights are whole numbers, so a seed gives the same choice on every
 // machine.
 
 import random { Rng }
+
+// How many random candidates a search looks at before it tries something else. If a quarter of
+// them would do, it misses about once in 10,000 searches.
+pub const draws_per_search = 32
 
 // Picks an item, each as likely as its share of the weights. Returns none if they're all 0.
 pub fn weighted<T: Copy>(items: [T], weight: fn(T) -> Size, edit rng: Rng) -> T? {

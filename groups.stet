@@ -49,9 +49,9 @@ pub type Groups<K: Key + Copy + Owned> {
     every group: Group { open.count_of(group) <= 1 }
   }
 
-// Whether these are the groups of the topology's first nodes, and the members are those
-// that are present.
-pub spec fn Groups.agrees_with(self, topology: Topology<K>) -> Bool {
+// Whether these are the groups of the topology's first nodes, and the members are those that are
+// present. Growth relies on this, since it adds nodes as they join.
+pub spec fn Groups.lists_first_nodes(self, topology: Topology<K>) -> Bool {
   @of_node.size <= topology.node_count()
     and every node, group in @of_node { @kinds.key_at(group) == topology.kinds[node] }
     and every node, at in @positions { (at is not none) == topology.is_present(node) }
@@ -61,7 +61,8 @@ pub spec fn Groups.agrees_with(self, topology: Topology<K>) -> Bool {
 }
 
 // Whether each node has a group, and just the groups that it may be linked to are open to it.
-pub spec fn Groups.describes(self, topology: Topology<K>) -> Bool {
+// That's all that a build or a shuffle relies on.
+pub spec fn Groups.opens_allowed_pairs(self, topology: Topology<K>) -> Bool {
   @of_node.size == topology.node_count() and every a, group in @of_node {
     every b, other in @of_node {
       @partners[group].has(other) == topology.pairing.allows(topology.kinds[a], topology.kinds[b])
@@ -80,7 +81,7 @@ pub spec fn Groups.has_everyone(self) -> Bool {
 pub fn Groups.empty() -> Groups<K> { Groups {} }
 
 pub fn Groups.new(topology: Topology<K>) -> Groups<K> {
-  claim result.describes(topology)
+  claim result.opens_allowed_pairs(topology)
   claim if topology.has_everyone() { result.has_everyone() }
 
   var groups = Groups<K>.empty()
@@ -112,6 +113,9 @@ pub fn Groups.all_except(self, kinds: [K]) -> List<Group> {
 }
 
 pub fn Groups.member_count(self, among: [Group]) -> Int { among.sum(group => @members[group].size) }
+
+// How many present nodes are of the kinds that this one may be linked to.
+pub fn Groups.candidate_count(self, node: Node) -> Int { @member_count(@open_to(node)) }
 
 // Given an amount for each node, returns the total of each group's members.
 pub fn Groups.totals(self, amounts: [Int]) -> List<Int> {
@@ -174,8 +178,8 @@ pub fn Groups.random_member(self, among: [Group], edit rng: Rng) -> Node? {
 // Adds the nodes that have joined the topology since the last call.
 pub fn Groups.add_new_nodes(edit self, topology: Topology<K>) {
   claim @count() >= (old self).count()
-  claim if (old self).agrees_with(topology) {
-    @agrees_with(topology) and @of_node.size == topology.node_count()
+  claim if (old self).lists_first_nodes(topology) {
+    @lists_first_nodes(topology) and @of_node.size == topology.node_count()
   }
 
   for node in @of_node.size..topology.node_count() {
@@ -207,7 +211,7 @@ pub fn Groups.remove_member(edit self, node: Node) {
 fn Groups.add_kind(edit self, kind: K, topology: Topology<K>) -> Group {
   proved require not @kinds.has(kind)
   claim result < @count() and @kinds.key_at(result) == kind and @of_node == old @of_node
-  claim if (old self).agrees_with(topology) { @agrees_with(topology) }
+  claim if (old self).lists_first_nodes(topology) { @lists_first_nodes(topology) }
 
   group = @count()
   @kinds.add(kind)

@@ -1,9 +1,9 @@
 // Adds newcomers to a network, chooses their links, and lets other nodes leave.
 
 import random { Rng }
-import ./draws
+import ./draws { draws_per_search }
+import ./groups { Groups }
 import ./leaving { Leavers, draw_leaver, fellow_neighbor }
-import ./lottery { draws_per_search }
 import ./netgrow { Network }
 import ./timeline { Cause }
 import ./topology { Node, Topology }
@@ -212,7 +212,7 @@ fn choose_partner<K: Key + Copy + Owned>(
 
   if habit == :copying and copy_peer(edit network, node, edit rng) is some(choice) { return choice }
 
-  (try network.lottery.popular_partner(network.topology, node, edit rng), :popularity)
+  (try network.lottery.pick_partner(network.topology, node, edit rng), :popularity)
 }
 
 // Suggests a neighbor of a neighbor, if the habit works that way and the node has a neighbor.
@@ -246,7 +246,7 @@ fn copy_peer<K: Key + Copy + Owned>(
   if network.pairing().allows(kind, kind) { return none }
 
   // Where the other side is tiny, a search for nobody would double the time that growing takes.
-  if network.degree(node) == network.lottery.candidate_count(node) { return none }
+  if network.degree(node) == network.lottery.groups.candidate_count(node) { return none }
 
   for _ in 0..draws_per_search {
     peer = try network.draw_peer(node, first, edit rng)
@@ -271,10 +271,27 @@ fn rewire<K: Key + Copy + Owned>(edit network: Network<K>, edit rng: Rng) {
 
   // This makes each end of each link equally likely.
   loser =
-    network.lottery.draw_link_end(network.topology, edit rng) else panic("a link was just made")
+    network.lottery.pick_link_end(network.topology, edit rng) else panic("a link was just made")
   keeper = network.topology.random_neighbor(loser, edit rng) else panic("a link has two ends")
 
-  partner = network.lottery.any_partner(network.topology, keeper, edit rng) else return
+  partner = any_partner(network.topology, network.lottery.groups, keeper, edit rng) else return
   network.record_unlink(keeper, loser, :rewiring)
   network.record_link(keeper, partner, :rewiring)
+}
+
+// Picks one of the nodes that this one can be linked to, each equally likely. It gives up if
+// they're rare, or else a hub that's linked to nearly everyone would cost a pass over the network
+// each time.
+fn any_partner<K: Key + Copy + Owned>(
+  topology: Topology<K>,
+  groups: Groups<K>,
+  node: Node,
+  edit rng: Rng,
+) -> Node? {
+  for _ in 0..draws_per_search {
+    candidate = try groups.random_candidate(node, edit rng)
+    if topology.can_link(node, candidate) { return candidate }
+  }
+
+  none
 }

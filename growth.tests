@@ -3,7 +3,7 @@ import ./calls { Departures, make_random_call }
 import ./helpers {
   Few, Role, clique, degrees_of, each_set_of_rules, every_habit, every_kind, expect_counts,
   expect_even_counts, expect_true_history, expect_well_formed, grown, is_forbidden, kinds_of,
-  next_links, people, tally, two_sides,
+  next_links, people, tally, three_pages, topology_of, two_sides,
 }
 import ./netgrow { Link, Pairing }
 
@@ -251,6 +251,30 @@ test "rewiring chooses its link, the end that stays and the new partner evenly" 
   expect_even_counts(by_link_age, 1000, margin: 110)
   expect_even_counts(by_end, 2000, margin: 130)
   expect_even_counts(by_partner_age, 1000, margin: 110)
+}
+
+test "a partner for rewiring is chosen evenly" {
+  var topology = three_pages(50), rng = random.new(1)
+  newcomer = topology.add_node(:person)
+  groups = Groups.new(topology)
+  counts = tally(
+    3,
+    3000,
+    () => any_partner(topology, groups, newcomer, edit rng) else panic("a page is free"),
+  )
+  expect_even_counts(counts, 1000, margin: 100)
+}
+
+test "a partner for rewiring is chosen evenly, however many nodes each kind has" {
+  var topology = topology_of([:page, :person, :person, :person, :person], []), rng = random.new(1)
+  newcomer = topology.add_node(:bot)
+  groups = Groups.new(topology)
+  counts = tally(
+    5,
+    5000,
+    () => any_partner(topology, groups, newcomer, edit rng) else panic("a node is free"),
+  )
+  expect_even_counts(counts, 1000, margin: 100)
 }
 
 const copying_alone = Habits { copying: 1 }

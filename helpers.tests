@@ -55,6 +55,15 @@ pub fn topology_of(
   network_of(kinds, links, pairing).topology
 }
 
+// Node 0 is a page with `fans` people linked to it. Then come a page with one fan, and one with
+// none.
+pub fn three_pages(fans: Size) -> Topology<Role> {
+  var topology = topology_of([:page, :page, :page], [], two_sides())
+  for _ in 0..fans { topology.link(topology.add_node(:person), 0) }
+  topology.link(topology.add_node(:person), 1)
+  topology
+}
+
 pub fn clique(size: Size) -> Network<Role> {
   var network = network_of([], [])
   for node in 0..size {

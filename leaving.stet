@@ -1,7 +1,8 @@
 // Chooses who leaves a growing network, and which of its neighbors then find each other.
 
 import random { Rng }
-import ./lottery { Lottery, draws_per_search }
+import ./draws { draws_per_search }
+import ./lottery { Lottery }
 import ./topology { Node, Topology }
 
 // How a leaver is drawn, by each node's links at that moment.
@@ -25,7 +26,7 @@ pub fn draw_leaver<K: Key + Copy + Owned>(
   never_leave: [K],
   edit rng: Rng,
 ) -> Node? {
-  proved require lottery.is_current(topology)
+  proved require lottery.counts_all_nodes(topology)
   claim if result is some(node) {
     topology.is_present(node) and node != newcomer and not never_leave.has(topology.kinds[node])
   }
@@ -37,7 +38,7 @@ pub fn draw_leaver<K: Key + Copy + Owned>(
   loop {
     drawn = match leavers {
       :anyone | :loners => groups.random_member(among, edit rng)
-      :hubs => lottery.draw_popular(topology, among, edit rng)
+      :hubs => lottery.try_ticket(topology, among, edit rng)
     }
 
     node = drawn else continue

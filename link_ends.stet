@@ -36,7 +36,7 @@ pub fn LinkEnds.new(topology: Topology<K>) -> LinkEnds<K> {
 
 // Whether only nodes that have links are listed, and no such node's group has an empty list.
 pub spec fn LinkEnds.lists_linked_nodes(self, topology: Topology<K>) -> Bool {
-  @groups.describes(topology)
+  @groups.opens_allowed_pairs(topology)
     and every nodes in @by_group {
       every node in nodes { topology.has_node(node) and topology.degree(node) > 0 }
     }

@@ -1,14 +1,14 @@
-// Draws nodes by popularity. One draw's time doesn't depend on the network's size. A node holds one
-// ticket for being a member, so that it can win its first link, and one more for each of its links.
+// Draws nodes by popularity while a network grows. One draw's time doesn't depend on the network's
+// size. A node holds one ticket for being a member, so that it can win its first link, and one more
+// for each of its links.
+//
+// Some tickets are spare, and win nothing. `try_ticket` draws just once, so it may come back empty.
+// Each `pick_` method goes on until it has a node, and returns none only if there's none to pick.
 
 import random { Rng }
-import ./draws
+import ./draws { draws_per_search }
 import ./groups { Group, Groups }
 import ./topology { Node, Topology }
-
-// How many random candidates a search looks at before it tries something else. If a quarter of
-// them would do, it misses about once in 10,000 searches.
-pub const draws_per_search = 32
 
 // It holds the first nodes of a topology. The rest take no part until `add_new_nodes` is called.
 pub type Lottery<K: Key + Copy + Owned> {
@@ -43,13 +43,14 @@ pub spec fn Lottery.link_count(self, node: Node) -> Int {
 }
 
 // Whether each node that it holds has just one ticket for each link, apart from its spare ones.
-pub spec fn Lottery.agrees_with(self, topology: Topology<K>) -> Bool {
-  @groups.agrees_with(topology)
+pub spec fn Lottery.counts_first_nodes(self, topology: Topology<K>) -> Bool {
+  @groups.lists_first_nodes(topology)
     and every node in 0..@node_count() { @link_count(node) == topology.degree(node) }
 }
 
-pub spec fn Lottery.is_current(self, topology: Topology<K>) -> Bool {
-  @agrees_with(topology) and @node_count() == topology.node_count()
+// Whether that's so, and it holds every node of the topology.
+pub spec fn Lottery.counts_all_nodes(self, topology: Topology<K>) -> Bool {
+  @counts_first_nodes(topology) and @node_count() == topology.node_count()
 }
 
 // Whether this is an earlier lottery in which just this node's number of links has changed.
@@ -61,8 +62,8 @@ pub spec fn Lottery.differs_by(self, earlier: Lottery<K>, node: Node, links: Int
 
 // Adds the nodes that have joined the topology since the last call, with tickets for their links.
 pub fn Lottery.add_new_nodes(edit self, topology: Topology<K>) {
-  proved require @agrees_with(topology)
-  claim @is_current(topology)
+  proved require @counts_first_nodes(topology)
+  claim @counts_all_nodes(topology)
   claim every node in (old self).node_count()..@node_count() { @spares[node] == 0 }
 
   first_new = @spares.size
@@ -99,7 +100,7 @@ pub fn Lottery.cancel_link_ticket(edit self, node: Node) {
   @spares[node] += 1
   @losses[group] += 1
 
-  // So at most half of the draws are wasted, and a sweep reads under two tickets for each loss.
+  // So at most half of the draws are wasted, and this reads under two tickets for each loss.
   if 2 * @losses[group] > @link_tickets[group].size {
     @link_tickets[group] = without_spares(@link_tickets[group], edit @spares)
     @losses[group] = 0
@@ -129,43 +130,25 @@ fn without_spares(holders: [Node], edit spares: [Size]) -> List<Node> {
   kept
 }
 
-// Decides whether a link ticket that was just drawn is one of its holder's spare ones.
-fn Lottery.is_spare(self, topology: Topology<K>, holder: Node, edit rng: Rng) -> Bool {
-  spares = @spares[holder]
-  spares > 0 and rng.below(spares + topology.degree(holder)) < spares
-}
-
-// Picks a node, each as likely as its number of links. Returns none if there are no links.
-pub fn Lottery.draw_link_end(self, topology: Topology<K>, edit rng: Rng) -> Node? {
+// Picks a node, each as likely as its number of links.
+pub fn Lottery.pick_link_end(self, topology: Topology<K>, edit rng: Rng) -> Node? {
   loop {
     holder = try draws.from_lists(@link_tickets, @groups.all, edit rng)
     if not @is_spare(topology, holder, edit rng) { return holder }
   }
 }
 
-// Picks one of the nodes that this one can be linked to, each equally likely. It gives up if
-// they're rare, or else a hub that's linked to nearly everyone would cost a pass over the network
-// each time.
-pub fn Lottery.any_partner(self, topology: Topology<K>, node: Node, edit rng: Rng) -> Node? {
-  for _ in 0..draws_per_search {
-    candidate = try @groups.random_candidate(node, edit rng)
-    if topology.can_link(node, candidate) { return candidate }
-  }
-
-  none
-}
-
 // Picks one of the nodes that this one can be linked to, each as likely as its links plus one.
-// Returns none only if there's no such node.
-pub fn Lottery.popular_partner(self, topology: Topology<K>, node: Node, edit rng: Rng) -> Node? {
-  proved require @is_current(topology)
+pub fn Lottery.pick_partner(self, topology: Topology<K>, node: Node, edit rng: Rng) -> Node? {
+  proved require @counts_all_nodes(topology)
 
   open = @groups.open_to(node)
+  candidates = @groups.candidate_count(node)
+  if candidates == 0 { return none }
 
   // The last resort reads every candidate, so it waits until the draws have cost as much.
-  for _ in 0..max(draws_per_search, @candidate_count(node)) {
-    group = try draws.weighted(open, each => @ticket_count(each), edit rng)
-    winner = @draw_winner(topology, group, edit rng) else continue
+  for _ in 0..max(draws_per_search, candidates) {
+    winner = @try_ticket(topology, open, edit rng) else continue
     if topology.can_link(node, winner) { return winner }
   }
 
@@ -175,35 +158,31 @@ pub fn Lottery.popular_partner(self, topology: Topology<K>, node: Node, edit rng
   draws.weighted(rest, each => 1 + topology.degree(each), edit rng)
 }
 
-// How many present nodes are of the kinds that this one may be linked to.
-pub fn Lottery.candidate_count(self, node: Node) -> Int {
-  @groups.member_count(@groups.open_to(node))
-}
-
-// How many tickets `popular_partner` draws from.
-pub fn Lottery.ticket_count_open_to(self, node: Node) -> Int {
-  @groups.open_to(node).sum(group => @ticket_count(group))
-}
-
-fn Lottery.ticket_count(self, group: Group) -> Int {
-  @groups.members[group].size + @link_tickets[group].size
-}
-
 // Draws one of all these groups' tickets. Returns none if it's a spare one, or they have none.
-pub fn Lottery.draw_popular(self, topology: Topology<K>, among: [Group], edit rng: Rng) -> Node? {
-  proved require @is_current(topology)
+pub fn Lottery.try_ticket(self, topology: Topology<K>, among: [Group], edit rng: Rng) -> Node? {
+  proved require @counts_all_nodes(topology)
   claim if result is some(node) { @groups.is_among(node, among) and topology.is_present(node) }
 
   group = try draws.weighted(among, each => @ticket_count(each), edit rng)
-  @draw_winner(topology, group, edit rng)
-}
-
-// Draws one of all the group's tickets. Returns none if it's a spare one.
-fn Lottery.draw_winner(self, topology: Topology<K>, group: Group, edit rng: Rng) -> Node? {
   members = @groups.members[group]
   ticket = rng.below(@ticket_count(group))
   if ticket < members.size { return members[ticket] }
 
   holder = @link_tickets[group][ticket - members.size]
   if @is_spare(topology, holder, edit rng) { none } else { holder }
+}
+
+// Decides whether a link ticket that was just drawn is one of its holder's spare ones.
+fn Lottery.is_spare(self, topology: Topology<K>, holder: Node, edit rng: Rng) -> Bool {
+  spares = @spares[holder]
+  spares > 0 and rng.below(spares + topology.degree(holder)) < spares
+}
+
+// How many tickets `pick_partner` draws from.
+pub fn Lottery.ticket_count_open_to(self, node: Node) -> Int {
+  @groups.open_to(node).sum(group => @ticket_count(group))
+}
+
+fn Lottery.ticket_count(self, group: Group) -> Int {
+  @groups.members[group].size + @link_tickets[group].size
 }

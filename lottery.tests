@@ -1,15 +1,5 @@
 import random
-import ./helpers { Few, Role, expect_counts, expect_even_counts, tally, topology_of, two_sides }
-import ./pairing { Pairing }
-
-// Node 0 is a page with `fans` people linked to it. Then come a page with one fan, and one with
-// none.
-fn three_pages(fans: Size) -> Topology<Role> {
-  var topology = topology_of([:page, :page, :page], [], two_sides())
-  for _ in 0..fans { topology.link(topology.add_node(:person), 0) }
-  topology.link(topology.add_node(:person), 1)
-  topology
-}
+import ./helpers { Few, Role, expect_counts, tally, three_pages }
 
 fn lottery_of(topology: Topology<Role>) -> Lottery<Role> {
   var lottery = Lottery<Role>.empty()
@@ -23,7 +13,7 @@ fn wins(topology: Topology<Role>, node: Node, rounds: Size) -> List<Int> {
   tally(
     3,
     rounds,
-    () => lottery.popular_partner(topology, node, edit rng) else panic("a page is free"),
+    () => lottery.pick_partner(topology, node, edit rng) else panic("a page is free"),
   )
 }
 
@@ -44,8 +34,8 @@ test "there's no partner once every allowed node is linked" {
   topology.link(3, 2)
   bot = topology.add_node(:bot)
   lottery = lottery_of(topology)
-  expect lottery.popular_partner(topology, 3, edit rng) is none
-  expect lottery.popular_partner(topology, bot, edit rng) is none
+  expect lottery.pick_partner(topology, 3, edit rng) is none
+  expect lottery.pick_partner(topology, bot, edit rng) is none
 }
 
 test "tickets follow the links as they come and go, and at most half of a group's are spare" (
@@ -83,33 +73,10 @@ test "spare tickets change no odds" {
   expect lottery.spares.sum() == 6
   var partners = [0; 3], ends = [0; 10]
   for _ in 0..6000 {
-    partners[try lottery.popular_partner(topology, newcomer, edit rng)] += 1
-    ends[try lottery.draw_link_end(topology, edit rng)] += 1
+    partners[try lottery.pick_partner(topology, newcomer, edit rng)] += 1
+    ends[try lottery.pick_link_end(topology, edit rng)] += 1
   }
 
   expect_counts(partners, [4000, 1000, 1000], margin: 150)
   expect_counts(ends, List.filled_by(10, node => 1000 * topology.degree(node)), margin: 150)
-}
-
-test "a partner for rewiring is chosen evenly" {
-  var topology = three_pages(50), rng = random.new(1), counts = List.filled(3, 0)
-  newcomer = topology.add_node(:person)
-  lottery = lottery_of(topology)
-  for _ in 0..3000 {
-    counts[try lottery.any_partner(topology, newcomer, edit rng)] += 1
-  }
-
-  expect_even_counts(counts, 1000, margin: 100)
-}
-
-test "a partner for rewiring is chosen evenly, however many nodes each kind has" {
-  var topology = Topology.new(Pairing<Role>.unrestricted()), rng = random.new(1), counts = [0; 5]
-  for kind in [Role.page, :person, :person, :person, :person] { _ = topology.add_node(kind) }
-  newcomer = topology.add_node(:bot)
-  lottery = lottery_of(topology)
-  for _ in 0..5000 {
-    counts[try lottery.any_partner(topology, newcomer, edit rng)] += 1
-  }
-
-  expect_even_counts(counts, 1000, margin: 100)
 }

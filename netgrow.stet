@@ -52,7 +52,7 @@ pub type Network<K: Key + Copy + Owned> {
 }
   claim timeline.accounts_for(@history, @topology)
   claim timeline.is_in_order(@history, @step_count)
-  claim @lottery.agrees_with(@topology)
+  claim @lottery.counts_first_nodes(@topology)
 
   // Nothing can make a link legal by changing the rules, or a node's kind.
   claim every pub method { @topology.extends((old self).topology) }

@@ -1,7 +1,7 @@
 // Draws a node's peers, which are the other nodes of its kind that share one of its neighbors.
 
 import random { Rng }
-import ./lottery { draws_per_search }
+import ./draws { draws_per_search }
 import ./topology { Node, Topology }
 
 pub type Peers<K: Key + Copy + Owned> {

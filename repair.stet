@@ -18,7 +18,7 @@ pub fn repair<K: Key + Copy + Owned>(
   patience: u32,
   edit rng: Rng,
 ) {
-  proved require groups.describes(topology) and topology.is_within(degrees)
+  proved require groups.opens_allowed_pairs(topology) and topology.is_within(degrees)
   claim topology.has_same_nodes(old topology)
   claim never panics except [prelude.Slice.sum]
   claim terminates
@@ -55,7 +55,7 @@ fn find_short<K: Key + Copy + Owned>(
   groups: Groups<K>,
   degrees: [Int],
 ) -> List<Set<Node>> {
-  proved require groups.describes(topology) and topology.is_within(degrees)
+  proved require groups.opens_allowed_pairs(topology) and topology.is_within(degrees)
   claim are_short(result, topology, groups, degrees)
 
   var short = List.filled(groups.count(), Set<Node>())

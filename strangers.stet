@@ -4,8 +4,13 @@
 
 import random { Rng }
 import ./draws
-import ./lottery { Lottery, draws_per_search }
+import ./lottery { Lottery }
 import ./topology { Node, Topology }
+
+// A node gets a shortlist only if fewer than one in this many of its candidates is a stranger. It's
+// then linked to nearly all of them, so the list is small beside its own links, and making one
+// costs about as much as reading those. A change here would change what seeds give.
+const candidates_per_rare_stranger = 32
 
 // All of a hub's strangers among the nodes below `end`, and some that have stopped being strangers.
 type Shortlist { nodes: Set<Node> = Set(), end: Node = 0 }
@@ -24,17 +29,17 @@ pub fn Strangers.draw<K: Key + Copy + Owned>(
   node: Node,
   edit rng: Rng,
 ) -> Node? {
-  proved require lottery.is_current(topology)
+  proved require lottery.counts_all_nodes(topology)
 
   kind = topology.kinds[node]
-  candidates = lottery.candidate_count(node)
+  candidates = lottery.groups.candidate_count(node)
   count = candidates - topology.degree(node) - Int(topology.pairing.allows(kind, kind))
   if count == 0 { return none }
 
   // The lottery takes up to tickets / count draws on average, and a list takes `count` reads.
-  is_rare =
-    count < candidates / draws_per_search and count < lottery.ticket_count_open_to(node) / count
-  if not is_rare { return lottery.popular_partner(topology, node, edit rng) }
+  is_rare = count < candidates / candidates_per_rare_stranger
+    and count < lottery.ticket_count_open_to(node) / count
+  if not is_rare { return lottery.pick_partner(topology, node, edit rng) }
 
   edit shortlist = @of_hub.get_or_insert(node, Shortlist {})
   shortlist.update(topology, lottery, node)
@@ -49,7 +54,7 @@ fn Shortlist.update<K: Key + Copy + Owned>(
   hub: Node,
 ) {
   // After many generations, the nodes that have joined since may far outnumber the present ones.
-  unread: List<Node> = if topology.node_count() - @end <= lottery.candidate_count(hub) {
+  unread: List<Node> = if topology.node_count() - @end <= lottery.groups.candidate_count(hub) {
     List.filled_by(topology.node_count() - @end, at => @end + at)
   } else {
     lottery.groups.open_to(hub).flat_map(group => lottery.groups.members[group])

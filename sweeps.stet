@@ -27,7 +27,7 @@ pub fn sweep_while_it_helps<K: Key + Copy + Owned>(
   patience: u32,
   edit rng: Rng,
 ) {
-  proved require groups.describes(topology) and topology.is_within(degrees)
+  proved require groups.opens_allowed_pairs(topology) and topology.is_within(degrees)
   claim topology.has_same_nodes(old topology) and topology.is_within(degrees)
   claim if (old topology).has_degrees(degrees) { identical(topology, old topology) }
   claim never panics except [prelude.Slice.sum]

@@ -9,7 +9,9 @@ proof fn node_shortage_bars<K: Key + Copy + Owned>(
   ones: [Int],
   node: Node,
 ) {
-  require groups.describes(topology), degrees.size == topology.node_count(), node < degrees.size
+  require groups.opens_allowed_pairs(topology),
+    degrees.size == topology.node_count(),
+    node < degrees.size
   require ones.size == degrees.size, every one in ones { one == 1 }
 
   spec candidates = groups.total_of(groups.open_to(node), ones)
@@ -40,7 +42,9 @@ proof fn kind_shortage_bars<K: Key + Copy + Owned>(
   degrees: [Int],
   node: Node,
 ) {
-  require groups.describes(topology), degrees.size == topology.node_count(), node < degrees.size
+  require groups.opens_allowed_pairs(topology),
+    degrees.size == topology.node_count(),
+    node < degrees.size
 
   spec own = [groups.of_node[node]]
   spec open = groups.open_to(node)
