@@ -140,11 +140,12 @@ fn link_newcomer<K: Key + Copy + Owned>(
   recipe: Recipe<K>,
   edit rng: Rng,
 ) {
-  proved require network.step_count > 0 and network.lottery.node_count() == network.node_count()
+  proved require network.step_count > 0
+    and network.tables.lottery.node_count() == network.node_count()
   proved require node == network.node_count() - 1
   claim network.adds_to_step_of(old network)
     and network.topology.has_same_nodes((old network).topology)
-  claim network.lottery.node_count() == network.node_count()
+  claim network.tables.lottery.node_count() == network.node_count()
 
   for _ in 0..links {
     (partner, cause) = choose_partner(edit network, node, recipe.habits, edit rng) else break
@@ -165,7 +166,8 @@ fn remove_leaver<K: Key + Copy + Owned>(
   recipe: Recipe<K>,
   edit rng: Rng,
 ) {
-  proved require network.step_count > 0 and network.lottery.node_count() == network.node_count()
+  proved require network.step_count > 0
+    and network.tables.lottery.node_count() == network.node_count()
   proved require recipe.leaving > 0.0
   claim network.adds_to_step_of(old network) and network.node_count() == (old network).node_count()
   claim allows_departures(recipe, (old network).topology, network.topology)
@@ -173,7 +175,7 @@ fn remove_leaver<K: Key + Copy + Owned>(
 
   leaver = draw_leaver(
     network.topology,
-    network.lottery,
+    network.tables.lottery,
     newcomer,
     recipe.leavers,
     recipe.never_leave,
@@ -196,10 +198,10 @@ fn choose_partner<K: Key + Copy + Owned>(
   habits: Habits,
   edit rng: Rng,
 ) -> (Node, Cause)? {
-  proved require network.lottery.node_count() == network.node_count()
+  proved require network.tables.lottery.node_count() == network.node_count()
   claim if result is some((partner, :copying(model))) { network.are_linked(model, partner) }
   claim identical(network.topology, (old network).topology)
-    and identical(network.lottery, (old network).lottery)
+    and identical(network.tables.lottery, (old network).tables.lottery)
   claim network.history == (old network).history and network.step_count == old network.step_count
 
   habit = draws.weighted(Habit.all, each => habits.weight(each), edit rng)
@@ -212,7 +214,7 @@ fn choose_partner<K: Key + Copy + Owned>(
 
   if habit == :copying and copy_peer(edit network, node, edit rng) is some(choice) { return choice }
 
-  (try network.lottery.pick_partner(network.topology, node, edit rng), :popularity)
+  (try network.tables.lottery.pick_partner(network.topology, node, edit rng), :popularity)
 }
 
 // Suggests a neighbor of a neighbor, if the habit works that way and the node has a neighbor.
@@ -246,7 +248,7 @@ fn copy_peer<K: Key + Copy + Owned>(
   if network.pairing().allows(kind, kind) { return none }
 
   // Where the other side is tiny, a search for nobody would double the time that growing takes.
-  if network.degree(node) == network.lottery.groups.candidate_count(node) { return none }
+  if network.degree(node) == network.tables.lottery.groups.candidate_count(node) { return none }
 
   for _ in 0..draws_per_search {
     peer = try network.draw_peer(node, first, edit rng)
@@ -267,14 +269,15 @@ fn rewire<K: Key + Copy + Owned>(edit network: Network<K>, edit rng: Rng) {
   proved require network.step_count > 0
   claim network.adds_to_step_of(old network)
   claim network.topology.has_same_nodes((old network).topology)
-  claim network.lottery.node_count() == (old network).lottery.node_count()
+  claim network.tables.lottery.node_count() == (old network).tables.lottery.node_count()
 
   // This makes each end of each link equally likely.
-  loser =
-    network.lottery.pick_link_end(network.topology, edit rng) else panic("a link was just made")
+  loser = network.tables.lottery.pick_link_end(network.topology, edit rng)
+    else panic("a link was just made")
   keeper = network.topology.random_neighbor(loser, edit rng) else panic("a link has two ends")
 
-  partner = any_partner(network.topology, network.lottery.groups, keeper, edit rng) else return
+  partner =
+    any_partner(network.topology, network.tables.lottery.groups, keeper, edit rng) else return
   network.record_unlink(keeper, loser, :rewiring)
   network.record_link(keeper, partner, :rewiring)
 }

@@ -54,7 +54,7 @@ pub spec fn Lottery.counts_all_nodes(self, topology: Topology<K>) -> Bool {
 }
 
 // Whether this is an earlier lottery in which just this node's number of links has changed.
-pub spec fn Lottery.differs_by(self, earlier: Lottery<K>, node: Node, links: Int) -> Bool {
+spec fn Lottery.differs_by(self, earlier: Lottery<K>, node: Node, links: Int) -> Bool {
   identical(@groups, earlier.groups) and every each in 0..@node_count() {
     @link_count(each) == earlier.link_count(each) + if each == node { links } else { 0 }
   }
@@ -84,16 +84,31 @@ pub fn Lottery.add_new_nodes(edit self, topology: Topology<K>) {
   }
 }
 
-// Notes that a node has gained a link.
-pub fn Lottery.add_link_ticket(edit self, node: Node) {
+pub fn Lottery.note_link(edit self, a: Node, b: Node) {
+  @add_link_ticket(a)
+  @add_link_ticket(b)
+}
+
+pub fn Lottery.note_unlink(edit self, a: Node, b: Node) {
+  @cancel_link_ticket(a)
+  @cancel_link_ticket(b)
+}
+
+// The node has already lost its links, so any link tickets that it holds are spare.
+pub fn Lottery.note_left(edit self, node: Node) {
+  proved require node >= @node_count() or @groups.is_member(node)
+
+  @groups.remove_member(node)
+}
+
+fn Lottery.add_link_ticket(edit self, node: Node) {
   claim @differs_by(old self, node, 1)
 
   group = @groups.of_node.get(node) else return
   if @spares[node] == 0 { @link_tickets[group].push(node) } else { @spares[node] -= 1 }
 }
 
-// Notes that a node has lost a link.
-pub fn Lottery.cancel_link_ticket(edit self, node: Node) {
+fn Lottery.cancel_link_ticket(edit self, node: Node) {
   claim @differs_by(old self, node, -1)
 
   group = @groups.of_node.get(node) else return
@@ -105,13 +120,6 @@ pub fn Lottery.cancel_link_ticket(edit self, node: Node) {
     @link_tickets[group] = without_spares(@link_tickets[group], edit @spares)
     @losses[group] = 0
   }
-}
-
-// Notes that a node has left, once it has lost its links. Any link tickets that it holds are spare.
-pub fn Lottery.remove_member(edit self, node: Node) {
-  proved require node >= @node_count() or @groups.is_member(node)
-
-  @groups.remove_member(node)
 }
 
 // Leaves out each holder's spare tickets, and takes those off its count.

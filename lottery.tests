@@ -45,10 +45,10 @@ test "tickets follow the links as they come and go, and at most half of a group'
   for (a, b) in toggled {
     if topology.are_linked(a, b) {
       topology.unlink(a, b)
-      for node in [a, b] { lottery.cancel_link_ticket(node) }
+      lottery.note_unlink(a, b)
     } else if topology.can_link(a, b) {
       topology.link(a, b)
-      for node in [a, b] { lottery.add_link_ticket(node) }
+      lottery.note_link(a, b)
     }
 
     for group, holders in lottery.link_tickets {
@@ -67,7 +67,7 @@ test "spare tickets change no odds" {
   var lottery = lottery_of(topology)
   for (person, page) in [(3, 0), (4, 0), (8, 1)] {
     topology.unlink(person, page)
-    for node in [person, page] { lottery.cancel_link_ticket(node) }
+    lottery.note_unlink(person, page)
   }
 
   expect lottery.spares.sum() == 6

@@ -9,13 +9,11 @@ import ./bars
 import ./building
 import ./degree_lists
 import ./growth
+import ./growth_tables { GrowthTables }
 import ./leaving
-import ./lottery { Lottery }
 import ./measures
 import ./pairing as pairings
-import ./peers { Peers }
 import ./shuffling
-import ./strangers { Strangers }
 import ./timeline
 import ./topology as topologies { Topology }
 
@@ -44,15 +42,11 @@ pub type Network<K: Key + Copy + Owned> {
   internal readonly topology: Topology<K>,
   pub readonly history: List<Event> = [],
   pub readonly step_count: Size = 0,
-
-  // Growth keeps these between calls. Only growing fills them, so they cost other networks nothing.
-  internal readonly lottery: Lottery<K> = Lottery.empty(),
-  peers: Peers<K> = Peers.new(),
-  strangers: Strangers = Strangers.new(),
+  internal readonly tables: GrowthTables<K> = GrowthTables.empty(),
 }
   claim timeline.accounts_for(@history, @topology)
   claim timeline.is_in_order(@history, @step_count)
-  claim @lottery.counts_first_nodes(@topology)
+  claim @tables.lottery.counts_first_nodes(@topology)
 
   // Nothing can make a link legal by changing the rules, or a node's kind.
   claim every pub method { @topology.extends((old self).topology) }
@@ -87,7 +81,7 @@ internal spec fn Network.adds_to_step_of(self, earlier: Network<K>) -> Bool {
 internal spec fn Network.recorded(self, earlier: Network<K>, change: Change) -> Bool {
   @step_count == earlier.step_count
     and @history == earlier.history + [Event { step: @step_count, change }]
-    and @lottery.node_count() == earlier.lottery.node_count()
+    and @tables.lottery.node_count() == earlier.tables.lottery.node_count()
 }
 
 // Returns a network that has no nodes yet.
@@ -400,16 +394,16 @@ pub fn Network.merge(edit self, node: Int, into: Int) -> Size fails MergeError u
 }
 
 // Lets the nodes that have joined since the last newcomer be drawn by popularity.
-internal fn Network.update_lottery(edit self) { @lottery.add_new_nodes(@topology) }
+internal fn Network.update_lottery(edit self) { @tables.add_new_nodes(@topology) }
 
 internal fn Network.draw_peer(edit self, node: Node, hub: Node, edit rng: Rng) -> Node? {
-  @peers.draw(@topology, node, hub, edit rng)
+  @tables.pick_peer(@topology, node, hub, edit rng)
 }
 
 internal fn Network.draw_stranger(edit self, node: Node, edit rng: Rng) -> Node? {
-  proved require @lottery.node_count() == @node_count()
+  proved require @tables.lottery.node_count() == @node_count()
 
-  @strangers.draw(@topology, @lottery, node, edit rng)
+  @tables.pick_stranger(@topology, node, edit rng)
 }
 
 // A step is a call of begin_step, and then any number of the changes below.
@@ -433,9 +427,7 @@ internal fn Network.record_link(edit self, a: Node, b: Node, cause: Cause) {
   claim @topology.has_same_nodes((old self).topology)
 
   @topology.link(a, b)
-  @lottery.add_link_ticket(a)
-  @lottery.add_link_ticket(b)
-  @peers.note_change(@topology, a, b)
+  @tables.note_link(@topology, a, b)
   @history.push(Event { step: @step_count, change: :linked(Link.between(a, b), cause) })
 }
 
@@ -454,10 +446,7 @@ internal fn Network.record_unlink(edit self, a: Node, b: Node, cause: Cause) {
   }
 
   @topology.unlink(a, b)
-  @lottery.cancel_link_ticket(a)
-  @lottery.cancel_link_ticket(b)
-  @peers.note_change(@topology, a, b)
-  @strangers.note_unlink(a, b)
+  @tables.note_unlink(@topology, a, b)
   @history.push(Event { step: @step_count, change: :unlinked(Link.between(a, b), cause) })
 }
 
@@ -468,7 +457,7 @@ internal fn Network.record_departure(edit self, node: Node) -> List<Node> {
   claim @step_count == old @step_count
     and timeline.adds_to_step(@history, old @history, @step_count)
   claim @node_count() == (old self).node_count()
-    and @lottery.node_count() == (old self).lottery.node_count()
+    and @tables.lottery.node_count() == (old self).tables.lottery.node_count()
   claim @topology.is_without(node, (old self).topology)
   claim every other: Node { result.has(other) == (old self).are_linked(node, other) }
   claim every other in 0..@node_count() {
@@ -484,7 +473,7 @@ internal fn Network.record_departure(edit self, node: Node) -> List<Node> {
     invariant @topology.has_same_nodes((old self).topology)
     invariant @step_count == old @step_count
       and timeline.adds_to_step(@history, old @history, @step_count)
-    invariant @lottery.node_count() == (old self).lottery.node_count()
+    invariant @tables.lottery.node_count() == (old self).tables.lottery.node_count()
     invariant @degree(node) == former.size - at and @history.size == (old @history).size + at
     invariant every each in (old @history).size..@history.size {
       @history[each].change is :unlinked(_, cause) and cause == :leaving(node)
@@ -540,9 +529,7 @@ fn Network.record_left(edit self, node: Node) {
   claim @topology.is_without(node, (old self).topology)
 
   @topology.remove_node(node)
-  @lottery.remove_member(node)
-  @peers.forget(node)
-  @strangers.forget(node)
+  @tables.note_left(node)
   @history.push(Event { step: @step_count, change: :left(node) })
 }
 
@@ -553,7 +540,5 @@ fn Network.record_new_links(edit self, take topology: Topology<K>, cause: Cause)
 
   timeline.record_differences(edit @history, @topology, topology, @step_count, cause)
   @topology = topology
-  @lottery = Lottery.empty()
-  @peers = Peers.new()
-  @strangers = Strangers.new()
+  @tables = GrowthTables.empty()
 }

@@ -10,11 +10,11 @@ pub type Peers<K: Key + Copy + Owned> {
   rare: Map<Node, Map<K, Set<Node>>>,
 }
 
-pub fn Peers.new() -> Peers<K> { Peers { rare: Map() } }
+pub fn Peers.empty() -> Peers<K> { Peers { rare: Map() } }
 
 // Picks another node of this one's kind that's linked to the hub, each equally likely. Returns none
 // only if there's no such node.
-pub fn Peers.draw(edit self, topology: Topology<K>, node: Node, hub: Node, edit rng: Rng) -> Node? {
+pub fn Peers.pick(edit self, topology: Topology<K>, node: Node, hub: Node, edit rng: Rng) -> Node? {
   require topology.are_linked(node, hub)
 
   kind = topology.kinds[node]
@@ -35,16 +35,22 @@ pub fn Peers.draw(edit self, topology: Topology<K>, node: Node, hub: Node, edit 
   if drawn == node { same_kind.key_at(last) } else { drawn }
 }
 
-// Notes that a link between these nodes has just been made or removed.
-pub fn Peers.note_change(edit self, topology: Topology<K>, a: Node, b: Node) {
+pub fn Peers.note_link(edit self, topology: Topology<K>, a: Node, b: Node) {
   if @rare.is_empty() { return }  // This is usual, and saves two lookups for each link.
 
-  for (hub, other) in [(a, b), (b, a)] {
-    edit by_kind = @rare.get(hub) else continue
-    edit same_kind = by_kind.get(topology.kinds[other]) else continue
-    if topology.are_linked(a, b) { same_kind.add(other) } else { same_kind.swap_remove(other) }
-  }
+  if edit @kept(a, topology.kinds[b]) is some(same_kind) { same_kind.add(b) }
+  if edit @kept(b, topology.kinds[a]) is some(same_kind) { same_kind.add(a) }
+}
+
+pub fn Peers.note_unlink(edit self, topology: Topology<K>, a: Node, b: Node) {
+  if @rare.is_empty() { return }
+
+  if edit @kept(a, topology.kinds[b]) is some(same_kind) { same_kind.swap_remove(b) }
+  if edit @kept(b, topology.kinds[a]) is some(same_kind) { same_kind.swap_remove(a) }
 }
 
 // Frees what was kept for a hub that has left.
-pub fn Peers.forget(edit self, hub: Node) { _ = @rare.swap_remove(hub) }
+pub fn Peers.note_left(edit self, hub: Node) { _ = @rare.swap_remove(hub) }
+
+// A hub's neighbors of this kind, if they're being kept.
+fn Peers.kept(self, hub: Node, kind: K) -> edit Set<Node>? { (try @rare.get(hub)).get(kind) }

@@ -13,18 +13,18 @@ test "a page's few people are all found among its bots, as they come and go" (
   page = topology.add_node(:page)
   for _ in 0..200 { topology.link(topology.add_node(:bot), page) }
 
-  var peers = Peers<Role>.new(), fans = Set<Node>()
+  var peers = Peers<Role>.empty(), fans = Set<Node>()
   for person in toggled {
     if fans.swap_remove(person) {
       topology.unlink(page, person)
-      peers.note_change(topology, page, person)
+      peers.note_unlink(topology, page, person)
     } else {
       topology.link(person, page)
-      peers.note_change(topology, person, page)
+      peers.note_link(topology, person, page)
 
       var drawn = Set<Node>()
       for _ in 0..80 {
-        drawn.add(peers.draw(topology, person, page, edit rng) else break)
+        drawn.add(peers.pick(topology, person, page, edit rng) else break)
       }
 
       expect drawn == fans

@@ -18,11 +18,11 @@ type Shortlist { nodes: Set<Node> = Set(), end: Node = 0 }
 // These are kept because finding them again would mean reading the network for each departure.
 pub type Strangers { of_hub: Map<Node, Shortlist> }
 
-pub fn Strangers.new() -> Strangers { Strangers { of_hub: Map() } }
+pub fn Strangers.empty() -> Strangers { Strangers { of_hub: Map() } }
 
 // Picks one of a node's strangers, each as likely as its links plus one. Returns none only if it
 // has none.
-pub fn Strangers.draw<K: Key + Copy + Owned>(
+pub fn Strangers.pick<K: Key + Copy + Owned>(
   edit self,
   topology: Topology<K>,
   lottery: Lottery<K>,
@@ -65,7 +65,6 @@ fn Shortlist.update<K: Key + Copy + Owned>(
   @end = topology.node_count()
 }
 
-// Notes that the link between these nodes has just been removed.
 pub fn Strangers.note_unlink(edit self, a: Node, b: Node) {
   if @of_hub.is_empty() { return }  // This is usual, and saves two lookups for each link.
 
@@ -74,4 +73,4 @@ pub fn Strangers.note_unlink(edit self, a: Node, b: Node) {
 }
 
 // Frees what was kept for a hub that has left.
-pub fn Strangers.forget(edit self, hub: Node) { _ = @of_hub.swap_remove(hub) }
+pub fn Strangers.note_left(edit self, hub: Node) { _ = @of_hub.swap_remove(hub) }
