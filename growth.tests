@@ -5,7 +5,7 @@ import ./helpers {
   expect_even_counts, expect_true_history, expect_well_formed, grown, is_forbidden, kinds_of,
   next_links, people, tally, three_pages, topology_of, two_sides,
 }
-import ./netgrow { Link, Pairing }
+import ./netgrow { Link, Newcomer, Pairing }
 
 type NodeCount = Int where 0 <= it <= 30
 data Arrival { kind: Role, share: Few, links: Few }
@@ -153,39 +153,6 @@ test "rewiring breaks up cliques" {
 test "a link that has nowhere to go stays" {
   network = grown(Pairing.unrestricted(), 6, Recipe { ..people(5), rewiring: 1.0 }, 1)
   expect network.lifetimes().size == 15 and network.links().size == 15
-}
-
-test "a chance of rewiring that isn't from 0 to 1 is refused" {
-  recipe = Recipe { ..people(1), rewiring: each(-0.1, 1.1, 0.0 / 0.0) }
-  expect grown(Pairing.unrestricted(), 5, recipe, 1) fails :rewiring_out_of_range
-}
-
-// What a caller would print, after growing no newcomers.
-fn outcome(edit network: Network<Role>, recipe: Recipe<Role>, edit rng: Rng) -> Text {
-  network.grow(0, recipe, edit rng) catch e { return "{e}" }
-  "grown"
-}
-
-test "a recipe is refused for its first fault, even if there's nobody to add" {
-  var network = Network.new(Pairing<Role>.unrestricted()), rng = random.new(1)
-  var recipe = Recipe<Role> {
-    newcomers: [Newcomer { kind: :person, share: 0, links: 1 }],
-    habits: Habits {},
-    rewiring: 2.0,
-  }
-
-  expect outcome(edit network, recipe, edit rng)
-    == "the recipe needs a kind of newcomer whose share is above 0"
-  recipe.newcomers[0].share = 1
-  expect outcome(edit network, recipe, edit rng)
-    == "the recipe needs a habit whose weight is above 0"
-  recipe.habits.popularity = 1
-  expect outcome(edit network, recipe, edit rng) == "the chance of rewiring has to be from 0 to 1"
-  recipe.rewiring = 0.0
-  expect outcome(edit network, recipe, edit rng) == "grown" and network.step_count == 0
-
-  network.shuffle(edit rng)
-  expect network.step_count == 1 and network.history.is_empty()
 }
 
 // In a clique, each friend has as many others to offer.

@@ -3,18 +3,8 @@
 import random { Rng }
 import ./draws { draws_per_search }
 import ./lottery { Lottery }
+import ./recipes { Leavers }
 import ./topology { Node, Topology }
-
-// How a leaver is drawn, by each node's links at that moment.
-pub type Leavers =
-  // Each node is equally likely.
-  | anyone
-
-  // In proportion to its links plus one, as in an attack.
-  | hubs
-
-  // In proportion to 1 / (links + 1), as when the friendless quit.
-  | loners
 
 // Picks a present node that's neither the newcomer nor of a kind that never leaves. Returns none
 // only if there's no such node.

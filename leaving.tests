@@ -148,14 +148,6 @@ test "nodes leave as often as the recipe says" {
   expect 2900 < network.present_count() < 3100
 }
 
-test "a chance of leaving that isn't from 0 to 1 is refused, after a chance of rewiring" {
-  var network = network_of([:person], []), rng = random.new(1)
-  recipe = Recipe { ..turnover(3), leaving: each(-0.1, 1.5, 0.0 / 0.0) }
-  expect network.grow(10, recipe, edit rng) fails :leaving_out_of_range
-  expect network.grow(10, Recipe { ..recipe, rewiring: 2.0 }, edit rng) fails :rewiring_out_of_range
-  expect network.step_count == 1 and network.present_nodes() == [0]
-}
-
 // People stay, so a page leaves, and all of its followers reconnect.
 fn page_closes() -> Recipe<Role> {
   Recipe { ..turnover(0), never_leave: [:person], reconnecting: 1.0 }
@@ -249,12 +241,4 @@ test "a step has the newcomer's links, the rewiring, the departure and the recon
   })
 
   expect phases.is_sorted() and network.step_count == 30
-}
-
-test "a chance of reconnecting that isn't from 0 to 1 is refused, after a chance of leaving" {
-  var network = network_of([:person], []), rng = random.new(1)
-  recipe = Recipe { ..turnover(3), reconnecting: each(-0.1, 1.5, 0.0 / 0.0) }
-  expect network.grow(10, recipe, edit rng) fails :reconnecting_out_of_range
-  expect network.grow(10, Recipe { ..recipe, leaving: 1.5 }, edit rng) fails :leaving_out_of_range
-  expect network.step_count == 1 and network.present_nodes() == [0]
 }

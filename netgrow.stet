@@ -10,9 +10,9 @@ import ./building
 import ./degree_lists
 import ./growth
 import ./growth_tables { GrowthTables }
-import ./leaving
 import ./measures
 import ./pairing as pairings
+import ./recipes
 import ./shuffling
 import ./timeline
 import ./topology as topologies { Topology }
@@ -27,11 +27,11 @@ pub type Change = timeline.Change
 pub type Cause = timeline.Cause
 pub type Lifetime = timeline.Lifetime
 pub type Stay = timeline.Stay
-pub type Recipe<K: Key + Copy + Owned> = growth.Recipe<K>
-pub type Newcomer<K: Key + Copy + Owned> = growth.Newcomer<K>
-pub type Habits = growth.Habits
-pub type Leavers = leaving.Leavers
-pub type RecipeError = growth.RecipeError
+pub type Recipe<K: Key + Copy + Owned> = recipes.Recipe<K>
+pub type Newcomer<K: Key + Copy + Owned> = recipes.Newcomer<K>
+pub type Habits = recipes.Habits
+pub type Leavers = recipes.Leavers
+pub type RecipeError = recipes.RecipeError
 pub type BuildError = building.BuildError
 pub type Obstacle = degree_lists.Obstacle
 pub type Bar = bars.Bar
@@ -263,7 +263,7 @@ pub fn Network.grow(edit self, count: Size, recipe: Recipe<K>, edit rng: Rng) fa
     @node_count() == (old self).node_count() + count and @step_count == old @step_count + count
   }
 
-  claim growth.allows_departures(recipe, (old self).topology, @topology)
+  claim recipes.allows_departures(recipe, (old self).topology, @topology)
 
   if recipe.refusal() is some(reason) { fail reason }
   growth.grow(edit self, count, recipe, edit rng)
