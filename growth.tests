@@ -5,7 +5,6 @@ import ./helpers {
   expect_even_counts, expect_true_history, expect_well_formed, grown, is_forbidden, kinds_of,
   next_links, people, tally, three_pages, topology_of, two_sides,
 }
-import ./netgrow { Link, Newcomer, Pairing }
 
 type NodeCount = Int where 0 <= it <= 30
 data Arrival { kind: Role, share: Few, links: Few }

@@ -3,7 +3,6 @@ import ./helpers {
   Role, expect_counts, expect_even_counts, grown, last_changes, network_of, next_links, pairs_of,
   people, tally, two_sides,
 }
-import ./netgrow { Change, Event, Lifetime, Link, Network, Newcomer, Pairing, Recipe, Stay }
 
 // Four nodes are all linked to each other by step 10, and node 1 leaves at step 11.
 fn after_node_1_leaves() -> Network<Role> {

@@ -2,7 +2,6 @@ import random
 import ./helpers {
   Role, expect_counts, last_changes, network_of, next_links, pairs_of, people, tally,
 }
-import ./netgrow { Lifetime, Link, Network, Pairing, Stay }
 
 // Five nodes have four links by step 9, and node 1 is merged into node 2 at step 10.
 fn after_node_1_merges() -> Network<Role> {

@@ -1,18 +1,24 @@
 // Grows synthetic networks that have hubs and cliques, as real ones do.
 //
 // No network has a self-link, a duplicate link, or a link that its Pairing forbids.
+//
+// This file has the public calls. Only a type's own module can change its fields, so the code that
+// does that for them is in this module's parts.
 
 pub module
+
+part recording, growth, leaving, merging
 
 import random { Rng }
 import ./bars
 import ./building
 import ./degree_lists
-import ./growth
+import ./draws { draws_per_search }
+import ./groups { Groups }
 import ./growth_tables { GrowthTables }
 import ./measures
 import ./pairing as pairings
-import ./recipes
+import ./recipes { allows_departures }
 import ./shuffling
 import ./timeline
 import ./topology as topologies { Topology }
@@ -42,19 +48,17 @@ pub type Network<K: Key + Copy + Owned> {
   internal readonly topology: Topology<K>,
   pub readonly history: List<Event> = [],
   pub readonly step_count: Size = 0,
-  internal readonly tables: GrowthTables<K> = GrowthTables.empty(),
+  tables: GrowthTables<K> = GrowthTables.empty(),
 }
   claim timeline.accounts_for(@history, @topology)
   claim timeline.is_in_order(@history, @step_count)
   claim @tables.lottery.counts_first_nodes(@topology)
 
   // Nothing can make a link legal by changing the rules, or a node's kind.
-  claim every pub method { @topology.extends((old self).topology) }
+  claim every method { @topology.extends((old self).topology) }
 
-  // No call changes a step that has ended. Those left out are internal, and add to the current one.
-  claim every pub method except [record_node, record_link, record_unlink, record_departure] {
-    @continues(old self)
-  }
+  // No call changes a step that has ended.
+  claim every pub method { @continues(old self) }
 
 // Whether this is an earlier network with later steps added, or with none.
 pub spec fn Network.continues(self, earlier: Network<K>) -> Bool {
@@ -68,20 +72,6 @@ pub spec fn Network.continues(self, earlier: Network<K>) -> Bool {
 pub spec fn Network.added_step(self, earlier: Network<K>, change: Change) -> Bool {
   @step_count == earlier.step_count + 1
     and @history == earlier.history + [Event { step: @step_count, change }]
-}
-
-// Whether this is an earlier network with more changes in its last step, or with none.
-internal spec fn Network.adds_to_step_of(self, earlier: Network<K>) -> Bool {
-  @topology.extends(earlier.topology)
-    and @step_count == earlier.step_count
-    and timeline.adds_to_step(@history, earlier.history, @step_count)
-}
-
-// Whether this is an earlier network with just this change added to its last step.
-internal spec fn Network.recorded(self, earlier: Network<K>, change: Change) -> Bool {
-  @step_count == earlier.step_count
-    and @history == earlier.history + [Event { step: @step_count, change }]
-    and @tables.lottery.node_count() == earlier.tables.lottery.node_count()
 }
 
 // Returns a network that has no nodes yet.
@@ -263,10 +253,10 @@ pub fn Network.grow(edit self, count: Size, recipe: Recipe<K>, edit rng: Rng) fa
     @node_count() == (old self).node_count() + count and @step_count == old @step_count + count
   }
 
-  claim recipes.allows_departures(recipe, (old self).topology, @topology)
+  claim allows_departures(recipe, (old self).topology, @topology)
 
   if recipe.refusal() is some(reason) { fail reason }
-  growth.grow(edit self, count, recipe, edit rng)
+  @add_newcomers(count, recipe, edit rng)
 }
 
 // Rearranges the links at random, as one step, and leaves each node with as many as it had. Each
@@ -349,7 +339,7 @@ pub fn Network.leave(edit self, node: Int) -> Bool {
 
   if not @is_present(node) { return false }
   @begin_step()
-  _ = @record_departure(node)
+  _ = @disconnect_and_remove(node)
   true
 }
 
@@ -389,156 +379,6 @@ pub fn Network.merge(edit self, node: Int, into: Int) -> Size fails MergeError u
 
   if @topology.merge_refusal(node, into) is some(reason) { fail reason }
   @begin_step()
-  former = @record_departure(node)
-  @record_handover(node, former, into)
-}
-
-// Lets the nodes that have joined since the last newcomer be drawn by popularity.
-internal fn Network.update_lottery(edit self) { @tables.add_new_nodes(@topology) }
-
-internal fn Network.draw_peer(edit self, node: Node, hub: Node, edit rng: Rng) -> Node? {
-  @tables.pick_peer(@topology, node, hub, edit rng)
-}
-
-internal fn Network.draw_stranger(edit self, node: Node, edit rng: Rng) -> Node? {
-  proved require @tables.lottery.node_count() == @node_count()
-
-  @tables.pick_stranger(@topology, node, edit rng)
-}
-
-// A step is a call of begin_step, and then any number of the changes below.
-
-internal inline fn Network.begin_step(edit self) { @step_count += 1 }
-
-internal fn Network.record_node(edit self, take kind: K) -> Node {
-  proved require @step_count > 0
-  claim @recorded(old self, :joined(result)) and result == (old self).node_count()
-
-  node = @topology.add_node(kind)
-  @history.push(Event { step: @step_count, change: :joined(node) })
-  node
-}
-
-internal fn Network.record_link(edit self, a: Node, b: Node, cause: Cause) {
-  require @topology.can_link(a, b)
-  proved require @step_count > 0
-  proved require if cause is :copying(model) { @are_linked(model, min(a, b)) }
-  claim @recorded(old self, :linked(Link.between(a, b), cause))
-  claim @topology.has_same_nodes((old self).topology)
-
-  @topology.link(a, b)
-  @tables.note_link(@topology, a, b)
-  @history.push(Event { step: @step_count, change: :linked(Link.between(a, b), cause) })
-}
-
-internal fn Network.record_unlink(edit self, a: Node, b: Node, cause: Cause) {
-  require @are_linked(a, b)
-  proved require @step_count > 0
-  claim @recorded(old self, :unlinked(Link.between(a, b), cause))
-  claim @topology.has_same_nodes((old self).topology)
-  claim every node in 0..@node_count() {
-    @degree(node) == (old self).degree(node) - Int(node == a or node == b)
-  }
-
-  claim every c: Node, d: Node {
-    is_removed = (c == a and d == b) or (c == b and d == a)
-    @are_linked(c, d) == ((old self).are_linked(c, d) and not is_removed)
-  }
-
-  @topology.unlink(a, b)
-  @tables.note_unlink(@topology, a, b)
-  @history.push(Event { step: @step_count, change: :unlinked(Link.between(a, b), cause) })
-}
-
-// Removes a node's links, and then the node. Returns its former neighbors, lowest first.
-internal fn Network.record_departure(edit self, node: Node) -> List<Node> {
-  require @is_present(node)
-  proved require @step_count > 0
-  claim @step_count == old @step_count
-    and timeline.adds_to_step(@history, old @history, @step_count)
-  claim @node_count() == (old self).node_count()
-    and @tables.lottery.node_count() == (old self).tables.lottery.node_count()
-  claim @topology.is_without(node, (old self).topology)
-  claim every other: Node { result.has(other) == (old self).are_linked(node, other) }
-  claim every other in 0..@node_count() {
-    other == node
-      or @degree(other) == (old self).degree(other) - Int((old self).are_linked(node, other))
-  }
-
-  claim @history.size == (old @history).size + (old self).degree(node) + 1
-    and timeline.has_departure(@history, (old @history).size, node, (old self).degree(node))
-
-  former = @neighbors(node).keys().sorted()
-  for at, other in former {
-    invariant @topology.has_same_nodes((old self).topology)
-    invariant @step_count == old @step_count
-      and timeline.adds_to_step(@history, old @history, @step_count)
-    invariant @tables.lottery.node_count() == (old self).tables.lottery.node_count()
-    invariant @degree(node) == former.size - at and @history.size == (old @history).size + at
-    invariant every each in (old @history).size..@history.size {
-      @history[each].change is :unlinked(_, cause) and cause == :leaving(node)
-    }
-
-    invariant every a: Node, b: Node {
-      a == node or b == node or @are_linked(a, b) == (old self).are_linked(a, b)
-    }
-
-    invariant every each in 0..@node_count() {
-      is_unlinked = (old self).are_linked(node, each) and not @are_linked(node, each)
-      each == node or @degree(each) == (old self).degree(each) - Int(is_unlinked)
-    }
-
-    @record_unlink(node, other, :leaving(node))
-  }
-
-  @record_left(node)
-  former
-}
-
-// Links `into` to each of a leaver's former neighbors that it can be. Returns how many that was.
-fn Network.record_handover(edit self, leaver: Node, former: [Node], into: Node) -> Size {
-  proved require @is_present(into) and @step_count > 0
-  claim @adds_to_step_of(old self) and @topology.has_same_nodes((old self).topology)
-  claim @topology.adds_links(into, former, (old self).topology)
-  claim @degree(into) == (old self).degree(into) + result
-    and @history.size == (old @history).size + result
-  claim every at in (old @history).size..@history.size {
-    @history[at].change is :linked(_, cause) and cause == :merging(leaver)
-  }
-
-  degree_before = @degree(into)
-  for at, other in former {
-    invariant @adds_to_step_of(old self) and @topology.has_same_nodes((old self).topology)
-    invariant @topology.adds_links(into, former[..at], (old self).topology)
-    invariant @history.size == (old @history).size + @degree(into) - degree_before
-    invariant every each in (old @history).size..@history.size {
-      @history[each].change is :linked(_, cause) and cause == :merging(leaver)
-    }
-
-    if @topology.can_link(into, other) { @record_link(into, other, :merging(leaver)) }
-  }
-
-  @degree(into) - degree_before
-}
-
-fn Network.record_left(edit self, node: Node) {
-  proved require @is_present(node) and @degree(node) == 0 and @step_count > 0
-  claim @recorded(old self, :left(node))
-  claim identical(@pairing(), (old self).pairing())
-    and identical(@topology.kinds, (old self).topology.kinds)
-  claim @topology.is_without(node, (old self).topology)
-
-  @topology.remove_node(node)
-  @tables.note_left(node)
-  @history.push(Event { step: @step_count, change: :left(node) })
-}
-
-// Replaces all the links with those of a topology that has the same nodes.
-fn Network.record_new_links(edit self, take topology: Topology<K>, cause: Cause) {
-  proved require topology.has_same_nodes(@topology) and @step_count > 0
-  proved require cause is not :copying(_)
-
-  timeline.record_differences(edit @history, @topology, topology, @step_count, cause)
-  @topology = topology
-  @tables = GrowthTables.empty()
+  former = @disconnect_and_remove(node)
+  @hand_over_links(node, former, into)
 }

@@ -149,3 +149,9 @@ test "a build, a merge and a newcomer are one step each, and the past has them a
   expect network.stays()[0] == Stay { joined_at: 1, left_at: 2 }
   expect network.stays()[4] == Stay { joined_at: 3, left_at: none }
 }
+
+// Draws a partner as a node that reconnects would. It's here because it needs the private tables.
+pub fn next_stranger(edit network: Network<Role>, node: Node, edit rng: Rng) -> Node? {
+  network.tables.add_new_nodes(network.topology)
+  network.tables.pick_stranger(network.topology, node, edit rng)
+}

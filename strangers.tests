@@ -1,7 +1,7 @@
 import random
 import ./calls { Call, make_call }
 import ./helpers { Role, expect_counts, two_sides }
-import ./netgrow { Network, Newcomer, Pairing, Recipe }
+import ./netgrow { Network, Newcomer, Pairing, Recipe, next_stranger }
 
 type CallThatKeepsTheHub = Call where it is not :go_back(_) | :go_back_anywhere | :rebuild
 type Calls = List<CallThatKeepsTheHub> where it.size <= 10
@@ -16,10 +16,9 @@ fn crowded_page(pairing: Pairing<Role>) -> Network<Role> {
 
 // How often each node is drawn as page 0's new partner.
 fn wins(edit network: Network<Role>, rounds: Size, edit rng: Rng) -> Map<Node, Int> {
-  network.update_lottery()
   var counts = Map<Node, Int>()
   for _ in 0..rounds {
-    counts.increment(network.draw_stranger(0, edit rng) else break)
+    counts.increment(next_stranger(edit network, 0, edit rng) else break)
   }
 
   counts

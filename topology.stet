@@ -237,27 +237,28 @@ pub spec fn Topology.extends(self, earlier: Topology<K>) -> Bool {
     and every node, was_present in earlier.roster.presence { was_present or not @is_present(node) }
 }
 
-// Whether this is an earlier topology from which just this node and its links have gone.
-pub spec fn Topology.is_without(self, node: Node, earlier: Topology<K>) -> Bool {
+// Whether the same nodes are present as in an earlier topology, apart from this one.
+spec fn Topology.has_lost_just(self, node: Node, earlier: Topology<K>) -> Bool {
   every each: Node {
     @is_present(each) == (earlier.is_present(each) and each != node)
   }
-    and every a: Node, b: Node {
-      @are_linked(a, b) == (earlier.are_linked(a, b) and a != node and b != node)
-    }
+}
+
+// Whether this is an earlier topology from which just this node and its links have gone.
+pub spec fn Topology.is_without(self, node: Node, earlier: Topology<K>) -> Bool {
+  @has_lost_just(node, earlier) and every a: Node, b: Node {
+    @are_linked(a, b) == (earlier.are_linked(a, b) and a != node and b != node)
+  }
 }
 
 // Whether this is an earlier topology from which just this node has gone, and in which `into` has
 // taken over each of its links that the rules allow.
 pub spec fn Topology.has_merged(self, node: Node, into: Node, earlier: Topology<K>) -> Bool {
-  every each: Node {
-    @is_present(each) == (earlier.is_present(each) and each != node)
-  }
-    and every other: Node {
-      if earlier.are_linked(node, other) and earlier.can_link(into, other) {
-        @are_linked(into, other)
-      }
+  @has_lost_just(node, earlier) and every other: Node {
+    if earlier.are_linked(node, other) and earlier.can_link(into, other) {
+      @are_linked(into, other)
     }
+  }
 }
 
 // Whether this has an earlier topology's links, and just the legal ones from this node to these
