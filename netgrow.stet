@@ -16,6 +16,7 @@ import ./degree_lists
 import ./draws { draws_per_search }
 import ./groups { Groups }
 import ./growth_tables { GrowthTables }
+import ./habits { choose_partner }
 import ./measures
 import ./pairing as pairings
 import ./recipes { allows_departures }
