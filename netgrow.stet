@@ -7,7 +7,7 @@
 
 pub module
 
-part recording, growth, leaving, merging
+part recording, growth, rewiring, leaving, merging
 
 import random { Rng }
 import ./bars
