@@ -1,11 +1,24 @@
-// Links the nodes of a network so that each has an exact degree.
+// Links the nodes of a network so that each has an exact degree. A list that's impossible or barred
+// is refused first. Then come three stages, each of which only has work if a node is still short.
+//
+// 1. The greedy pass, below, makes nearly all the links. Without pairing restrictions, or between
+//    two sides, it makes every one. Otherwise it can leave nodes short that may not be linked to
+//    each other.
+// 2. Sweeps (sweeps.stet) mend that by takeovers. A short node is linked to one that's full, which
+//    drops a neighbor to make room. That neighbor is then short instead, and so on, until two short
+//    nodes can be linked. Sweeps follow the shortest such routes, which may be too few to find by
+//    chance. But they can be lured by a route that would use one link twice.
+// 3. The random search (random_search.stet) makes the same takeovers with no plan. It's slower, but
+//    can find a route that sweeps miss.
+//
+// `patience` limits how long each of the last two goes on without gaining a link, and 0 skips both.
 
 import random { Rng }
 import ./bars { Bar, find_bar, is_barred }
 import ./degree_lists { Obstacle, find_obstacle, is_balanced, is_impossible, is_turn }
 import ./groups { Group, Groups }
 import ./queues { Need, Queues }
-import ./repair { repair }
+import ./random_search { search_at_random }
 import ./sweeps { sweep_while_it_helps }
 import ./topology { Node, Topology }
 
@@ -52,7 +65,7 @@ pub fn build<K: Key + Copy + Owned>(
   if find_bar(topology, groups, degrees) is some(bar) { fail :barred(bar) }
   link_greedily(edit topology, groups, degrees)
   sweep_while_it_helps(edit topology, groups, degrees, patience, edit rng)
-  repair(edit topology, groups, degrees, patience, edit rng)
+  search_at_random(edit topology, groups, degrees, patience, edit rng)
   if not topology.has_degrees(degrees) { fail :not_found }
 }
 

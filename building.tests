@@ -197,7 +197,7 @@ test "a search goes on for as long as it makes progress" {
   for kind in kinds { _ = topology.add_node(kind) }
   groups = Groups.new(topology)
   link_greedily(edit topology, groups, degrees)
-  repair(edit topology, groups, degrees, 1, edit rng)
+  search_at_random(edit topology, groups, degrees, 1, edit rng)
   expect topology.has_degrees(degrees)
 }
 

@@ -89,8 +89,10 @@ pub fn Network.new(take pairing: Pairing<K>) -> Network<K> {
 // network.
 //
 // With restrictions it fails at once with :barred if a node or a kind asks for more links than its
-// partners can give. Otherwise it may have to search, and it gives up with :not_found once it has
-// made no progress in `patience` tries for each node and link.
+// partners can give. Otherwise it may have to search. It sweeps the network for the shortest routes
+// to the missing links, until `patience` sweeps in a row, or at most 8, have gained none. Then it
+// tries at random, and gives up with :not_found once it has gained none in `patience` tries for
+// each node and link.
 //
 // It ends with a shuffle of ten rounds, which is too few for some networks, as `shuffle` says.
 pub fn Network.from_degrees(

@@ -7,7 +7,7 @@ pub type Roster {
   pub readonly presence: List<Bool> = [],
   pub readonly present_count: Size = 0,
 
-  // The present nodes in order, among some that have left since the last sweep.
+  // The present nodes in order, among some that have left since those were last cleared out.
   listed: List<Node> = [],
 }
   claim @present_count == @presence.count(is_present => is_present)

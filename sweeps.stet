@@ -1,25 +1,29 @@
-// Finds links for the nodes that pairing rules have left short, by the shortest routes.
+// The second stage of a build, which finds missing links by the shortest routes.
 //
-// A node that's short takes over a link, as in a repair, and the loser is then short instead. But
-// the links that lead anywhere may be too few to find by chance. So a sweep has half of the missing
-// links wait where they are, works out how far each node is from those, and moves the rest toward
-// them. That reads the network about once, however many links are missing.
+// A sweep holds half of the missing links where they are, and works out how many takeovers away
+// from those each node is. It then moves the other missing links toward them, a hop at a time. That
+// reads the network about once, however many links are missing.
+//
+// Say that a and d are each a link short, d's is held, and a may be linked to b, and c to d. If b
+// is linked to c, there are two hops. In the farther one, the seeker a is linked to the host b,
+// which drops c to make room. In the nearer one, the seeker c is linked to the host d.
 
 import random { Rng }
 import ./groups { Groups }
 import ./topology { Node, Topology }
 
-// A sweep can gain nothing just because the wrong nodes waited, but hardly this often in a row.
+// A sweep can gain nothing just because it held the wrong links, but hardly this often in a row.
 const most_fruitless_sweeps = 8
 
-// Nodes that are open to a new link, each with the neighbors that it may drop to make room.
-type Offers = Map<Node, List<Node>>
+// Nodes that can accept a new link, each with the neighbors that it may drop to make room.
+type Hosts = Map<Node, List<Node>>
 
-// The takers can each be linked to a node that makes one of the offers. Whoever is dropped for that
-// is a taker in the layer before, and the first layer's offers come from the nodes that wait.
-data Layer { offers: Offers, takers: List<Node> }
+// Each seeker can be linked to one of the hosts. A node that's dropped for that is a seeker in the
+// next nearer hop. The nearest hop's hosts are the nodes with held links, which have room already.
+data Hop { hosts: Hosts, seekers: List<Node> }
 
-// Never takes a node past its degree. It stops when none is short, or sweeps no longer gain links.
+// Never takes a node past its degree. It stops when none is short, or when `patience` sweeps in a
+// row have gained no link, or `most_fruitless_sweeps` if that's fewer.
 pub fn sweep_while_it_helps<K: Key + Copy + Owned>(
   edit topology: Topology<K>,
   groups: Groups<K>,
@@ -54,24 +58,24 @@ fn sweep<K: Key + Copy + Owned>(
   proved require groups.of_node.size == degrees.size and topology.is_within(degrees)
   claim is_no_worse(topology, old topology, degrees)
 
-  waiting = choose_waiting(topology, degrees, edit rng)
-  layers = find_layers(topology, groups, waiting)
-  for layer in reverse layers {
+  held = choose_held_links(topology, degrees, edit rng)
+  hops = find_hops(topology, groups, held)
+  for hop in reverse hops {
     invariant is_no_worse(topology, old topology, degrees)
 
-    var offers = List.filled(groups.count(), Offers())
-    for partner, losers in layer.offers { offers[groups.of_node[partner]][partner] = losers }
-    for taker in layer.takers {
-      goal = degrees[taker] - waiting[taker]
-      for group in groups.open_to(taker) {
-        take_offers(edit topology, edit offers[group], taker, goal, degrees, edit rng)
+    var hosts = List.filled(groups.count(), Hosts())
+    for host, droppable in hop.hosts { hosts[groups.of_node[host]][host] = droppable }
+    for seeker in hop.seekers {
+      goal = degrees[seeker] - held[seeker]
+      for group in groups.open_to(seeker) {
+        link_to_hosts(edit topology, edit hosts[group], seeker, goal, degrees, edit rng)
       }
     }
   }
 }
 
 // Picks half of the missing links, and returns how many of those each node has.
-fn choose_waiting<K: Key + Copy + Owned>(
+fn choose_held_links<K: Key + Copy + Owned>(
   topology: Topology<K>,
   degrees: [Int],
   edit rng: Rng,
@@ -83,147 +87,148 @@ fn choose_waiting<K: Key + Copy + Owned>(
   for node, degree in degrees { ends.grow_by(degree - topology.degree(node), node) }
   rng.shuffle(edit ends)
 
-  var waiting = List.filled(degrees.size, 0)
-  for node in ends[..ends.size / 2] { waiting[node] += 1 }
+  var held = List.filled(degrees.size, 0)
+  for node in ends[..ends.size / 2] { held[node] += 1 }
 
-  waiting
+  held
 }
 
-// This is a breadth-first search from the nodes that wait.
-fn find_layers<K: Key + Copy + Owned>(
+// This is a breadth-first search from the nodes with held links, so the nearest hop comes first.
+fn find_hops<K: Key + Copy + Owned>(
   topology: Topology<K>,
   groups: Groups<K>,
-  waiting: [Int],
-) -> List<Layer> {
-  proved require groups.of_node.size == waiting.size and waiting.size == topology.node_count()
-  claim every layer in result { layer.is_below(waiting.size) }
+  held: [Int],
+) -> List<Hop> {
+  proved require groups.of_node.size == held.size and held.size == topology.node_count()
+  claim every hop in result { hop.is_below(held.size) }
   claim terminates
 
-  var layers = List<Layer>(), unreached = copy groups.members
-  var has_offered = List.filled(topology.node_count(), false)
-  var offers = Offers()
-  for node, links in waiting {
-    if links > 0 { offers[node] = [] }
+  var hops = List<Hop>(), unreached = copy groups.members
+  var has_hosted = List.filled(topology.node_count(), false)
+  var hosts = Hosts()
+  for node, links in held {
+    if links > 0 { hosts[node] = [] }
   }
 
-  while not offers.is_empty() {
-    invariant every partner, _ in offers { partner < waiting.size and not has_offered[partner] }
-    decreases has_offered.count(has => not has)
+  while not hosts.is_empty() {
+    invariant every host, _ in hosts { host < held.size and not has_hosted[host] }
+    decreases has_hosted.count(has => not has)
 
-    spec yet_to_offer = has_offered.count(has => not has)
-    for at in 0..offers.size {
-      invariant has_offered.count(has => not has) <= yet_to_offer - min(at, 1)
-      invariant at > 0 or not has_offered[offers.key_at(0)]
+    spec yet_to_host = has_hosted.count(has => not has)
+    for at in 0..hosts.size {
+      invariant has_hosted.count(has => not has) <= yet_to_host - min(at, 1)
+      invariant at > 0 or not has_hosted[hosts.key_at(0)]
 
-      has_offered[offers.key_at(at)] = true
+      has_hosted[hosts.key_at(at)] = true
     }
 
-    takers = find_takers(topology, groups, offers, edit unreached)
-    next = find_offers(topology, takers, has_offered)
-    layers.push(Layer { offers: replace(edit offers, next), takers })
+    seekers = find_seekers(topology, groups, hosts, edit unreached)
+    next = find_hosts(topology, seekers, has_hosted)
+    hops.push(Hop { hosts: replace(edit hosts, next), seekers })
   }
 
-  layers
+  hops
 }
 
-// Removes and returns the unreached nodes that can be linked to a node that makes an offer. A node
-// passes over only itself and its neighbors, so this doesn't look at every pair.
-fn find_takers<K: Key + Copy + Owned>(
+// Removes and returns the unreached nodes that can be linked to a host. A host passes over only
+// itself and its neighbors, so this doesn't look at every pair.
+fn find_seekers<K: Key + Copy + Owned>(
   topology: Topology<K>,
   groups: Groups<K>,
-  offers: Offers,
+  hosts: Hosts,
   edit unreached: List<List<Node>>,
 ) -> List<Node> {
   proved require unreached.size == groups.count()
-  proved require every partner, _ in offers { partner < groups.of_node.size }
+  proved require every host, _ in hosts { host < groups.of_node.size }
   claim unreached.size == groups.count() and every node in result { node < topology.node_count() }
 
-  var takers = List<Node>()
-  for partner, _ in offers {
-    for group in groups.open_to(partner) {
-      takers += unreached[group].filter(node => topology.can_link(partner, node))
-      unreached[group].retain(node => not topology.can_link(partner, node))
+  var seekers = List<Node>()
+  for host, _ in hosts {
+    for group in groups.open_to(host) {
+      seekers += unreached[group].filter(node => topology.can_link(host, node))
+      unreached[group].retain(node => not topology.can_link(host, node))
     }
   }
 
-  takers
+  seekers
 }
 
-// Each neighbor of the losers offers to drop them, unless it has made an offer already.
-fn find_offers<K: Key + Copy + Owned>(
+// Returns the hosts of the next farther hop: the seekers' neighbors that haven't been hosts yet.
+fn find_hosts<K: Key + Copy + Owned>(
   topology: Topology<K>,
-  losers: [Node],
-  has_offered: [Bool],
-) -> Offers {
-  proved require has_offered.size == topology.node_count()
-  proved require every loser in losers { loser < topology.node_count() }
-  claim every partner, _ in result { partner < has_offered.size and not has_offered[partner] }
+  seekers: [Node],
+  has_hosted: [Bool],
+) -> Hosts {
+  proved require has_hosted.size == topology.node_count()
+  proved require every seeker in seekers { seeker < topology.node_count() }
+  claim every host, _ in result { host < has_hosted.size and not has_hosted[host] }
 
-  var offers = Offers()
-  for loser in losers {
-    for partner in topology.neighbors[loser] {
-      if not has_offered[partner] { offers.get_or_insert(partner, []).push(loser) }
+  var hosts = Hosts()
+  for seeker in seekers {
+    for host in topology.neighbors[seeker] {
+      if not has_hosted[host] { hosts.get_or_insert(host, []).push(seeker) }
     }
   }
 
-  offers
+  hosts
 }
 
-// Links a taker to nodes that make offers, until it has `goal` links. A spent offer is removed, so
-// that later takers don't look at it.
-fn take_offers<K: Key + Copy + Owned>(
+// Links a seeker to hosts until it has `goal` links. A host that can make no more room is removed,
+// so that later seekers don't look at it.
+fn link_to_hosts<K: Key + Copy + Owned>(
   edit topology: Topology<K>,
-  edit offers: Offers,
-  taker: Node,
+  edit hosts: Hosts,
+  seeker: Node,
   goal: Int,
   degrees: [Int],
   edit rng: Rng,
 ) {
-  proved require topology.is_within(degrees) and taker < degrees.size and goal <= degrees[taker]
+  proved require topology.is_within(degrees) and seeker < degrees.size and goal <= degrees[seeker]
   claim is_no_worse(topology, old topology, degrees)
 
   var at = 0
-  while at < offers.size and topology.degree(taker) < goal {
+  while at < hosts.size and topology.degree(seeker) < goal {
     invariant is_no_worse(topology, old topology, degrees)
-    decreases (goal - topology.degree(taker), offers.size - at)
+    decreases (goal - topology.degree(seeker), hosts.size - at)
 
-    partner = offers.key_at(at)
-    if not topology.can_link(taker, partner) {
+    host = hosts.key_at(at)
+    if not topology.can_link(seeker, host) {
       at += 1
-    } else if make_room(edit topology, partner, edit offers.value_at(at), degrees, edit rng) {
+    } else if make_room(edit topology, host, edit hosts.value_at(at), degrees, edit rng) {
       spec ends = topology.end_count()
-      prove topology.degree(taker) < goal
-      topology.link(taker, partner)
+      prove topology.degree(seeker) < goal
+      topology.link(seeker, host)
       prove topology.end_count() == ends + 2
       prove topology.is_within(degrees)
     } else {
-      offers.swap_remove(partner)
+      hosts.swap_remove(host)
     }
   }
 }
 
-// Has a node that isn't short drop one of the losers. Returns false if none is still linked to it.
-// The choice is random, or many nodes would drop the same hub, which can't pass all that on.
+// Has a host that isn't short drop a neighbor. Returns false if none of those that it may drop is
+// still linked to it. The choice is random, or many hosts would drop the same hub, which can't pass
+// all that on.
 fn make_room<K: Key + Copy + Owned>(
   edit topology: Topology<K>,
-  partner: Node,
-  edit losers: List<Node>,
+  host: Node,
+  edit droppable: List<Node>,
   degrees: [Int],
   edit rng: Rng,
 ) -> Bool {
-  proved require topology.is_within(degrees) and partner < degrees.size
+  proved require topology.is_within(degrees) and host < degrees.size
   claim topology.has_same_nodes(old topology) and topology.is_within(degrees)
   claim topology.end_count() >= (old topology).end_count() - if result { 2 } else { 0 }
   claim every node in 0..degrees.size { topology.degree(node) <= (old topology).degree(node) }
-  claim if result { topology.degree(partner) < degrees[partner] }
+  claim if result { topology.degree(host) < degrees[host] }
 
-  if topology.degree(partner) < degrees[partner] { return true }
-  while not losers.is_empty() {
+  if topology.degree(host) < degrees[host] { return true }
+  while not droppable.is_empty() {
     invariant identical(topology, old topology)
 
-    loser = losers.swap_remove(rng.below(losers.size))
-    if not topology.are_linked(partner, loser) { continue }
-    topology.unlink(partner, loser)
+    dropped = droppable.swap_remove(rng.below(droppable.size))
+    if not topology.are_linked(host, dropped) { continue }
+    topology.unlink(host, dropped)
     return true
   }
 
@@ -242,7 +247,6 @@ spec fn is_no_worse<K: Key + Copy + Owned>(
     and topology.is_within(degrees)
 }
 
-spec fn Layer.is_below(self, node_count: Int) -> Bool {
-  every partner, _ in @offers { partner < node_count }
-    and every taker in @takers { taker < node_count }
+spec fn Hop.is_below(self, node_count: Int) -> Bool {
+  every host, _ in @hosts { host < node_count } and every seeker in @seekers { seeker < node_count }
 }

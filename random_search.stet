@@ -1,8 +1,5 @@
-// Finishes a network in which pairing rules have left some nodes short of their degrees.
-//
-// Two nodes that are short can't always be linked to each other. So one of them takes over a link
-// from some other node, which is then short instead. This goes on at random until two that can be
-// linked are short together. It's slower than a sweep, but can find a route that sweeps miss.
+// The last stage of a build, which takes over links at random until two nodes that can be linked
+// are short together.
 
 import random { Rng }
 import ./draws
@@ -11,7 +8,7 @@ import ./topology { Node, Topology }
 
 // Never takes a node past its degree. It stops when none is short, or when it has gained no link
 // in `patience` tries for each node and link of the finished network.
-pub fn repair<K: Key + Copy + Owned>(
+pub fn search_at_random<K: Key + Copy + Owned>(
   edit topology: Topology<K>,
   groups: Groups<K>,
   degrees: [Int],
