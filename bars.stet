@@ -3,8 +3,8 @@
 
 part proofs/bars
 
-import ./degree_lists { Table, has_degrees, links_below, links_between, need_of }
-import ./groups { Group, Groups }
+import ./degree_lists { Table, has_degrees, links_below, links_between }
+import ./groups { Group, Groups, amount_of }
 import ./pairing { Pairing }
 import ./topology { Node, Topology }
 

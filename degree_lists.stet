@@ -138,7 +138,7 @@ spec fn shortfall_of(need: Int, is_member: Bool, size: Int) -> Int {
   if is_member { max(need - (size - 1), 0) } else { -need }
 }
 
-pub spec fn need_of(needs: [Int], node: Int) -> Int {
+spec fn need_of(needs: [Int], node: Int) -> Int {
   if 0 <= node < needs.size { needs[node] } else { 0 }
 }
 

@@ -3,7 +3,6 @@
 part proofs/groups
 
 import random { Rng }
-import ./degree_lists { need_of }
 import ./draws
 import ./topology { Node, Topology }
 
@@ -124,7 +123,7 @@ pub fn Groups.totals(self, amounts: [Int]) -> List<Int> {
     and every group, total in result { total == @total_of([group], amounts) }
 
   prove every group, nodes in @members {
-    nodes.sum(node => need_of(amounts, node)) == @total_of([group], amounts)
+    nodes.sum(node => amount_of(amounts, node)) == @total_of([group], amounts)
   } by {
     sum_by_node(nodes, amounts)
   }
@@ -140,7 +139,7 @@ pub fn Groups.open_totals(self, amounts: [Int]) -> List<Int> {
 
   totals = @totals(amounts)
   prove every open in @partners {
-    open.sum(group => need_of(totals, group)) == @total_of(open, amounts)
+    open.sum(group => amount_of(totals, group)) == @total_of(open, amounts)
   } by {
     sum_by_group(self, open, amounts, totals)
   }
@@ -151,7 +150,12 @@ pub fn Groups.open_totals(self, amounts: [Int]) -> List<Int> {
 // The total amount of the nodes in these groups.
 pub spec fn Groups.total_of(self, among: [Group], amounts: [Int]) -> Int {
   range_list(0, amounts.size)
-    .sum(node => if @is_among(node, among) { need_of(amounts, node) } else { 0 })
+    .sum(node => if @is_among(node, among) { amount_of(amounts, node) } else { 0 })
+}
+
+// The amount that's listed for a node or a group, or 0 if there's no such one.
+pub spec fn amount_of(amounts: [Int], at: Int) -> Int {
+  if 0 <= at < amounts.size { amounts[at] } else { 0 }
 }
 
 pub spec fn Groups.is_among(self, node: Int, among: [Group]) -> Bool {

@@ -31,7 +31,7 @@ proof fn node_shortage_bars<K: Key + Copy + Owned>(
     sum_le(
       nodes,
       b => if b == node { own } else { links_between(table, node, b) },
-      b => if groups.is_among(b, groups.open_to(node)) { need_of(ones, b) } else { 0 },
+      b => if groups.is_among(b, groups.open_to(node)) { amount_of(ones, b) } else { 0 },
     )
   }
 }
@@ -82,7 +82,7 @@ proof fn partners_take_the_links<K: Key + Copy + Owned>(
     nodes,
     nodes,
     (a, b) => if groups.is_among(a, own) { links_between(table, a, b) } else { 0 },
-    a => if groups.is_among(a, own) { need_of(degrees, a) } else { 0 },
+    a => if groups.is_among(a, own) { amount_of(degrees, a) } else { 0 },
     b => links_from(table, groups, own, b, count),
   )
 
@@ -95,7 +95,7 @@ proof fn partners_take_the_links<K: Key + Copy + Owned>(
   sum_le(
     nodes,
     b => links_from(table, groups, own, b, count),
-    b => if groups.is_among(b, open) { need_of(degrees, b) } else { 0 },
+    b => if groups.is_among(b, open) { amount_of(degrees, b) } else { 0 },
   )
 }
 

@@ -4,7 +4,7 @@ part of groups
 
 proof fn sum_by_node(nodes: [Node], amounts: [Int]) {
   require every node: Node { nodes.count_of(node) <= 1 }
-  claim nodes.sum(node => need_of(amounts, node))
+  claim nodes.sum(node => amount_of(amounts, node))
     == range_list(0, amounts.size).sum(node => amount_if_listed(nodes, amounts, node))
 
   if nodes.last() is some(last) {
@@ -22,7 +22,7 @@ proof fn sum_by_node(nodes: [Node], amounts: [Int]) {
 }
 
 spec fn amount_if_listed(nodes: [Node], amounts: [Int], node: Int) -> Int {
-  if nodes.any(each => each == node) { need_of(amounts, node) } else { 0 }
+  if nodes.any(each => each == node) { amount_of(amounts, node) } else { 0 }
 }
 
 proof fn sum_by_group<K: Key + Copy + Owned>(
@@ -32,8 +32,11 @@ proof fn sum_by_group<K: Key + Copy + Owned>(
   totals: [Int],
 ) {
   require every group: Group { among.count_of(group) <= 1 }
-  require every group in among { need_of(totals, group) == groups.total_of([group], amounts) }
-  claim among.sum(group => need_of(totals, group)) == groups.total_of(among, amounts)
+  require every group in among {
+    amount_of(totals, group) == groups.total_of([group], amounts)
+  }
+
+  claim among.sum(group => amount_of(totals, group)) == groups.total_of(among, amounts)
 
   if among.last() is some(last) {
     rest = among[..among.size - 1]
