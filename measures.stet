@@ -1,4 +1,12 @@
 // Measures of a network's shape, for comparing it with a real one.
+//
+// Clustering needs the number of triangles at each node. Each node is either quiet or busy, so a
+// triangle at a node fits exactly one of these rows, and that row's function counts it once.
+//
+//   The node   The other two corners   Counted by
+//   quiet      any                     triangles_at_quiet_node
+//   busy       at least one quiet      triangles_with_a_quiet_corner
+//   busy       both busy               count_busy_triangles
 
 import ./topology { Node, Topology }
 
@@ -6,31 +14,42 @@ import ./topology { Node, Topology }
 // among busy nodes, but for the rest they cost less than setting up a quicker count.
 const most_quiet_links = 16
 
+// The busy nodes, and by their positions there, how many all-busy triangles each is in.
+data BusyTriangles { nodes: Set<Node>, counts: List<Int> }
+
 pub fn average_clustering<K: Key + Copy + Owned>(topology: Topology<K>) -> F64 {
   nodes = topology.roster.present_nodes()
   if nodes.is_empty() { return 0.0 }
 
-  busy = Set.of(nodes.filter(node => is_busy(topology, node)))
-  busy_triangles = count_triangles(upward_links(topology, busy))
-
+  busy = count_busy_triangles(topology, nodes)
   var total = 0.0
-  for node in nodes {
-    friends = topology.neighbors[node]
-    if friends.size < 2 { continue }
-
-    // Both of these count each pair in both orders.
-    pairs = friends.size * (friends.size - 1)
-    linked_pairs = if is_busy(topology, node) {
-      2 * busy_triangles[position_in(busy, node)]
-        + linked_pairs_with_a_quiet_node(topology, friends)
-    } else {
-      linked_pairs_among(topology, friends)
-    }
-
-    total += F64(linked_pairs) / F64(pairs)
-  }
-
+  for node in nodes { total += clustering_at(topology, busy, node) }
   total / F64(nodes.size)
+}
+
+// The share of the pairs of a node's neighbors that are linked. Each such pair makes a triangle.
+fn clustering_at<K: Key + Copy + Owned>(
+  topology: Topology<K>,
+  busy: BusyTriangles,
+  node: Node,
+) -> F64 {
+  degree = topology.degree(node)
+  if degree < 2 { return 0.0 }
+
+  pairs = degree * (degree - 1) / 2
+  F64(triangles_at(topology, busy, node)) / F64(pairs)
+}
+
+fn triangles_at<K: Key + Copy + Owned>(
+  topology: Topology<K>,
+  busy: BusyTriangles,
+  node: Node,
+) -> Int {
+  if is_busy(topology, node) {
+    triangles_with_a_quiet_corner(topology, node) + busy.counts[position_in(busy.nodes, node)]
+  } else {
+    triangles_at_quiet_node(topology, node)
+  }
 }
 
 fn is_busy<K: Key + Copy + Owned>(topology: Topology<K>, node: Node) -> Bool {
@@ -41,10 +60,15 @@ fn position_in(busy: Set<Node>, node: Node) -> Size {
   busy.position(node) else panic("every busy node is listed")
 }
 
-fn linked_pairs_among<K: Key + Copy + Owned>(topology: Topology<K>, friends: Set<Node>) -> Int {
-  var count = 0
-  for friend in friends { count += shared_count(friends, topology.neighbors[friend]) }
-  count
+fn triangles_at_quiet_node<K: Key + Copy + Owned>(topology: Topology<K>, node: Node) -> Int {
+  friends = topology.neighbors[node]
+  var sightings = 0
+  for friend in friends {
+    sightings += shared_count(friends, topology.neighbors[friend])
+  }
+
+  // Each triangle is seen from both of its other corners.
+  sightings / 2
 }
 
 // This loops over the smaller set, or a hub's neighbors would be read again for each of them.
@@ -52,22 +76,28 @@ fn shared_count(a: Set<Node>, b: Set<Node>) -> Int {
   if a.size <= b.size { a.count(node => b.has(node)) } else { b.count(node => a.has(node)) }
 }
 
-fn linked_pairs_with_a_quiet_node<K: Key + Copy + Owned>(
-  topology: Topology<K>,
-  friends: Set<Node>,
-) -> Int {
-  var count = 0
+// Each of a busy node's triangles is counted from its quiet corner, or from the lower if it has
+// two.
+fn triangles_with_a_quiet_corner<K: Key + Copy + Owned>(topology: Topology<K>, node: Node) -> Int {
+  friends = topology.neighbors[node]
+  var triangles = 0
   for friend in friends {
     if is_busy(topology, friend) { continue }
     for other in topology.neighbors[friend] {
-      // A busy friend is skipped, so its pair is counted here in both orders.
-      if friends.has(other) {
-        count += if is_busy(topology, other) { 2 } else { 1 }
-      }
+      if friends.has(other) and (friend < other or is_busy(topology, other)) { triangles += 1 }
     }
   }
 
-  count
+  triangles
+}
+
+fn count_busy_triangles<K: Key + Copy + Owned>(
+  topology: Topology<K>,
+  present: [Node],
+) -> BusyTriangles {
+  nodes = Set.of(present.filter(node => is_busy(topology, node)))
+  counts = count_by_marking(upward_links(topology, nodes))
+  BusyTriangles { nodes, counts }
 }
 
 // Lists each link between busy nodes once, at the end that has fewer links, so that not even a hub
@@ -81,8 +111,9 @@ fn upward_links<K: Key + Copy + Owned>(topology: Topology<K>, busy: Set<Node>) -
   })
 }
 
-// Returns how many triangles each node is in. Each is found once, from its lowest corner.
-fn count_triangles(upward: [List<Size>]) -> List<Int> {
+// Returns how many triangles each node is in. Each is found once, from its lowest corner, and is
+// credited to all three.
+fn count_by_marking(upward: [List<Size>]) -> List<Int> {
   var triangles = List.filled(upward.size, 0), is_above_low = List.filled(upward.size, false)
   for low, middles in upward {
     for middle in middles { is_above_low[middle] = true }
