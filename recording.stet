@@ -1,9 +1,14 @@
-// Every change to a network is made here, so that its topology, history and growth tables always
-// agree. A step is a call of `begin_step`, and then any number of the `record_` methods.
+// Every change to a network's nodes and links is made here, so that its topology, history and
+// growth tables always agree. A step is a call of `begin_step`, and then any number of the
+// `record_` methods.
 
 part of netgrow
 
-inline fn Network.begin_step(edit self) { @step_count += 1 }
+inline fn Network.begin_step(edit self) {
+  claim @continues(old self)
+
+  @step_count += 1
+}
 
 fn Network.record_node(edit self, take kind: K) -> Node {
   proved require @step_count > 0
