@@ -23,7 +23,6 @@ None.
 12. A program that uses any of the package's calls can be released from its own project.
 
 ## Other rules
-- A link has no direction, and nor does a rule about a pair of kinds.
 - A newcomer makes fewer links than its recipe says only when no other node may be linked to it, as
   happens to the first few.
 - Copying and triangle closing look at 32 random candidates before they give way to popularity, and
@@ -43,8 +42,6 @@ None.
   do so.
 - A shuffle's history has first the links that went, and then those that came. It takes a step even
   if nothing moved.
-- A list that no network has under my rules, but that isn't barred, gets the whole search, even
-  between two sides. For a million nodes, that refusal can take minutes.
 - A shuffle swaps the ends of two links at a time, or of up to 16 where the rules block that.
 - A negative link count is refused as impossible, and an empty list builds an empty network.
 - It's the caller's mistake, and a panic, to ask for the kind, degree or neighbors of a node that

@@ -1,10 +1,16 @@
 # netgrow
-A Stet package that grows synthetic networks with hubs and cliques like real ones, for testing a
-social feature or a routing idea. Nodes have kinds, you say which kinds may be linked, and every
-network keeps the history of its nodes and links. It can also build or shuffle a network so that
-each node has an exact number of links, which is called its degree.
+netgrow is a Stet package that grows synthetic networks with hubs and cliques like real ones. Use it
+when you need such a network to test a social feature or a routing idea. It can also build or
+shuffle a network so that each node has an exact number of links, which is called its degree.
 
-Add it to your project with `stet add PATH/TO/netgrow local/netgrow`, and then:
+Each node has a kind, and you say which kinds may be linked. No network ever has a self-link, a
+duplicate link or a link that your rules forbid. Every network keeps the history of its nodes and
+links, so you can see it as it was at any step.
+
+## A first network
+Add the package to your project with `stet add PATH/TO/netgrow local/netgrow`. This program grows a
+site of people and pages, in which no page is linked to another. Save it as src/main.stet, and run
+it with `stet run`.
 
 ```stet
 import random
@@ -13,7 +19,6 @@ import local/netgrow { Habits, Network, Newcomer, Pairing, Recipe }
 type Role = person | page  // Any key can be a kind, such as a Text or an Int.
 
 fn main() {
-  var rng = random.new(7)  // The same seed gives the same network.
   rules = Pairing<Role>.except([(:page, :page)])
   recipe = Recipe<Role> {
     newcomers: [Newcomer { kind: :person, share: 9, links: 4 }, Newcomer { kind: :page, links: 1 }],
@@ -21,22 +26,34 @@ fn main() {
     rewiring: 0.1,
   }
 
-  var site = Network.new(rules)
+  var site = Network.new(rules), rng = random.new(7)  // The same seed gives the same network.
   site.grow(1000, recipe, edit rng)
-  Console.print("node 0 has {site.degree(0)} links, and had {site.as_of(100).degree(0)} at step 100")
 
-  site.shuffle(edit rng)
-  Console.print("after a shuffle it still has {site.degree(0)}")
-
-  small = Network.from_degrees(rules, [:page, :page, :person, :person], [1, 1, 2, 2], edit rng)
-  for link in small.links() { Console.print("{link.low}-{link.high}") }
+  Console.print("{site.node_count()} nodes have {site.links().size} links.")
+  Console.print("Node 0 has {site.degree(0)}, and had {site.as_of(100).degree(0)} at step 100.")
+  Console.print("The average clustering is {site.average_clustering().to_fixed(2)}.")
 }
 ```
 
-demo/main.stet compares the habits and prints part of a timeline. Build it with
-`stet build demo/main.stet -o tmp/demo`, and run `tmp/demo`.
+It prints:
+
+```text
+1000 nodes have 3670 links.
+Node 0 has 42, and had 17 at step 100.
+The average clustering is 0.29.
+```
+
+Nodes are numbered from 0, in the order that they join. A link has no direction, and nor does a rule
+about a pair of kinds.
+
+demo/main.stet is a longer example, which compares the habits and prints part of a timeline. Build
+it with `stet build demo/main.stet -o tmp/demo`, and run `tmp/demo`.
 
 ## Growing
+`grow(count, recipe, edit rng)` adds newcomers to any network, one in each step. The recipe's
+`newcomers` say which kinds arrive. A kind's `share` is how often it arrives, compared with the
+others, and `links` is how many links it makes.
+
 For each of its links, a newcomer draws one of the recipe's habits by their weights.
 
 | Habit | The newcomer links to | It makes |
@@ -57,7 +74,101 @@ rules just make two sides.
 `rewiring` is the chance, for each new link, that some link has one end moved to a random node. That
 makes shortcuts and loosens cliques, and it can cut a node off.
 
+A recipe needs a share above 0, a habit whose weight is above 0, and chances that are from 0 to 1.
+Otherwise `grow` fails with a `RecipeError`, and leaves the network alone.
+
+## Building from degrees
+`Network.from_degrees` takes a kind and a degree for each node, and builds a random network with
+exactly those. The two lists have to be the same size, or it panics.
+
+```stet
+import random
+import local/netgrow { Network, Pairing }
+
+fn main() {
+  var rng = random.new(7)
+  rules = Pairing<Text>.except([("page", "page")])
+  kinds: List<Text> = ["page", "page", "person", "person", "person"]
+  site = Network.from_degrees(rules, kinds, [2, 1, 2, 2, 1], edit rng)
+  for link in site.links() { Console.print("{link.low}-{link.high}") }
+
+  _ = Network.from_degrees(rules, kinds, [2, 2, 1, 1, 0], edit rng) catch e { Console.print("{e}") }
+}
+```
+
+It prints:
+
+```text
+0-3
+0-2
+1-2
+3-4
+the pairing rules bar these link counts: node 0's kind asks for 4 links, and its partners for 2
+```
+
+`from_degrees` fails with the first of these that applies. All but `:impossible` need pairing
+restrictions. You can print a failure, or read it as data.
+
+| Failure | What it means |
+|-|-|
+| `:impossible(reason)` | No simple network has the degrees, whatever the rules. |
+| `:barred(:node_asks_too_much(shortage))` | A node asks for more links than there are other nodes that it may be linked to. |
+| `:barred(:kind_asks_too_much(shortage))` | A kind that may not be linked to itself asks for more links than all its partners ask for together. |
+| `:not_found` | The search gave up. |
+
+`:barred` comes before any search, and means that no network has the degrees under your rules. Its
+`Shortage` holds the lowest such `node`, and the two numbers as `asked` and `available`.
+
+After `:not_found` a network may still exist, and a larger `patience` searches for longer. That's
+the last argument, and it's 50 by default. The search first sweeps the network for the shortest
+routes to the missing links, until `patience` sweeps in a row, or at most 8, have gained none. It
+then tries at random, until it has gained none in `patience` tries for each node and link. A
+patience of 0 means no search.
+
+A build ends with a shuffle of ten rounds, or its hubs would be linked to each other far more often
+than by chance. For some networks [that's too few](#when-ten-rounds-are-too-few).
+
+## Shuffling
+`shuffle` rearranges a network's links at random, and keeps every node's degree and your rules.
+Compare a network with its shuffle to see which of its patterns the degrees alone don't explain.
+
+```stet
+import random
+import local/netgrow { Habits, Network, Newcomer, Pairing, Recipe }
+
+fn describe(site: Network<Text>) {
+  clustering = site.average_clustering().to_fixed(2)
+  Console.print("Node 0 has {site.degree(0)} links, and the clustering is {clustering}.")
+}
+
+fn main() {
+  recipe = Recipe<Text> {
+    newcomers: [Newcomer { kind: "person", links: 3 }],
+    habits: Habits { triangle_closing: 1 },
+  }
+
+  var site = Network.new(Pairing<Text>.unrestricted()), rng = random.new(7)
+  site.grow(1000, recipe, edit rng)
+  describe(site)
+  site.shuffle(edit rng)
+  describe(site)
+}
+```
+
+It prints:
+
+```text
+Node 0 has 90 links, and the clustering is 0.60.
+Node 0 has 90 links, and the clustering is 0.03.
+```
+
+A shuffle works in rounds, each of which tries as many swaps of links' ends as there are links. It
+runs ten, which [can be too few](#when-ten-rounds-are-too-few), and `shuffle(edit rng, 100)` runs a
+hundred. The history gets only the net change.
+
 ## Leaving
+A node can leave as the network grows, or when you call `leave(node)`.
+
 ```stet
 import random
 import local/netgrow { Network, Newcomer, Pairing, Recipe }
@@ -97,6 +208,8 @@ chances are 0 by default. With `reconnecting` at 1 every lost link is replaced, 
 population gets ever denser, and its steps take longer.
 
 ## Merging
+`merge(node, into)` makes the first node leave and gives its links to the second, in one step.
+
 ```stet
 import local/netgrow { Network, Pairing }
 
@@ -110,10 +223,9 @@ fn main() {
 }
 ```
 
-`merge(node, into)` is one step. The history has the first node's departure, just as for `leave`,
-and then each link that the second gains, lowest neighbor first, with the cause `:merging(node)`.
-The two may be of different kinds, and each keeps its number and kind. Nobody reconnects, and
-nothing is rewired.
+The history has the first node's departure, just as for `leave`, and then each link that the second
+gains, lowest neighbor first, with the cause `:merging(node)`. The two may be of different kinds,
+and each keeps its number and kind. Nobody reconnects, and nothing is rewired.
 
 The second node may gain fewer links than the first had. A link between the two is dropped, and so
 is one to a neighbor that they share. **So is one to a node that the second's kind may not be linked
@@ -122,6 +234,56 @@ to,** and the merge still succeeds.
 A merge fails with a `MergeError`, which is the first of `:no_such_node(node)`, `:has_left(node)`
 and `:same_node` that applies. If a reason fits both nodes, it names the first. A merge that fails
 takes no step, and leaves the network alone.
+
+## Calls
+| Call | What it does |
+|-|-|
+| `Pairing.unrestricted()`, `.only(pairs)`, `.except(pairs)` | Says which kinds may be linked. |
+| `Network.new(pairing)` | Starts an empty network. Its nodes will be numbered from 0. |
+| `Network.from_degrees(pairing, kinds, degrees, edit rng, patience = 50)` | Builds a random network with exactly those degrees. |
+| `grow(count, recipe, edit rng)` | Adds newcomers to any network. |
+| `shuffle(edit rng, rounds = 10)` | Rearranges the links, and keeps every degree. |
+| `add_node(kind)`, `link(a, b)`, `unlink(a, b)`, `leave(node)` | Edits by hand. An illegal link fails with its reason. The last two return false if nothing happened. |
+| `merge(node, into)` | Makes the first node leave, and gives its links to the second. Returns how many that gained. |
+| `node_count()`, `kind(node)`, `degree(node)`, `neighbors(node)`, `are_linked(a, b)`, `links()` | Reads the network. The count includes nodes that have left. |
+| `pairing()` | Returns the network's rules. Their `allows(a, b)` says whether two kinds may be linked. |
+| `is_present(node)`, `present_count()`, `present_nodes()` | Says who hasn't left. |
+| `average_clustering()` | Measures how cliquish the present nodes are, from 0 to 1. |
+| `history`, `step_count` | Lists every change, with its step and cause. Each newcomer, hand edit, merge, shuffle or build is one step. |
+| `lifetimes()` | Says when and why each link was made, and when it was removed. |
+| `stays()` | Lists the steps at which each node joined and left. |
+| `as_of(step)` | Returns the network as it was then. |
+
+## Time and memory
+| Job | How long it takes |
+|-|-|
+| Growing a million nodes with three million links | About 2 seconds |
+| Shuffling that network, or building it from degrees | About 45 seconds |
+| 200,000 calls of `grow(1, …)` | Under a second |
+| Replacing 300,000 nodes, with 3 links each and `reconnecting` at 0.5 | 1 or 2 seconds in a population of 1,000, and about 4 in one of 300,000 |
+| Replacing the 100,000 oldest of 300,000 nodes by merges, with a newcomer before each | About 3 seconds |
+| `average_clustering`, for a million nodes with 3 links each | About 2 seconds |
+| `average_clustering`, for 10,000 nodes with 500 links each | 2 or 3 seconds |
+
+Growing, shuffling or building a million such nodes needs about 1 GB. Each draw looks at every kind,
+so keep to a few hundred kinds.
+
+You can call `grow(1, …)` in a loop, with `add_node`, `link` and `unlink` in between. Only the first
+`grow` after a shuffle, a build or `as_of` reads the whole network. A link is slower if the newcomer
+is already linked to nodes that hold nearly all the popularity. A loop whose edits kept it that way
+took 0.5 seconds for 200,000 calls, and 5 for 800,000.
+
+Growing and hand edits get no slower as more nodes leave. Memory does grow, since the history keeps
+everything, and a kind still counts toward the few hundred once its nodes have all left. `links`,
+`shuffle` and the first `grow` after a shuffle pass over every node that ever joined, and `stays`,
+`lifetimes` and `as_of` read the history.
+
+On average, a merge's time goes by the first node's number of links. Like any removal, it clears out
+a table once about half of the links or nodes in it have gone.
+
+In a build, a search that succeeds usually adds little time, whichever kind comes first. But a list
+that no network has under your rules, and that isn't barred, gets the whole search, even between two
+sides. For a million nodes, that refusal can take minutes.
 
 ## Going back to try a change
 **Growing from `as_of(step)` doesn't repeat the original run, even with the same random numbers.**
@@ -205,61 +367,10 @@ since a hub that's linked to everyone keeps its links in any shuffle.
 For a build, do the same with the network that `from_degrees` returns. If it needs more rounds, call
 `shuffle` with that many after each build.
 
-## Calls
-| Call | What it does |
-|-|-|
-| `Pairing.unrestricted()`, `.only(pairs)`, `.except(pairs)` | Says which kinds may be linked. |
-| `Network.new(pairing)` | Starts an empty network. Its nodes will be numbered from 0. |
-| `Network.from_degrees(pairing, kinds, degrees, edit rng)` | Builds a random network with exactly those degrees. |
-| `grow(count, recipe, edit rng)` | Adds newcomers to any network. |
-| `shuffle(edit rng, rounds = 10)` | Rearranges the links, and keeps every degree. |
-| `add_node(kind)`, `link(a, b)`, `unlink(a, b)`, `leave(node)` | Edits by hand. An illegal link fails with its reason. The last two return false if nothing happened. |
-| `merge(node, into)` | Makes the first node leave, and gives its links to the second. Returns how many that gained. |
-| `node_count()`, `kind(node)`, `degree(node)`, `neighbors(node)`, `are_linked(a, b)`, `links()` | Reads the network. The count includes nodes that have left. |
-| `is_present(node)`, `present_count()`, `present_nodes()` | Says who hasn't left. |
-| `average_clustering()` | Measures how cliquish the present nodes are, from 0 to 1. |
-| `history`, `step_count` | Lists every change, with its step and cause. Each newcomer, hand edit, merge, shuffle or build is one step. |
-| `lifetimes()` | Says when and why each link was made, and when it was removed. |
-| `stays()` | Lists the steps at which each node joined and left. |
-| `as_of(step)` | Returns the network as it was then. |
-
-`from_degrees` fails with the first of these that applies. All but `:impossible` need pairing
-restrictions. You can print a failure, or read it as data.
-
-| Failure | What it means |
-|-|-|
-| `:impossible(reason)` | No simple network has the degrees, whatever the rules. |
-| `:barred(:node_asks_too_much(shortage))` | A node asks for more links than there are other nodes that it may be linked to. |
-| `:barred(:kind_asks_too_much(shortage))` | A kind that may not be linked to itself asks for more links than all its partners ask for together. |
-| `:not_found` | The search gave up. |
-
-`:barred` comes before any search, and means that no network has the degrees under your rules. Its
-`Shortage` holds the lowest such `node`, and the two numbers as `asked` and `available`. After
-`:not_found` a network may still exist, and a larger `patience` searches for longer. A search that
-succeeds usually adds little to a build's time, whichever kind comes first.
-
-A million nodes with three million links take about 2 seconds to grow, and 45 seconds to shuffle or
-to build from degrees, in about 1 GB. Each draw looks at every kind, so keep to a few hundred kinds.
-You can call `grow(1, …)` in a loop, with `add_node`, `link` and `unlink` in between: 200,000 calls
-take under a second. Only the first `grow` after a shuffle, a build or `as_of` reads the whole
-network. A link is slower if the newcomer is already linked to nodes that hold nearly all the
-popularity. A loop whose edits kept it that way took 0.5 seconds for 200,000 calls, and 5 for
-800,000.
-
-`average_clustering` takes about 2 seconds for a million nodes with 3 links each, and 2 or 3 for
-10,000 nodes with 500 each.
-
-Growing and hand edits get no slower as more nodes leave. Replacing 300,000 nodes, with 3 links each
-and `reconnecting` at 0.5, takes 1 or 2 seconds in a population of 1,000, and about 4 in one of
-300,000. Memory does grow, since the history keeps everything, and a kind still counts toward the
-few hundred once its nodes have all left. `links`, `shuffle` and the first `grow` after a shuffle
-pass over every node that ever joined, and `stays`, `lifetimes` and `as_of` read the history.
-
-On average, a merge's time goes by the first node's number of links. Like any removal, it sweeps a
-table once about half of the links or nodes in it have gone. Replacing the 100,000 oldest of 300,000
-nodes, with a newcomer before each, takes about 3 seconds.
-
 ## What's proved
+Stet's prover has checked these statements for every input, within the limits under "Where the
+proofs stop".
+
 **Every network**
 - It has no self-link, duplicate link or forbidden pairing, and no call changes its rules or a
   node's kind.
@@ -320,10 +431,11 @@ random numbers but yours. `merge` can't read the clock, or any random numbers at
 **Checked on every call:** under pairing restrictions, `from_degrees` compares each node's degree
 with the list, and that's what decides whether its search succeeded.
 
-**Only tested:**
-- How often that search succeeds, and how soon. If the rules just make two sides, a list that a
+## What's only tested
+The tests check each of these, and no proof covers them.
+- How often a build's search succeeds, and how soon. If the rules just make two sides, a list that a
   network has needs no search.
-- That every list with one of the two reasons is barred, before any search.
+- That every list with one of the two `:barred` reasons is refused before any search.
 - That newcomers' kinds follow the recipe's shares, and that each makes as many of its links as it
   can.
 - The odds of each choice that the habits and rewiring make, and the hubs and cliques that result.
@@ -342,12 +454,15 @@ with the list, and that's what decides whether its search succeeded.
   change.
 - `lifetimes`, `stays`, `average_clustering`, and which reason, node and numbers a refusal gives.
 - That a copy goes on just as its original does, and so do two networks taken as of the same step.
-- That a seed always gives the same network and history, and that where nothing is merged, those are
-  the ones that it gave before nodes could be merged. The same goes for leaving. A build under
-  pairing restrictions may differ from an earlier version's.
+- That a seed always gives the same network and history. Tests pin what some seeds give.
 - That a program that uses the package can be released from its own project, with numbers, texts,
   records or variants as kinds. Its first release proves the package's claims again, which can take
   a minute.
+
+## Working on the package
+netgrow.stet has the public calls, and each file begins by saying what it's for. Most tests are in
+the .tests file of the same name, and the scripts in test/ try large networks. A change has to pass
+`stet prove --thorough` and `stet test --thorough --scripts`.
 
 The checks in slow/ take too long for `stet test --scripts`. Run `slow/releases.sh` after any change
 to the code or the examples above, and `stet run --release slow/three_kinds.stet` after one to the

@@ -9,9 +9,13 @@ work=$(mktemp -d)
 trap 'rm -rf "$work"' EXIT
 cd "$work"
 
-# Each example in README.md is a whole program.
-awk '/^```/ { file = "" } file { print > file } /^```stet/ { file = "example_" ++count ".stet" }' \
-  "$package/README.md"
+# Each example in README.md is a whole program, and a text block after it is what it prints.
+awk '
+  /^```/ { file = "" }
+  file { print > file }
+  /^```stet/ { file = "example_" ++count ".stet" }
+  /^```text/ { file = "example_" count ".expected" }
+' "$package/README.md"
 
 # Writes a program, given its name, its type of kind, a kind of that type, and its calls.
 write_program() {
@@ -45,7 +49,7 @@ calls='network = Network.from_degrees(Pairing.only([(kind, kind)]), List.filled(
   Console.print("{network.leave(0)}")
   Console.print("{network.merge(1, 2)}")
   Console.print("{network.node_count()} {network.kind(2)} {network.degree(2)} {network.neighbors(2).size} {network.are_linked(2, 3)} {network.links()}")
-  Console.print("{network.is_present(0)} {network.present_count()} {network.present_nodes()}")
+  Console.print("{network.pairing().allows(kind, kind)} {network.is_present(0)} {network.present_count()} {network.present_nodes()}")
   Console.print("{network.average_clustering()}")
   Console.print("{network.history} {network.step_count} {network.lifetimes().size} {network.stays().size}")
   Console.print("{network.as_of(1).node_count()}")
@@ -70,7 +74,8 @@ done
 
 release() (
   stet new "$1" tool empty && cd "$1" && stet add "$package" local/netgrow &&
-    cp "../$1.stet" src/main.stet && stet release -o out/caller && out/caller
+    cp "../$1.stet" src/main.stet && stet release -o out/caller && out/caller > printed &&
+    { [ ! -f "../$1.expected" ] || diff "../$1.expected" printed; }
 )
 
 status=0
@@ -79,7 +84,7 @@ for program in *.stet; do
     echo "$program was released, and ran"
   else
     cat log
-    echo "broken: $program can be released and run"
+    echo "broken: $program can be released, and runs as shown"
     status=1
   fi
 done
