@@ -24,14 +24,28 @@ fn Network.add_newcomer(edit self, recipe: Recipe<K>, edit rng: Rng) {
   newcomer = draws.weighted(recipe.newcomers, each => each.share, edit rng)
     else panic("a recipe has a newcomer")
 
-  @begin_step()
-  node = @record_node(newcomer.kind)
-  @tables.add_new_nodes(@topology)
+  node = @admit(newcomer.kind)
   @link_newcomer(node, newcomer.links, recipe.habits, edit rng)
   @rewire(@degree(node), recipe.rewiring, edit rng)
 
   // Drawing a number for a chance of 0 would change the network that a seed gives.
   if recipe.leaving > 0.0 and rng.chance(recipe.leaving) { @run_turnover(node, recipe, edit rng) }
+}
+
+// Begins a newcomer's step, in which it joins, and brings the tables up to date.
+fn Network.admit(edit self, take kind: K) -> Node {
+  claim @continues(old self) and @step_count == old @step_count + 1
+  claim result == (old self).node_count() and @node_count() == result + 1
+  claim every node: Node {
+    @is_present(node) == ((old self).is_present(node) or node == result)
+  }
+
+  claim @tables.lottery.node_count() == @node_count()
+
+  @begin_step()
+  node = @record_node(kind)
+  @tables.add_new_nodes(@topology)
+  node
 }
 
 // Makes this many links, or as many as the newcomer has possible partners.
