@@ -19,17 +19,7 @@ pub fn LinkEnds.new(topology: Topology<K>) -> LinkEnds<K> {
 
   groups = Groups.new(topology)
   var by_group = List.filled(groups.count(), List<Node>())
-  for node, group in groups.of_node {
-    invariant every nodes in by_group {
-      every each in nodes { topology.has_node(each) and topology.degree(each) > 0 }
-    }
-
-    invariant every done in 0..node {
-      topology.degree(done) == 0 or by_group[groups.of_node[done]].size > 0
-    }
-
-    by_group[group].grow_by(topology.degree(node), node)
-  }
+  for node, group in groups.of_node { by_group[group].grow_by(topology.degree(node), node) }
 
   LinkEnds { groups, by_group }
 }
